@@ -1,0 +1,34 @@
+fn rows(count: Int, row: Str) -> Text { "{row}\n".repeat(count) }
+
+fn refusal(text: Str) -> Text {
+  _ = Weather.parse(text) catch e { return "{e}" }
+  "accepted"
+}
+
+test "columns are found by name, and others are ignored" {
+  weather = Weather.parse("time,air,sun\r\n" + rows(8760, "noon, 21.5, 800\r"))
+  expect weather.day_count() == 365 and weather.hours[0] == Hour { sun: 800.0, air: 21.5 }
+}
+
+test "only a whole year is accepted" {
+  expect Weather.parse("sun,air\n" + rows(8784, "0,10")).day_count() == 366
+  count = each(0, 24, 8759, 8761)
+  expect Weather.parse("sun,air\n" + rows(count, "0,10")) fails NotAYear { .. }
+}
+
+test "a bad cell is refused, with its line" {
+  row = each("-1,10", "1501,10", "0,283", "NaN,10", "0,inf", "0,", "0")
+  expect refusal("sun,air\n0,10\n{row}\n").contains("line 3")
+}
+
+test "the mains follow the last 30 days of air, around the end of the year" {
+  weather = Weather.parse("sun,air\n" + rows(350 * 24, "0,20") + rows(15 * 24, "0,10"))
+  expect weather.mains_c(0) == 15.0
+  expect weather.mains_c(30) == 20.0
+  expect weather.mains_c(350) == 20.0
+}
+
+test "the mains neither freeze nor get hot enough to shower in" {
+  expect Weather.parse("sun,air\n" + rows(8760, "0,-20")).mains_c(9) == 4.0
+  expect Weather.parse("sun,air\n" + rows(8760, "0,45")).mains_c(9) == 30.0
+}
