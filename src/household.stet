@@ -1,0 +1,60 @@
+// One family's bathing habits, and what they ask of a heater.
+import json { Json }
+import time
+import ./catalog { Kilograms }
+
+// These are in the order of time.Date's weekdays.
+pub type Weekday = mon | tue | wed | thu | fri | sat | sun
+
+// Showers that are taken one after another, at the start of an hour.
+pub data Habit is Json {
+  hour: Int where 0 <= it <= 23,
+  litres: F64 where 1.0 <= it <= 1000.0,  // Each shower's water, hot and cold together.
+  count: Int where 1 <= it <= 100 = 1,
+  days: List<Weekday>? = none,  // Every day, if it's left out.
+}
+
+// A date in any year, such as 08-15.
+pub data MonthDay { month: Int, day: Int }
+
+MonthDay is Ordered
+
+pub MonthDay is Shown {
+  fn text(self) -> Text { "{@month.zero_pad(2)}-{@day.zero_pad(2)}" }
+}
+
+pub MonthDay is FromText {
+  misfit = "must be a month and a day, such as 08-15"
+
+  fn read(text: Str) -> MonthDay? { MonthDay.of(try time.Date.read("2024-{text}")) }
+}
+
+fn MonthDay.of(date: time.Date) -> MonthDay { MonthDay { month: date.month, day: date.day } }
+
+// Days when nobody is home, including both ends. It may run over New Year.
+pub data Absence is Json { from: MonthDay, to: MonthDay }
+
+fn Absence.covers(self, day: MonthDay) -> Bool {
+  if @from <= @to { @from <= day <= @to } else { day >= @from or day <= @to }
+}
+
+type Habits = List<Habit> where not it.is_empty(), "needs one or more"
+type RoofLimit = Kilograms where it >= 0
+
+pub data Household is Json {
+  showers: Habits,
+  away: List<Absence> = [],
+  shower_c: F64 where 35.0 <= it <= 50.0 = 40.0,
+  lukewarm_below_c: F64 where 31.0 <= it <= 50.0 = 35.0,
+  max_lukewarm_showers: Int where it >= 0,
+  roof_limit_kg: RoofLimit,
+} where lukewarm_below_c <= shower_c, "lukewarm_below_c can't be above shower_c"
+
+pub fn Household.parse(text: Str) -> Household { json.decode_strict<Household>(text) }
+
+// Returns the habits that the family keeps on this date, in the order that they were listed.
+pub fn Household.habits_on(self, date: time.Date) -> List<Habit> {
+  if @away.any(absence => absence.covers(MonthDay.of(date))) { return [] }
+  weekday = Weekday.all[date.weekday() - 1]
+  @showers.filter(habit => habit.days is not some(days) or days.has(weekday))
+}

@@ -1,0 +1,38 @@
+const example: Str = embed "../examples/household.json"
+
+fn shower_hours(household: Household, date: Str) -> List<Int> {
+  household.habits_on(time.Date.read(date) else panic("not a date")).map(habit => habit.hour)
+}
+
+test "a habit is kept on its own days, or on all if it names none" {
+  household = Household.parse(example)
+  expect shower_hours(household, "2018-01-01") == [7, 19]
+  expect shower_hours(household, "2018-01-06") == [9, 19]
+  expect shower_hours(household, "2018-01-07") == [9, 19, 20]
+}
+
+test "nobody showers from the first day of an absence to its last" {
+  household = Household.parse(example)
+  expect shower_hours(household, each("2018-08-08", "2018-08-21")).is_empty()
+  expect not shower_hours(household, each("2018-08-07", "2018-08-22", "2018-09-10")).is_empty()
+}
+
+test "an absence can run over New Year" {
+  household = Household.parse(example.replace("08-08", "12-24").replace("08-21", "01-02"))
+  expect shower_hours(household, each("2018-12-24", "2018-12-31", "2018-01-02")).is_empty()
+  expect not shower_hours(household, each("2018-12-23", "2018-01-03")).is_empty()
+}
+
+fn refusal(text: Str) -> Text {
+  _ = Household.parse(text) catch e { return "{e}" }
+  "accepted"
+}
+
+test "a mistake in the household is named" {
+  expect refusal(example.replace("19", "24")) == `"showers[2].hour": must be 0 to 23`
+  expect refusal(example.replace("08-21", "02-30")).contains("must be a month and a day")
+  expect refusal(example.replace("sat", "caturday")).contains("showers[1].days[0]")
+  expect refusal(example.replace("38", "41")).contains("can't be above shower_c")
+  expect refusal(example.replace("400", "-1")).contains("roof_limit_kg")
+  expect refusal(example.replace("\": 10", "\": -1")).contains("max_lukewarm_showers")
+}
