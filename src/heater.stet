@@ -1,0 +1,106 @@
+// What the simulations share: a system's physical rates, and the tally that they keep.
+//
+// Inside a simulation, heat is counted in degrees: the heat that warms one layer by 1 °C.
+import ./catalog { System }
+import ./timer { Timer }
+
+// The tank is a stack of equal layers. Layer 0 is at the bottom, and none is cooler than the one
+// below it.
+pub const layer_count = 8
+pub const top = layer_count - 1
+
+// The element is halfway up, and can't warm the water below it.
+pub const element_layer = layer_count / 2
+
+pub const overheated_c: F32 = 85.0
+pub const relief_valve_c: F32 = 95.0
+
+// The share of the difference between two neighboring layers that crosses in an hour.
+pub const conduction: F32 = 0.05
+
+const joules_per_litre_degree = 4186.0
+const joules_per_watt_hour = 3600.0
+
+// A system with a timer setting, in the form that a simulation needs.
+pub data Heater {
+  layers_per_litre: F32,
+  stagnation_per_sun: F32,  // How far above the air each W/m² can take the panels, in °C.
+  sun_share: F32,           // The share of its gap to that temperature that water gains in an hour.
+  loss_share: F32,          // The share of its gap to the air that water loses in an hour.
+  backup_degrees: F32,      // What the element gives in a whole hour.
+  thermostat_c: F32,
+  kwh_per_degree: F64,
+  timer: Timer,
+}
+
+pub fn Heater.new(system: System, timer: Timer) -> Heater {
+  panel = system.panel
+  tank = system.tank
+  tank_wh_per_k = F64(tank.litres) * joules_per_litre_degree / joules_per_watt_hour
+  kwh_per_degree = tank_wh_per_k / 1000.0 / F64(layer_count)
+  panel_w_per_k = F64(system.panel_count) * panel.area_m2 * panel.loss_w_per_m2_k
+
+  Heater {
+    layers_per_litre: F32(F64(layer_count) / F64(tank.litres)),
+    stagnation_per_sun: F32(panel.efficiency / panel.loss_w_per_m2_k),
+    sun_share: hourly_share(panel_w_per_k, tank_wh_per_k),
+    loss_share: hourly_share(tank.loss_w_per_k, tank_wh_per_k),
+    backup_degrees: F32(tank.backup_kw / kwh_per_degree),
+    thermostat_c: F32(tank.thermostat_c),
+    kwh_per_degree,
+    timer,
+  }
+}
+
+// This is the exact solution of Newton's law of cooling, so that an hour's step never overshoots,
+// however large the panels are for their tank.
+fn hourly_share(w_per_k: F64, wh_per_k: F64) -> F32 { F32(-(-w_per_k / wh_per_k).expm1()) }
+
+// What happened over some days.
+pub data Tally {
+  lukewarm_showers: Size = 0,
+  overheated_hours: Size = 0,
+  peak_c: F32 = -F32.infinity(),
+  solar_kwh: F64 = 0.0,
+  backup_kwh: F64 = 0.0,
+  used_kwh: F64 = 0.0,
+  lost_kwh: F64 = 0.0,    // To the air, through the tank's walls.
+  vented_kwh: F64 = 0.0,  // By the relief valve.
+  stored_kwh: F64 = 0.0,  // How much more the tank held at the end than at the start.
+}
+
+pub fn Tally.add(edit self, other: Tally) {
+  @lukewarm_showers += other.lukewarm_showers
+  @overheated_hours += other.overheated_hours
+  @peak_c = max(@peak_c, other.peak_c)
+  @solar_kwh += other.solar_kwh
+  @backup_kwh += other.backup_kwh
+  @used_kwh += other.used_kwh
+  @lost_kwh += other.lost_kwh
+  @vented_kwh += other.vented_kwh
+  @stored_kwh += other.stored_kwh
+}
+
+pub fn Tally.total(parts: [Tally]) -> Tally {
+  var total = Tally {}
+  for part in parts { total.add(part) }
+  total
+}
+
+fn Tally.energies(self) -> [F64; 6] {
+  [@solar_kwh, @backup_kwh, @used_kwh, @lost_kwh, @vented_kwh, @stored_kwh]
+}
+
+pub fn Tally.imbalance_kwh(self) -> F64 {
+  @solar_kwh + @backup_kwh - @used_kwh - @lost_kwh - @vented_kwh - @stored_kwh
+}
+
+// The tolerance is 0.01% of the heat that moved, and a quarter of a degree in each layer. That's
+// for a tank that sits idle, whose temperatures are still rounded every hour.
+pub fn Tally.tolerance_kwh(self, heater: Heater) -> F64 {
+  0.0001 * @energies().sum(kwh => kwh.abs()) + 0.25 * F64(layer_count) * heater.kwh_per_degree
+}
+
+pub fn Tally.is_balanced(self, heater: Heater) -> Bool {
+  @imbalance_kwh().abs() <= @tolerance_kwh(heater)
+}

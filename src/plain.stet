@@ -1,0 +1,118 @@
+// The plain simulation: one heater, an hour at a time. This is the definition of the model.
+import ./heater {
+  Heater, Tally, conduction, element_layer, layer_count, overheated_c, relief_valve_c, top,
+}
+import ./year { Day, Hour, Shower, Year }
+
+type Simulation { heater: Heater, layers: [F32; layer_count], tally: Tally = Tally {} }
+
+// Returns a tally for each of the year's days.
+pub fn simulate(year: Year, heater: Heater) -> List<Tally> {
+  warm_up = year.warm_up_days()
+  var simulation = Simulation { heater, layers: [warm_up[0].mains; layer_count] }
+  for day in warm_up { _ = simulation.run_day(year, day) }
+  year.days.map(day => simulation.run_day(year, day))
+}
+
+fn Simulation.run_day(edit self, year: Year, day: Day) -> Tally {
+  @tally = Tally {}
+  held_before = @held_kwh()
+  for clock, hour in day.hours {
+    for shower in hour.showers { @run_shower(year, day.mains, shower) }
+    if hour.sun > 0.0 {
+      @collect_sun(hour)
+      @vent()
+    }
+
+    if @heater.timer.is_on(clock) { @run_backup() }
+    if @layers[top] > overheated_c { @tally.overheated_hours += 1 }
+    @tally.peak_c = max(@tally.peak_c, @layers[top])
+    @cool(hour.air)
+    @conduct()
+  }
+
+  Tally { ..@tally, stored_kwh: @held_kwh() - held_before }
+}
+
+fn Simulation.kwh(self, degrees: F32) -> F64 { F64(degrees) * @heater.kwh_per_degree }
+
+fn Simulation.held_kwh(self) -> F64 { @layers.sum(layer => @kwh(layer)) }
+
+// A shower is lukewarm if any of its water is.
+fn Simulation.run_shower(edit self, year: Year, mains: F32, shower: Shower) {
+  wanted_rise = year.shower_c - mains
+  var is_lukewarm = false
+  for _ in 0..shower.sip_count {
+    if @layers[top] < year.lukewarm_below_c { is_lukewarm = true }
+
+    // The tap mixes in mains water if the tank's is too hot, and otherwise draws only the tank's.
+    rise = @layers[top] - mains
+    tank_share = if rise > wanted_rise { wanted_rise / rise } else { 1.0 }
+    drawn = shower.sip_litres * @heater.layers_per_litre * tank_share
+    @tally.used_kwh += @kwh(drawn * rise)
+    @replace_top(drawn, mains)
+  }
+
+  if is_lukewarm { @tally.lukewarm_showers += 1 }
+}
+
+// Takes a share of the top layer, and lets in as much mains water. That settles below all that's
+// warmer, which is nearly always at the bottom, and pushes the rest up.
+fn Simulation.replace_top(edit self, share: F32, mains: F32) {
+  var after_whole_layer = copy @layers
+  after_whole_layer[top] = mains
+  after_whole_layer.sort()
+  for i, edit layer in @layers { layer = (after_whole_layer[i] - layer).mul_add(share, layer) }
+}
+
+// The water circulates through the panels, where each layer warms toward the temperature at which
+// they lose all that they collect. Water that's already hotter stays in the tank.
+fn Simulation.collect_sun(edit self, hour: Hour) {
+  stagnation = hour.sun.mul_add(@heater.stagnation_per_sun, hour.air)
+  for i in 0..layer_count {
+    gap = max(stagnation - @layers[i], 0.0)
+    @tally.solar_kwh += @kwh(gap * @heater.sun_share)
+    @layers[i] = gap.mul_add(@heater.sun_share, @layers[i])
+  }
+}
+
+fn Simulation.vent(edit self) {
+  for i in 0..layer_count {
+    if @layers[i] > relief_valve_c {
+      @tally.vented_kwh += @kwh(@layers[i] - relief_valve_c)
+      @layers[i] = relief_valve_c
+    }
+  }
+}
+
+// Heated water rises until it meets water as warm, so the coolest layers above the element end at
+// one level. That's the lowest that an hour's heat would give any run of layers that starts at the
+// element, unless the thermostat stops it first.
+fn Simulation.run_backup(edit self) {
+  var level = @heater.thermostat_c, pooled = @heater.backup_degrees, wanted = F32(0)
+  for i in element_layer..layer_count {
+    pooled += @layers[i]
+    level = min(level, pooled * (1.0 / F32(i - element_layer + 1)))
+    wanted += max(@heater.thermostat_c - @layers[i], 0.0)
+  }
+
+  @tally.backup_kwh += @kwh(min(wanted, @heater.backup_degrees))
+  for i in element_layer..layer_count { @layers[i] = max(@layers[i], level) }
+}
+
+fn Simulation.cool(edit self, air: F32) {
+  for i in 0..layer_count {
+    gap = air - @layers[i]
+    @tally.lost_kwh -= @kwh(gap * @heater.loss_share)
+    @layers[i] = gap.mul_add(@heater.loss_share, @layers[i])
+  }
+}
+
+fn Simulation.conduct(edit self) {
+  before = @layers
+  for i in 0..top {
+    step = before[i + 1] - before[i]
+    @layers[i] = step.mul_add(conduction, @layers[i])
+    @layers[i + 1] = step.mul_add(-conduction, @layers[i + 1])
+  }
+}

@@ -1,0 +1,94 @@
+// The expected figures here were worked out by hand, from 4186 J to warm a litre by a degree.
+import arrays
+import ./catalog { System }
+import ./samples { small_system, steady_year, wild_year }
+import ./timer { Timer }
+
+fn tank_at(layers: [F32; layer_count]) -> Simulation {
+  Simulation { heater: Heater(small_system(), timer.off), layers }
+}
+
+fn Simulation.is_at(self, expected: [F32; layer_count]) -> Bool {
+  every i in 0..layer_count { @layers[i].is_near(expected[i], 0.01) }
+}
+
+test "a hot tank gives a shower just the heat that it needs, and keeps its top hot" {
+  var tank = tank_at([65.0; 8])
+  tank.run_shower(steady_year(1, 0.0, []), 15.0, Shower(50.0))
+  expect tank.tally.used_kwh.is_near(1.4535, 0.0001)  // 50 litres by 25 degrees
+  expect tank.tally.lukewarm_showers == 0
+  expect tank.layers[0] < 30.0 and tank.layers[top] > 64.9
+}
+
+test "a shower is lukewarm if it runs cool before its end, but not at just the limit" {
+  (layers, expected) =
+    each(([15.0, 15.0, 15.0, 15.0, 15.0, 15.0, 15.0, 45.0], 1), ([37.99; 8], 1), ([38.0; 8], 0))
+  var tank = tank_at(arrays.map(layers, layer => F32(layer)))
+  tank.run_shower(steady_year(1, 0.0, []), 15.0, Shower(30.0))
+  expect tank.tally.lukewarm_showers == expected
+}
+
+test "mains water settles above water that's colder" {
+  var tank = tank_at([5.0, 5.0, 20.0, 30.0, 40.0, 50.0, 60.0, 70.0])
+  tank.replace_top(0.5, 10.0)
+  expect tank.is_at([5.0, 5.0, 15.0, 25.0, 35.0, 45.0, 55.0, 65.0])
+}
+
+test "the panels follow the collector equation" {
+  // 2 m² × (0.8 × 800 - 4 × 20) is 1120 W at first, and falls by 48 W as the tank gains 6 degrees.
+  var tank = tank_at([40.0; 8])
+  tank.collect_sun(Hour { sun: 800.0, air: 20.0 })
+  expect tank.tally.solar_kwh.is_near(1.096, 0.001) and tank.is_at([45.89; 8])
+}
+
+test "weak sun warms the cold layers, and doesn't cool the hot ones" {
+  var tank = tank_at([20.0, 20.0, 20.0, 20.0, 60.0, 60.0, 60.0, 60.0])
+  tank.collect_sun(Hour { sun: 100.0, air: 20.0 })
+  expect tank.is_at([20.84, 20.84, 20.84, 20.84, 60.0, 60.0, 60.0, 60.0])
+}
+
+test "the backup levels the water above it, until its hour or the thermostat stops it" {
+  // 3 kWh warms a layer by 129 degrees.
+  var cold = tank_at([10.0, 10.0, 10.0, 10.0, 10.0, 10.0, 10.0, 58.0])
+  cold.run_backup()
+  expect cold.is_at([10.0, 10.0, 10.0, 10.0, 53.0, 53.0, 53.0, 58.0])
+  expect cold.tally.backup_kwh.is_near(3.0, 0.0001)
+
+  var warm = tank_at([10.0, 10.0, 10.0, 10.0, 40.0, 50.0, 60.0, 70.0])
+  warm.run_backup()
+  expect warm.is_at([10.0, 10.0, 10.0, 10.0, 60.0, 60.0, 60.0, 70.0])
+  expect warm.tally.backup_kwh.is_near(0.6977, 0.0001)
+}
+
+test "a tank 50 degrees above the air loses nearly 100 Wh an hour at 2 W/K" {
+  var tank = tank_at([70.0; 8])
+  tank.cool(20.0)
+  expect tank.tally.lost_kwh.is_near(0.0995, 0.0001)
+}
+
+test "with no sun, every shower is lukewarm unless the timer comes on before it" {
+  year = steady_year(10, 0.0, [19])
+  (setting, expected) = each((timer.off, 10), (Timer.period(18, 1), 0))
+  expect Tally.total(simulate(year, Heater(small_system(), setting))).lukewarm_showers == expected
+}
+
+test "an unused system overheats, and the relief valve stops it boiling" {
+  heater = Heater(System { ..small_system(), panel_count: 2 }, timer.off)
+  total = Tally.total(simulate(steady_year(10, 900.0, []), heater))
+  expect total.peak_c == 95.0 and total.overheated_hours > 100 and total.vented_kwh > 10.0
+}
+
+test "heat balances on every day, for any system" (system: System, setting: Timer, seed: u64) {
+  heater = Heater(system, setting)
+  for day in simulate(wild_year(seed, 3), heater) {
+    expect day.is_balanced(heater)
+    expect day.peak_c <= relief_valve_c
+  }
+}
+
+test "heat that goes missing is noticed" {
+  heater = Heater(small_system(), timer.off)
+  total = Tally.total(simulate(steady_year(30, 600.0, [19]), heater))
+  expect total.is_balanced(heater)
+  expect not Tally { ..total, used_kwh: total.used_kwh * each(0.99, 1.01) }.is_balanced(heater)
+}

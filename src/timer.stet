@@ -1,0 +1,42 @@
+// The backup's timer: the hours in which the element may heat. It's the same every day.
+import ./weather { hours_per_day }
+
+const all_hours: u32 = (1 << hours_per_day) - 1
+
+// Bit h is set if the timer is on from h:00 until an hour later.
+pub data Timer { bits: u32 } where bits <= all_hours
+
+pub const off = Timer { bits: 0 }
+pub const always_on = Timer { bits: all_hours }
+
+// An hour past 23 is on the next day, and one before 0 is on the day before.
+fn bit_of(hour: Int) -> u32 { u32(1) << hour.floor_mod(hours_per_day) }
+
+pub fn Timer.period(start: Int, length: Int) -> Timer {
+  var bits: u32 = 0
+  for hour in start..start + length { bits |= bit_of(hour) }
+  Timer { bits }
+}
+
+pub fn Timer.is_on(self, hour: Int) -> Bool { @bits & bit_of(hour) != 0 }
+
+pub Timer is Shown {
+  fn text(self) -> Text {
+    if self == off { return "off" }
+    if self == always_on { return "always on" }
+
+    var periods = List<Text>()
+    for start in 0..hours_per_day {
+      if not @is_on(start) or @is_on(start - 1) { continue }
+      var end = start
+      while @is_on(end) { end += 1 }
+      periods.push("{start.zero_pad(2)}:00-{(end % hours_per_day).zero_pad(2)}:00")
+    }
+
+    periods.join(", ")
+  }
+}
+
+expect "{off}, {always_on}" == "off, always on"
+expect "{Timer { bits: 0b0110_0000_0000_0100_0000 }}" == "06:00-07:00, 17:00-19:00"
+expect "{Timer.period(23, 3)}" == "23:00-02:00"
