@@ -104,3 +104,14 @@ pub fn Tally.tolerance_kwh(self, heater: Heater) -> F64 {
 pub fn Tally.is_balanced(self, heater: Heater) -> Bool {
   @imbalance_kwh().abs() <= @tolerance_kwh(heater)
 }
+
+// Says whether two simulations of one heater agree: exactly in their counts, and within tolerance
+// in their heat.
+pub fn Tally.agrees_with(self, other: Tally, heater: Heater) -> Bool {
+  ours = @energies()
+  theirs = other.energies()
+  @lukewarm_showers == other.lukewarm_showers
+    and @overheated_hours == other.overheated_hours
+    and @peak_c == other.peak_c
+    and every i in 0..ours.size { (ours[i] - theirs[i]).abs() <= @tolerance_kwh(heater) }
+}

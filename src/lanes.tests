@@ -1,0 +1,54 @@
+import ./catalog { System }
+import ./plain
+import ./samples { example_systems, steady_year, wild_year }
+import ./timer { Timer }
+
+fn expect_plain_answers(year: Year, heaters: [Heater]) {
+  tallies = simulate(year, heaters)
+  expect tallies.size == heaters.size
+  for k, heater in heaters {
+    expected = Tally.total(plain.simulate(year, heater))
+    expect tallies[k].lukewarm_showers == expected.lukewarm_showers
+    expect tallies[k].peak_c == expected.peak_c
+    expect tallies[k].agrees_with(expected, heater)
+    expect tallies[k].is_balanced(heater)
+  }
+}
+
+test "any heaters get the plain answers" (trials: List<(System, Timer)>, seed: u64) {
+  heaters = trials.map(((system, setting)) => Heater(system, setting))
+  expect_plain_answers(wild_year(seed, 2), heaters)
+}
+
+test "each heater keeps its place, whether or not the last batch is full" {
+  systems = example_systems()
+  heaters = List.filled_by(each(0, 1, 31, 32, 33, 65), k => {
+    Heater(systems[k % systems.size], Timer.period(k, k % 3))
+  })
+
+  expect_plain_answers(steady_year(9, each(0.0, 300.0, 1000.0), [7, 7, 19, 19, 19]), heaters)
+}
+
+fn with_limit(year: Year, bits: u32) -> Year {
+  Year { ..year, lukewarm_below_c: F32.from_ordered_bits(bits) }
+}
+
+fn plain_count(year: Year, heater: Heater) -> Int {
+  Tally.total(plain.simulate(year, heater)).lukewarm_showers
+}
+
+// This finds two neighboring floats that, as the limit, give different counts. An error in the last
+// bit of that shower's temperature would then show.
+test "the counts agree on a knife's edge" {
+  heater = Heater(example_systems()[each(0, 9, 23)], Timer.period(17, each(0, 1)))
+  year = steady_year(4, 500.0, [7, 19, 19, 19])
+  var low = F32(10).ordered_bits(), high = F32(99).ordered_bits()
+  while high - low > 1 {
+    middle = low + (high - low) / 2
+    if plain_count(with_limit(year, middle), heater) < 8 { low = middle } else { high = middle }
+  }
+
+  expect plain_count(with_limit(year, low), heater) < plain_count(with_limit(year, high), heater)
+  expect_plain_answers(with_limit(year, low), [heater])
+  expect_plain_answers(with_limit(year, high), [heater])
+}
