@@ -20,14 +20,37 @@ pub fn Timer.period(start: Int, length: Int) -> Timer {
 
 pub fn Timer.is_on(self, hour: Int) -> Bool { @bits & bit_of(hour) != 0 }
 
+pub fn Timer.hour_count(self) -> Int { @bits.count_ones() }
+
+pub fn Timer.switched(self, hour: Int) -> Timer { Timer { bits: @bits ^ bit_of(hour) } }
+
+// Returns the hours at which it switches on.
+fn Timer.starts(self) -> List<Int> {
+  List.filled_by(hours_per_day, hour => hour).filter(hour => @is_on(hour) and not @is_on(hour - 1))
+}
+
+// More periods than this save little, and make a timer that nobody would set.
+pub const max_periods = 3
+
+// Returns the settings that add, drop or move one hour, and don't have too many periods.
+pub fn Timer.neighbors(self) -> List<Timer> {
+  var neighbors = List.filled_by(hours_per_day, hour => @switched(hour))
+  for from in 0..hours_per_day {
+    for to in 0..hours_per_day {
+      if @is_on(from) and not @is_on(to) { neighbors.push(@switched(from).switched(to)) }
+    }
+  }
+
+  neighbors.filter(neighbor => neighbor.starts().size <= max_periods)
+}
+
 pub Timer is Shown {
   fn text(self) -> Text {
     if self == off { return "off" }
     if self == always_on { return "always on" }
 
     var periods = List<Text>()
-    for start in 0..hours_per_day {
-      if not @is_on(start) or @is_on(start - 1) { continue }
+    for start in @starts() {
       var end = start
       while @is_on(end) { end += 1 }
       periods.push("{start.zero_pad(2)}:00-{(end % hours_per_day).zero_pad(2)}:00")
@@ -40,3 +63,5 @@ pub Timer is Shown {
 expect "{off}, {always_on}" == "off, always on"
 expect "{Timer { bits: 0b0110_0000_0000_0100_0000 }}" == "06:00-07:00, 17:00-19:00"
 expect "{Timer.period(23, 3)}" == "23:00-02:00"
+expect Set.of(Timer.period(5, 2).neighbors()).size == 24 + 2 * 22
+expect not Timer { bits: 0b010101 }.neighbors().has(Timer { bits: 0b1010101 })

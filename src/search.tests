@@ -1,0 +1,59 @@
+import ./plain
+import ./samples { example_systems, small_system, steady_year, wild_year }
+
+fn best_for(year: Year, max_lukewarm: Size) -> Trial {
+  best_timers(year, [small_system()], max_lukewarm)[0]
+}
+
+fn plain_tally(year: Year, system: System, setting: Timer) -> Tally {
+  Tally.total(plain.simulate(year, Heater(system, setting)))
+}
+
+test "the backup stays off when the sun is enough, or the family doesn't mind" {
+  expect best_for(steady_year(3, 900.0, [19]), 0).timer == timer.off
+  expect best_for(steady_year(3, 0.0, [19]), 3).timer == timer.off
+}
+
+test "with no sun, it heats just before the showers" {
+  expect "{best_for(steady_year(3, 0.0, [19]), 0).timer}" == "18:00-19:00"
+  expect "{best_for(steady_year(3, 0.0, [0]), 0).timer}" == "23:00-00:00"
+}
+
+test "morning and evening showers get an hour each" {
+  best = best_for(steady_year(7, 0.0, [7, 19, 19]), 0)
+  expect best.tally.lukewarm_showers == 0
+  expect "{best.timer}" == "06:00-07:00, 18:00-19:00"
+}
+
+// The target is the fewest lukewarm showers that one of the rivals gives, or one more.
+test "no simple timer meets the target with less electricity" (
+  system: System,
+  seed: u64,
+  start: u8,
+  length: u8,
+  slack: Bool,
+) {
+  year = wild_year(seed, 1)
+  rivals = [timer.off, timer.always_on, Timer.period(start, length % 24)].map(
+    setting => plain_tally(year, system, setting)
+  )
+  target = (rivals.map(rival => rival.lukewarm_showers).min() else 0) + Int(slack)
+
+  best = best_timers(year, [system], target)[0]
+  expect best.tally.lukewarm_showers <= target
+  for rival in rivals.filter(rival => rival.lukewarm_showers <= target) {
+    expect best.tally.backup_kwh <= rival.backup_kwh + 1.0
+  }
+}
+
+test "each system gets its own timer, with that timer's figures" {
+  year = steady_year(1, 300.0, [7, 19, 19])
+  systems = example_systems()[..5]
+  trials = best_timers(year, systems, 0)
+  expect trials.map(trial => trial.system) == systems
+  for trial in trials {
+    expect trial == best_timers(year, [trial.system], 0)[0]
+    expected = plain_tally(year, trial.system, trial.timer)
+    expect trial.tally.agrees_with(expected, Heater(trial.system, trial.timer))
+  }
+}
