@@ -1,0 +1,64 @@
+// Chooses the system to recommend.
+import ./catalog { Kilograms }
+import ./household { Household }
+import ./search { Trial }
+
+pub fn is_comfortable(trial: Trial, household: Household) -> Bool {
+  trial.tally.lukewarm_showers <= household.max_lukewarm_showers
+}
+
+pub fn fits_roof(trial: Trial, household: Household) -> Bool {
+  trial.system.full_weight() <= household.roof_limit_kg
+}
+
+// Returns the index of the cheapest trial that's comfortable and fits the roof. Among those at one
+// price, it's the first with the least electricity.
+pub fn recommend(trials: [Trial], household: Household) -> Int? {
+  // If any system would do, one is recommended.
+  claim (result is not none) == any trial in trials { would_do(trial, household) }
+
+  // It's one that was tested. The roof holds it, and the family gets the showers that they asked
+  // for.
+  claim if result is some(chosen) {
+    0 <= chosen < trials.size and would_do(trials[chosen], household)
+  }
+
+  // The family could not have paid less.
+  claim if result is some(chosen) {
+    every trial in trials {
+      if would_do(trial, household) { cents(trials[chosen]) <= cents(trial) }
+    }
+  }
+
+  var best: Int? = none
+  for index, trial in trials {
+    if not is_comfortable(trial, household) or not fits_roof(trial, household) { continue }
+    if best is not some(so_far) or is_better_buy(trial, trials[so_far]) { best = index }
+  }
+
+  best
+}
+
+fn is_better_buy(trial: Trial, other: Trial) -> Bool {
+  price = trial.system.price()
+  other_price = other.system.price()
+  price < other_price or (price == other_price and trial.tally.backup_kwh < other.tally.backup_kwh)
+}
+
+// The claims' terms go back to the catalog's own figures, so that they also check the sums that the
+// code uses.
+spec fn would_do(trial: Trial, household: Household) -> Bool {
+  trial.tally.lukewarm_showers <= household.max_lukewarm_showers
+    and grams_on_roof(trial) <= 100 * household.roof_limit_kg.units
+}
+
+spec fn grams_on_roof(trial: Trial) -> Int {
+  system = trial.system
+  100 * system.panel.filled_kg.units * system.panel_count
+    + 100 * system.tank.empty_kg.units
+    + 1000 * system.tank.litres
+}
+
+spec fn cents(trial: Trial) -> Int {
+  trial.system.panel.price.units * trial.system.panel_count + trial.system.tank.price.units
+}
