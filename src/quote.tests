@@ -1,0 +1,46 @@
+import ./catalog
+import ./household { Habit }
+import ./samples { example_systems, small_system, steady_year }
+
+fn family(roof_limit_kg: Int) -> Household {
+  showers: List<Habit> = [Habit { hour: 19, litres: 50.0 }]
+  Household { showers, max_lukewarm_showers: 0, roof_limit_kg: catalog.Kilograms(roof_limit_kg) }
+}
+
+test "a quote has every system, and the months of the one that it recommends" {
+  var year = steady_year(3, 100.0, [19, 19, 19])
+  year.days[2].month = 7
+  quote = Quote(year, family(400), example_systems()[..4])
+  expect quote.trials.size == 4 and quote.shower_count == 9
+
+  Recommendation { trial, months } = quote.recommendation else panic("none was recommended")
+  expect trial.system.name() == "1 x Flat 1.5 + Tank 200"
+  expect months.map(month => month.used_kwh.round())
+    == [9.0, 0.0, 0.0, 0.0, 0.0, 0.0, 4.0, 0.0, 0.0, 0.0, 0.0, 0.0]
+  expect Tally.total(months).agrees_with(trial.tally, Heater(trial.system, trial.timer))
+}
+
+test "nothing is recommended if the only comfortable systems are too heavy" {
+  quote = Quote(steady_year(3, 100.0, [19, 19, 19]), family(300), example_systems()[..4])
+  expect quote.recommendation is none
+}
+
+test "a wrong figure never reaches a quote" {
+  year = steady_year(7, 300.0, [7, 19])
+  trial = search.best_timers(year, [small_system()], 0)[0]
+  check(year, trial)
+
+  miscounted = Tally { ..trial.tally, lukewarm_showers: 1 }
+  expect check(year, Trial { ..trial, tally: miscounted }) fails FailedCheck {
+    fault: :disagreement,
+    ..,
+  }
+
+  expect check(year, Trial { ..trial, timer: trial.timer.switched(21) }) fails FailedCheck {
+    fault: :disagreement,
+    ..,
+  }
+
+  leaky = Tally { ..trial.tally, lost_kwh: 0.0 }
+  expect check(year, Trial { ..trial, tally: leaky }) fails FailedCheck { fault: :unbalanced, .. }
+}
