@@ -1,15 +1,27 @@
-// solar-sizing --catalog FILE
+// solar-sizing --weather FILE --household FILE --catalog FILE
+//
+// Exits with 0 if it recommends a system, 1 if none will do, 2 for bad input, and 3 if it couldn't
+// give a quote.
 import cli
 import io
 import system
 import ./catalog { Catalog }
+import ./household { Household }
+import ./quote { FailedCheck, Quote }
+import ./report
+import ./weather { Weather }
+import ./year { Year }
 
-// Lists the solar water heaters that can be made from a catalog.
+// Simulates a year of showers with each solar water heater on sale, and recommends one.
 data Options {
-  catalog: cli.File,  // the panels and tanks on sale (JSON)
+  weather: cli.File,    // a year of hourly sun and air temperatures (CSV)
+  household: cli.File,  // the family's showers, comfort target and roof limit (JSON)
+  catalog: cli.File,    // the panels and tanks on sale (JSON)
 }
 
-Options is cli.Cli { catalog as "--catalog FILE" }
+Options is cli.Cli {
+  weather as "--weather FILE", household as "--household FILE", catalog as "--catalog FILE"
+}
 
 data BadInput { message: Text }
 
@@ -18,15 +30,26 @@ fn load<T: Owned, E: Shown>(file: cli.File, parse: fn(Str) -> T fails E) -> T {
   parse(text) catch e { fail BadInput { message: "{file.text()}: {e}" } }
 }
 
+fn make_quote(options: Options) -> Quote {
+  climate = load(options.weather, Weather.parse)
+  family = load(options.household, Household.parse)
+  on_sale = load(options.catalog, Catalog.parse)
+  Quote(Year(climate, family), family, on_sale.systems())
+}
+
+fn stop(exit_code: u8, message: Str) -> u8 {
+  io.report(exit_code, "solar-sizing: {system.unquoted_line(message)}")
+}
+
 fn main() -> u8 {
   options = cli.read<Options>("solar-sizing") catch e { return cli.report(e) }
-  on_sale = load(options.catalog, Catalog.parse) catch e {
-    return io.report(2, "solar-sizing: {system.unquoted_line(e.message)}")
+  offer = make_quote(options) catch e {
+    return match e {
+      BadInput(bad) => stop(2, bad.message)
+      FailedCheck(check) => stop(3, "can't quote {check.system_name}: {check.fault.message}")
+    }
   }
 
-  for each in on_sale.systems() {
-    Console.print("{each.name()}: {each.price()} EUR, {each.full_weight()} kg")
-  }
-
-  0
+  io.write_stdout(report.render(offer)) catch e { return stop(3, "the quote is incomplete: {e}") }
+  if offer.recommendation is none { 1 } else { 0 }
 }

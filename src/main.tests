@@ -1,22 +1,38 @@
-// These tests run the real main on a simulated machine.
-import server/scenarios { CommandResult, run_command }
+// These tests run the real main on a simulated machine. A whole year's quote is in test/run.sh.
+import server/scenarios { CommandResult, run_command, write_file }
 
 const catalog_json: [u8] = embed "../examples/catalog.json"
+const household_json: [u8] = embed "../examples/household.json"
 
-fn with_tool(scene: fn()) {
-  scenarios.run(main, autostart: false, files: [("catalog.json", catalog_json)], scene)
-}
-
-test "the systems are listed" with scenarios {
-  with_tool(() => {
-    expect run_command("--catalog catalog.json").stdout.lines()[0]
-      == "1 x Flat 1.5 + Tank 120: 610.00 EUR, 205.0 kg"
+// Runs the tool on good files, apart from this one.
+fn expect_refusal(path: Str, contents: Str, message: Str) {
+  weather_csv = "sun,air\n" + "0,15\n".repeat(8760)
+  files = [("w", weather_csv.bytes), ("h", household_json), ("c", catalog_json)]
+  scenarios.run(main, autostart: false, files: files, () => {
+    write_file(path, contents)
+    expect run_command("--weather w --household h --catalog c")
+      == CommandResult { exit_code: 2, stderr: "solar-sizing: {path}: {message}\n" }
   })
 }
 
-test "a missing file is named" with scenarios {
-  with_tool(() => {
-    expect run_command("--catalog x")
-      == CommandResult { exit_code: 2, stderr: "solar-sizing: x: no such file or folder\n" }
+test "a mistake is reported with its file" with scenarios {
+  (path, contents, message) = each(
+    (
+      "w",
+      "sun,air\n0,15\n",
+      "a year has 8760 hourly rows, or 8784 if it's a leap year, but this has 1",
+    ),
+    ("h", `{"showers": []}`, `"showers": needs one or more`),
+    ("c", `{"panels": []}`, `"panels": needs one or more, with different names`),
+  )
+  expect_refusal(path, contents, message)
+}
+
+test "a missing file or option is named" with scenarios {
+  scenarios.run(main, autostart: false, () => {
+    expect run_command("--weather w --household h --catalog c")
+      == CommandResult { exit_code: 2, stderr: "solar-sizing: w: no such file or folder\n" }
+    incomplete = run_command("--weather w --household h")
+    expect incomplete.exit_code == 2 and incomplete.stderr.contains("--catalog")
   })
 }
