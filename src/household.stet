@@ -6,13 +6,19 @@ import ./catalog { Kilograms }
 // These are in the order of time.Date's weekdays.
 pub type Weekday = mon | tue | wed | thu | fri | sat | sun
 
+// No household takes more. Thousands of tiny showers a day, from a huge tank, would each change it
+// by too little for an F32, and its heat wouldn't balance.
+const max_daily_showers = 100
+
 // Showers that are taken one after another, at the start of an hour.
 pub data Habit is Json {
   hour: Int where 0 <= it <= 23,
   litres: F64 where 1.0 <= it <= 1000.0,  // Each shower's water, hot and cold together.
-  count: Int where 1 <= it <= 100 = 1,
+  count: Int where 1 <= it <= max_daily_showers = 1,
   days: List<Weekday>? = none,  // Every day, if it's left out.
 }
+
+fn Habit.is_kept_on(self, weekday: Weekday) -> Bool { @days is not some(days) or days.has(weekday) }
 
 // A date in any year, such as 08-15.
 pub data MonthDay { month: Int, day: Int }
@@ -38,7 +44,15 @@ fn Absence.covers(self, day: MonthDay) -> Bool {
   if @from <= @to { @from <= day <= @to } else { day >= @from or day <= @to }
 }
 
-type Habits = List<Habit> where not it.is_empty(), "needs one or more"
+type Habits = List<Habit> where suit_a_household(it), "needs one or more, and at most 100 in a day"
+
+fn suit_a_household(habits: [Habit]) -> Bool {
+  not habits.is_empty() and Weekday.all.all(weekday => {
+    habits.sum(habit => if habit.is_kept_on(weekday) { habit.count } else { 0 })
+      <= max_daily_showers
+  })
+}
+
 type RoofLimit = Kilograms where it >= 0
 
 pub data Household is Json {
@@ -46,7 +60,7 @@ pub data Household is Json {
   away: List<Absence> = [],
   shower_c: F64 where 35.0 <= it <= 50.0 = 40.0,
   lukewarm_below_c: F64 where 31.0 <= it <= 50.0 = 35.0,
-  max_lukewarm_showers: Int where it >= 0,
+  max_lukewarm_showers: Size,
   roof_limit_kg: RoofLimit,
 } where lukewarm_below_c <= shower_c, "lukewarm_below_c can't be above shower_c"
 
@@ -56,5 +70,5 @@ pub fn Household.parse(text: Str) -> Household { json.decode_strict<Household>(t
 pub fn Household.habits_on(self, date: time.Date) -> List<Habit> {
   if @away.any(absence => absence.covers(MonthDay.of(date))) { return [] }
   weekday = Weekday.all[date.weekday() - 1]
-  @showers.filter(habit => habit.days is not some(days) or days.has(weekday))
+  @showers.filter(habit => habit.is_kept_on(weekday))
 }

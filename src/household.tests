@@ -36,3 +36,13 @@ test "a mistake in the household is named" {
   expect refusal(example.replace("400", "-1")).contains("roof_limit_kg")
   expect refusal(example.replace("\": 10", "\": -1")).contains("max_lukewarm_showers")
 }
+
+test "a day can have 100 showers, but no more" {
+  expect refusal(example.replace(`"count": 3`, `"count": 97`)) == "accepted"
+  expect refusal(example.replace(`"count": 3`, `"count": 98`)).contains("at most 100 in a day")
+}
+
+test "a target that's too large to count is refused" {
+  expect refusal(example.replace("\": 10", "\": {Int.max_value()}"))
+    .contains("max_lukewarm_showers")
+}

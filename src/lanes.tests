@@ -1,6 +1,6 @@
-import ./catalog { System }
+import ./catalog { Panel, System, Tank }
 import ./plain
-import ./samples { example_systems, steady_year, wild_year }
+import ./samples { example_systems, small_system, steady_year, wild_year }
 import ./timer { Timer }
 
 fn expect_plain_answers(year: Year, heaters: [Heater]) {
@@ -51,4 +51,19 @@ test "the counts agree on a knife's edge" {
   expect plain_count(with_limit(year, low), heater) < plain_count(with_limit(year, high), heater)
   expect_plain_answers(with_limit(year, low), [heater])
   expect_plain_answers(with_limit(year, high), [heater])
+}
+
+// Each of these showers moves the layers by only a few bits, so this is the hardest case to
+// balance.
+test "a year of the most and smallest showers, from the largest tank, balances" {
+  var system = small_system(), year = steady_year(366, 0.0, [])
+  system.panel = Panel { ..system.panel, area_m2: 0.1, efficiency: 0.0, loss_w_per_m2_k: 0.1 }
+  system.tank = Tank { ..system.tank, litres: 5000, loss_w_per_k: each(0.0, 50.0) }
+  for edit day in year.days {
+    day.mains = 30.0
+    day.hours = List.filled(24, Hour { sun: 1500.0, air: 60.0 })
+    day.hours[7].showers = List.filled(100, Shower(1.0))
+  }
+
+  expect_plain_answers(year, [Heater(system, Timer.period(0, each(0, 24)))])
 }

@@ -22,7 +22,7 @@ test "a mistake is reported with its file" with scenarios {
       "sun,air\n0,15\n",
       "a year has 8760 hourly rows, or 8784 if it's a leap year, but this has 1",
     ),
-    ("h", `{"showers": []}`, `"showers": needs one or more`),
+    ("h", `{"showers": []}`, `"showers": needs one or more, and at most 100 in a day`),
     ("c", `{"panels": []}`, `"panels": needs one or more, with different names`),
   )
   expect_refusal(path, contents, message)
