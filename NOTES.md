@@ -15,3 +15,19 @@
 4. A family is never recommended a system with more lukewarm showers than they accept.
 5. No cheaper tested system would have done, and if any would do, one is recommended.
 6. The figures that are quoted for a system are those of the timer hours that are quoted with it.
+
+## Other rules
+- Of systems at one price, the one with the least electricity is recommended, and then the first listed.
+- A timer has whole hours and at most three periods, and is the same all year.
+- The search tries the backup off, always on, every single period, and every two hours, and then adds,
+  drops or moves an hour while that helps. So a system is only too cool if it is with the backup
+  always on.
+- A timer that misses the comfort target by less is better. Then comes less electricity in whole kWh,
+  then fewer lukewarm showers, then fewer hours.
+- An hour is overheated if the top of the tank is above 85 °C. The relief valve holds it to 95 °C.
+  Overheating is shown, but doesn't rule a system out.
+- Showers happen at the start of their hour, in the order listed, before that hour's sun and backup.
+- The year begins on a Monday, with the heat that its own last seven days would leave in the tank.
+- Mains water is at the mean air temperature of the last 30 days, kept between 4 and 30 °C.
+- A household may have up to 100 showers in a day. A tank holds 40 to 5,000 litres, and has up to 20
+  panels, all of one kind.
