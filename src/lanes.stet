@@ -3,7 +3,6 @@
 // Each temperature comes from the same operations, in the same order, as in plain.stet, so the two
 // agree to the last bit, and so do their counts. Only the heat is added up in another order. To
 // change the model, change plain.stet first.
-import arrays
 import parallel
 import ./heater {
   Heater, Tally, conduction, element_layer, layer_count, overheated_c, relief_valve_c, top,
@@ -28,26 +27,29 @@ type Batch {
   any_timer_bits: u32,
 }
 
-// The last heater fills any lanes that are left over.
 fn Batch.new(heaters: [Heater]) -> Batch {
   require 1 <= heaters.size <= lane_count
 
-  var all = [heaters[heaters.size - 1]; lane_count], any_timer_bits: u32 = 0
-  for k, heater in heaters {
-    all[k] = heater
-    any_timer_bits |= heater.timer.bits
-  }
+  var any_timer_bits: u32 = 0
+  for heater in heaters { any_timer_bits |= heater.timer.bits }
 
   Batch {
-    layers_per_litre: arrays.map(all, heater => heater.layers_per_litre),
-    stagnation_per_sun: arrays.map(all, heater => heater.stagnation_per_sun),
-    sun_share: arrays.map(all, heater => heater.sun_share),
-    loss_share: arrays.map(all, heater => heater.loss_share),
-    backup_degrees: arrays.map(all, heater => heater.backup_degrees),
-    thermostat_c: arrays.map(all, heater => heater.thermostat_c),
-    timer_bits: arrays.map(all, heater => heater.timer.bits),
+    layers_per_litre: row_of(heaters, heater => heater.layers_per_litre),
+    stagnation_per_sun: row_of(heaters, heater => heater.stagnation_per_sun),
+    sun_share: row_of(heaters, heater => heater.sun_share),
+    loss_share: row_of(heaters, heater => heater.loss_share),
+    backup_degrees: row_of(heaters, heater => heater.backup_degrees),
+    thermostat_c: row_of(heaters, heater => heater.thermostat_c),
+    timer_bits: row_of(heaters, heater => heater.timer.bits),
     any_timer_bits,
   }
+}
+
+// The first heater fills any lanes that are left over.
+fn row_of<T: Plain>(heaters: [Heater], field: fn(Heater) -> T) -> [T; lane_count] {
+  var row = [field(heaters[0]); lane_count]
+  for k, heater in heaters { row[k] = field(heater) }
+  row
 }
 
 // An F32 would lose small amounts beside a year's total, so the hours are added up in F32s for just

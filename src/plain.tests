@@ -1,5 +1,4 @@
 // The expected figures here were worked out by hand, from 4186 J to warm a litre by a degree.
-import arrays
 import ./catalog { System }
 import ./samples { small_system, steady_year, wild_year }
 import ./timer { Timer }
@@ -21,9 +20,9 @@ test "a hot tank gives a shower just the heat that it needs, and keeps its top h
 }
 
 test "a shower is lukewarm if it runs cool before its end, but not at just the limit" {
-  (layers, expected) =
-    each(([15.0, 15.0, 15.0, 15.0, 15.0, 15.0, 15.0, 45.0], 1), ([37.99; 8], 1), ([38.0; 8], 0))
-  var tank = tank_at(arrays.map(layers, layer => F32(layer)))
+  (top_c, rest_c, expected) = each((45.0, 15.0, 1), (37.99, 37.99, 1), (38.0, 38.0, 0))
+  var tank = tank_at([F32(rest_c); 8])
+  tank.layers[top] = F32(top_c)
   tank.run_shower(steady_year(1, 0.0, []), 15.0, Shower(30.0))
   expect tank.tally.lukewarm_showers == expected
 }
