@@ -15,41 +15,27 @@ const lane_count = 32
 type Row = [F32; lane_count]
 type Layers = [Row; layer_count]
 
-// The heaters' fields, with a lane for each heater.
+// The heaters' fields, with a lane for each heater. In a lane that's left over, nothing happens.
 type Batch {
-  layers_per_litre: Row,
-  stagnation_per_sun: Row,
-  sun_share: Row,
-  loss_share: Row,
-  backup_degrees: Row,
-  thermostat_c: Row,
-  timer_bits: [u32; lane_count],
-  any_timer_bits: u32,
+  layers_per_litre: Row = zeros,
+  stagnation_per_sun: Row = zeros,
+  sun_share: Row = zeros,
+  loss_share: Row = zeros,
+  backup_degrees: Row = zeros,
+  thermostat_c: Row = zeros,
+  timer_bits: [u32; lane_count] = [0; lane_count],
+  any_timer_bits: u32 = 0,
 }
 
-fn Batch.new(heaters: [Heater]) -> Batch {
-  require 1 <= heaters.size <= lane_count
-
-  var any_timer_bits: u32 = 0
-  for heater in heaters { any_timer_bits |= heater.timer.bits }
-
-  Batch {
-    layers_per_litre: row_of(heaters, heater => heater.layers_per_litre),
-    stagnation_per_sun: row_of(heaters, heater => heater.stagnation_per_sun),
-    sun_share: row_of(heaters, heater => heater.sun_share),
-    loss_share: row_of(heaters, heater => heater.loss_share),
-    backup_degrees: row_of(heaters, heater => heater.backup_degrees),
-    thermostat_c: row_of(heaters, heater => heater.thermostat_c),
-    timer_bits: row_of(heaters, heater => heater.timer.bits),
-    any_timer_bits,
-  }
-}
-
-// The first heater fills any lanes that are left over.
-fn row_of<T: Plain>(heaters: [Heater], field: fn(Heater) -> T) -> [T; lane_count] {
-  var row = [field(heaters[0]); lane_count]
-  for k, heater in heaters { row[k] = field(heater) }
-  row
+fn Batch.set(edit self, k: Int, heater: Heater) {
+  @layers_per_litre[k] = heater.layers_per_litre
+  @stagnation_per_sun[k] = heater.stagnation_per_sun
+  @sun_share[k] = heater.sun_share
+  @loss_share[k] = heater.loss_share
+  @backup_degrees[k] = heater.backup_degrees
+  @thermostat_c[k] = heater.thermostat_c
+  @timer_bits[k] = heater.timer.bits
+  @any_timer_bits |= heater.timer.bits
 }
 
 // An F32 would lose small amounts beside a year's total, so the hours are added up in F32s for just
@@ -58,7 +44,7 @@ type WideRow = [F64; lane_count]
 
 // Heat is in degrees. The two sums of gaps become heat when they're multiplied by their shares.
 type Totals {
-  lukewarm_showers: WideRow = [0.0; lane_count],
+  lukewarm_showers: [u32; lane_count] = [0; lane_count],
   overheated_hours: WideRow = [0.0; lane_count],
   peak_c: Row = [-F32.infinity(); lane_count],
   sun_gaps: WideRow = [0.0; lane_count],
@@ -78,16 +64,17 @@ pub fn simulate(year: Year, heaters: [Heater]) -> List<Tally> {
 }
 
 fn simulate_batch(year: Year, heaters: [Heater]) -> List<Tally> {
-  batch = Batch(heaters)
+  var batch = Batch {}
+  for k, heater in heaters { batch.set(k, heater) }
   warm_up = year.warm_up_days()
-  (start, _) = run_days(year, warm_up, batch, [[warm_up[0].mains; lane_count]; layer_count])
-  (end, totals) = run_days(year, year.days, batch, start)
+  (start, _) = tally_days(year, warm_up, batch, [[warm_up[0].mains; lane_count]; layer_count])
+  (end, totals) = tally_days(year, year.days, batch, start)
 
   List.filled_by(heaters.size, k => {
     heater = heaters[k]
     stored = end.sum(row => F64(row[k])) - start.sum(row => F64(row[k]))
     Tally {
-      lukewarm_showers: as_count(totals.lukewarm_showers[k]),
+      lukewarm_showers: totals.lukewarm_showers[k],
       overheated_hours: as_count(totals.overheated_hours[k]),
       peak_c: totals.peak_c[k],
       solar_kwh: totals.sun_gaps[k] * F64(heater.sun_share) * heater.kwh_per_degree,
@@ -102,8 +89,55 @@ fn simulate_batch(year: Year, heaters: [Heater]) -> List<Tally> {
 
 fn as_count(total: F64) -> Size { total.to_int(0, 1 << 53) else panic("a count is exact") }
 
-simd fn run_days(year: Year, days: [Day], batch: Batch, start: Layers) -> (Layers, Totals) {
-  var layers = copy start, totals = Totals {}, peak_c = [-F32.infinity(); lane_count]
+simd fn tally_days(year: Year, days: [Day], batch: Batch, start: Layers) -> (Layers, Totals) {
+  run_days(year, days, batch, start, Totals {})
+}
+
+// A heater part of the way through a year, with only the figures that timers are ranked by.
+pub data Lane {
+  heater: Heater,
+  layers: [F32; layer_count],
+  lukewarm_showers: u32 = 0,
+  backup_degrees: F64 = 0.0,
+}
+
+// Runs these days in each lane. However a year is divided, its figures are those of `simulate`.
+pub fn advance(year: Year, days: [Day], edit lanes: [Lane]) {
+  for first in 0..lanes.size by lane_count {
+    advance_batch(year, days, edit lanes[first..min(first + lane_count, lanes.size)])
+  }
+}
+
+// The totals that aren't read here aren't computed, since `run_days` is inlined.
+simd fn advance_batch(year: Year, days: [Day], edit lanes: [Lane]) {
+  require lanes.size <= lane_count
+
+  var batch = Batch {}, start = [[relief_valve_c; lane_count]; layer_count]
+  var backup: WideRow = [0.0; lane_count]
+  for k, lane in lanes {
+    batch.set(k, lane.heater)
+    for i in 0..layer_count { start[i][k] = lane.layers[i] }
+    backup[k] = lane.backup_degrees
+  }
+
+  (end, totals) = run_days(year, days, batch, start, Totals { backup })
+  lukewarm_showers = copy totals.lukewarm_showers
+  backup = totals.backup
+  for k, edit lane in lanes {
+    for i in 0..layer_count { lane.layers[i] = end[i][k] }
+    lane.lukewarm_showers += lukewarm_showers[k]
+    lane.backup_degrees = backup[k]
+  }
+}
+
+inline fn run_days(
+  year: Year,
+  days: [Day],
+  batch: Batch,
+  start: Layers,
+  so_far: Totals,
+) -> (Layers, Totals) {
+  var layers = copy start, totals = copy so_far, peak_c = copy so_far.peak_c
   for day in days {
     var sun_gaps = zeros, air_gaps = zeros, backup = zeros, vented = zeros, overheated = zeros
     for clock, hour in day.hours {
@@ -178,7 +212,7 @@ inline fn run_shower(
 
   add_row(edit totals.used, used)
   for k in 0..lane_count {
-    totals.lukewarm_showers[k] += if coolest[k] < year.lukewarm_below_c { 1.0 } else { 0.0 }
+    totals.lukewarm_showers[k] += u32(coolest[k] < year.lukewarm_below_c)
   }
 }
 

@@ -67,3 +67,21 @@ test "a year of the most and smallest showers, from the largest tank, balances" 
 
   expect_plain_answers(year, [Heater(system, Timer.period(0, each(0, 24)))])
 }
+
+test "a year in two parts gives the figures of the whole" (
+  trials: List<(System, Timer)>,
+  seed: u64,
+  cut: u8,
+) {
+  year = wild_year(seed, 3)
+  heaters = trials.map(((system, setting)) => Heater(system, setting))
+  var running = heaters.map(heater => Lane { heater, layers: [year.days[0].mains; layer_count] })
+  advance(year, year.warm_up_days(), edit running)
+  running = running.map(lane => Lane { heater: lane.heater, layers: lane.layers })
+  advance(year, year.days[..cut % 4], edit running)
+  advance(year, year.days[cut % 4..], edit running)
+  for k, tally in simulate(year, heaters) {
+    expect running[k].lukewarm_showers == tally.lukewarm_showers
+    expect running[k].backup_degrees * heaters[k].kwh_per_degree == tally.backup_kwh
+  }
+}
