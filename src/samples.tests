@@ -63,3 +63,27 @@ fn wild_hour(edit rng: random.Rng) -> Hour {
     showers: List.filled_by(shower_count, _ => Shower(1.0 + 999.0 * rng.float().powi(8))),
   }
 }
+
+// A year that a family might have, with clouds, a seasonal swing and a few habits. Its timers are
+// often nearly tied, which a wild year's seldom are.
+pub fn mild_year(seed: u64, day_count: Int) -> Year {
+  var rng = random.new(seed)
+  habits = List.filled_by(1 + rng.below(6), _ => (rng.below(24), Shower(F64(20 + rng.below(50)))))
+  days = List.filled_by(day_count, day => {
+    summer = 1.0 - (2.0 * F32(day) / F32(day_count) - 1.0).abs()
+    noon_sun = F32(rng.float()) * 600.0 + 400.0 * summer
+    kept = habits.filter(_ => rng.below(8) > 0)
+    hours = List.filled_by(24, clock => {
+      from_noon = F32((clock - 12).abs())
+      Hour {
+        sun: max(noon_sun * (1.0 - from_noon / 6.0), 0.0),
+        air: 15.0 + 15.0 * summer - from_noon,
+        showers: kept.filter(habit => habit.0 == clock).map(habit => habit.1),
+      }
+    })
+
+    Day { month: 1, mains: 12.0 + 12.0 * summer, hours }
+  })
+
+  Year { days, shower_c: 40.0, lukewarm_below_c: F32(31 + rng.below(10)) }
+}

@@ -1,126 +1,92 @@
-// Finds the best timer hours for each system.
+// Finds the best timer hours for each system, on every core.
 //
-// There are too many settings to try them all. So it takes the best setting of up to two hours, and
-// the best single period of any length, improves each an hour at a time, and keeps the better one.
+// A core takes a team of systems, races the next few timers of each side by side, and puts them
+// back.
+import cores
+import parallel
 import ./catalog { System }
+import ./climb { Climber }
 import ./heater { Heater, Tally }
 import ./lanes
+import ./race { Run, race }
 import ./timer { Timer }
-import ./weather { hours_per_day }
 import ./year { Year }
 
 // A system, and how its year went with this timer.
 pub data Trial { system: System, timer: Timer, tally: Tally }
 
-// How good a timer is. Lower is better, and the first field that differs decides.
-data Rank {
-  excess_showers: Int,  // Lukewarm showers beyond the comfort target.
-  backup_kwh: Int,      // Whole kWh, so that a trifle isn't worth a cool shower or an extra hour.
-  lukewarm_showers: Int,
-  hour_count: Int,
-  backup_wh: Int,
+// Most runs are dropped early in the year, so it takes many systems to keep the lanes full.
+const team_size = 64
+
+// A team that's smaller than that tries more timers at once.
+const min_race_size = 192
+
+// The system at this index, and its best timer once that's known.
+type Member { index: Int, climber: Climber, best: Timer? = none }
+
+type Agenda {
+  unstarted: List<Int>,  // The last is started first.
+  waiting: Deque<Member> = Deque(),
+  unfinished_count: Int,
+  timers: List<Timer>,
 }
-
-Rank is Ordered
-
-fn Trial.rank(self, max_lukewarm: Size) -> Rank { Rank(@timer, @tally, max_lukewarm) }
-
-fn Rank.new(setting: Timer, tally: Tally, max_lukewarm: Size) -> Rank {
-  Rank {
-    excess_showers: max(tally.lukewarm_showers - max_lukewarm, 0),
-    backup_kwh: rounded(tally.backup_kwh),
-    lukewarm_showers: tally.lukewarm_showers,
-    hour_count: setting.hour_count(),
-    backup_wh: rounded(1000.0 * tally.backup_kwh),
-  }
-}
-
-fn rounded(energy: F64) -> Int {
-  energy.round().to_int() else panic("the backup's power is limited")
-}
-
-// Taking the systems in groups bounds the memory, and still gives every core full lanes.
-const group_size = 128
 
 // Returns a trial for each system, in order, with the best timer that was found for it.
 pub fn best_timers(year: Year, systems: [System], max_lukewarm: Size) -> List<Trial> {
-  var trials = List<Trial>()
-  for group in systems.chunks(group_size) {
-    from_hours = climb(year, group, one_or_two_hours(), max_lukewarm)
-    from_period = climb(year, group, single_periods(), max_lukewarm)
-    for i, first in from_period {
-      second = from_hours[i]
-      trials.push(if second.rank(max_lukewarm) < first.rank(max_lukewarm) { second } else { first })
+  // Small tanks take longest, so they go first, and the cores finish together.
+  agenda = Agenda {
+    unstarted: List.filled_by(systems.size, i => i).sorted_by(i => -systems[i].tank.litres),
+    unfinished_count: systems.size,
+    timers: List.filled(systems.size, timer.off),
+  }
+
+  core_count = cores.count()
+  timers = parallel.work_through(
+    agenda,
+    at_once: core_count,
+    next: (edit plan) => plan.take_team(systems, core_count),
+    run: (take team) => after_race(year, max_lukewarm, team),
+    finish: (edit plan, take team) => plan.put_back(team),
+  ).timers
+
+  tallies = lanes.simulate(year, List.filled_by(systems.size, i => Heater(systems[i], timers[i])))
+  List.filled_by(systems.size, i => Trial {
+    system: systems[i],
+    timer: timers[i],
+    tally: tallies[i],
+  })
+}
+
+fn Agenda.take_team(edit self, systems: [System], core_count: Int) -> List<Member>? {
+  var team = List<Member>()
+  for _ in 0..min(team_size, @unfinished_count.ceil_div(core_count)) {
+    if @waiting.pop_front() is some(member) {
+      team.push(member)
+    } else if @unstarted.pop() is some(index) {
+      team.push(Member { index, climber: Climber(Heater(systems[index], timer.off)) })
     }
   }
 
-  trials
+  if team.is_empty() { none } else { team }
 }
 
-fn one_or_two_hours() -> List<Timer> {
-  var settings = List<Timer>()
-  for first in 0..hours_per_day {
-    one_hour = timer.off.switched(first)
-    settings.push(one_hour)
-    for second in 0..first { settings.push(one_hour.switched(second)) }
-  }
-
-  settings
-}
-
-fn single_periods() -> List<Timer> {
-  var settings: List<Timer> = [timer.always_on]
-  for length in 1..hours_per_day {
-    for start in 0..hours_per_day { settings.push(Timer.period(start, length)) }
-  }
-
-  settings
-}
-
-// A timer to try on the system at this index.
-data Proposal { index: Int, timer: Timer }
-
-// Tries each system with the backup off and with these settings, and then with the neighbors of its
-// best until none is better.
-fn climb(year: Year, systems: [System], settings: [Timer], max_lukewarm: Size) -> List<Trial> {
-  unaided = lanes.simulate(year, systems.map(system => Heater(system, timer.off)))
-  var best = List.filled_by(systems.size, i => {
-    Trial { system: systems[i], timer: timer.off, tally: unaided[i] }
-  })
-
-  // In this order, the lanes of a batch mostly share a timer, and can all skip its off hours.
-  var proposals = settings.flat_map(setting => {
-    List.filled_by(systems.size, index => Proposal { index, timer: setting })
-  })
-
-  while not proposals.is_empty() {
-    improved = keep_better(year, edit best, proposals, max_lukewarm)
-    proposals = improved.keys().flat_map(index => {
-      best[index].timer.neighbors().map(setting => Proposal { index, timer: setting })
-    })
-  }
-
-  best
-}
-
-// Keeps each proposal that beats its system's best, and returns the systems that got a new one.
-fn keep_better(
-  year: Year,
-  edit best: [Trial],
-  proposals: [Proposal],
-  max_lukewarm: Size,
-) -> Set<Int> {
-  heaters = proposals.map(proposal => Heater(best[proposal.index].system, proposal.timer))
-  var improved = Set<Int>()
-  for i, tally in lanes.simulate(year, heaters) {
-    proposal = proposals[i]
-    edit trial = best[proposal.index]
-    if Rank(proposal.timer, tally, max_lukewarm) < trial.rank(max_lukewarm) {
-      trial.timer = proposal.timer
-      trial.tally = tally
-      improved.add(proposal.index)
+fn Agenda.put_back(edit self, take team: List<Member>) {
+  for member in take team {
+    if member.best is some(best) {
+      @timers[member.index] = best
+      @unfinished_count -= 1
+    } else {
+      @waiting.push_back(member)
     }
   }
+}
 
-  improved
+fn after_race(year: Year, max_lukewarm: Size, take team: List<Member>) -> List<Member> {
+  share = min_race_size.ceil_div(team.size)
+  var runs = List<Run>()
+  for owner, edit member in team { member.climber.enter(owner, share, edit runs) }
+  race(year, max_lukewarm, edit runs)
+  for run in runs { team[run.owner].climber.learn(run) }
+  for edit member in team { member.best = member.climber.move_on() }
+  team
 }

@@ -1,5 +1,6 @@
 import ./plain
-import ./samples { example_systems, small_system, steady_year, wild_year }
+import ./plain_search
+import ./samples { example_systems, mild_year, small_system, steady_year, wild_year }
 
 fn best_for(year: Year, max_lukewarm: Size) -> Trial {
   best_timers(year, [small_system()], max_lukewarm)[0]
@@ -56,4 +57,27 @@ test "each system gets its own timer, with that timer's figures" {
     expected = plain_tally(year, trial.system, trial.timer)
     expect trial.tally.agrees_with(expected, Heater(trial.system, trial.timer))
   }
+}
+
+fn expect_plain_answers(year: Year, systems: [System], max_lukewarm: Size) {
+  expect best_timers(year, systems, max_lukewarm)
+    == plain_search.best_timers(year, systems, max_lukewarm)
+}
+
+test "any system gets the plain search's timer" (system: System, seed: u64, target: u8) {
+  expect_plain_answers(wild_year(seed, 2), [system], target % 8)
+}
+
+test "a real system gets the plain search's timer" (pick: u8, seed: u64, target: u8) {
+  expect_plain_answers(mild_year(seed, 6), [example_systems()[pick % 24]], target % 4)
+}
+
+test "with no backup every timer ties, and the plain search's is still chosen" {
+  var system = small_system()
+  system.tank.backup_kw = 0.0
+  expect_plain_answers(steady_year(1, 300.0, [7, 19]), [system], 0)
+}
+
+test "no systems get no trials" {
+  expect best_timers(steady_year(1, 0.0, []), [], 0).is_empty()
 }

@@ -1,0 +1,113 @@
+// The plain search, which runs every timer that it tries through the whole year. It defines the
+// answer, and search.tests compares the fast search with it.
+import ./catalog { System }
+import ./heater { Heater, Tally }
+import ./lanes
+import ./search { Trial }
+import ./timer { Timer }
+import ./weather { hours_per_day }
+import ./year { Year }
+
+// How good a timer is. Lower is better, and the first field that differs decides.
+data Rank {
+  excess_showers: Int,  // Lukewarm showers beyond the comfort target.
+  backup_kwh: Int,      // Whole kWh, so that a trifle isn't worth a cool shower or an extra hour.
+  lukewarm_showers: Int,
+  hour_count: Int,
+  backup_wh: Int,
+}
+
+Rank is Ordered
+
+fn rank(trial: Trial, max_lukewarm: Size) -> Rank { Rank(trial.timer, trial.tally, max_lukewarm) }
+
+fn Rank.new(setting: Timer, tally: Tally, max_lukewarm: Size) -> Rank {
+  Rank {
+    excess_showers: max(tally.lukewarm_showers - max_lukewarm, 0),
+    backup_kwh: rounded(tally.backup_kwh),
+    lukewarm_showers: tally.lukewarm_showers,
+    hour_count: setting.hour_count(),
+    backup_wh: rounded(1000.0 * tally.backup_kwh),
+  }
+}
+
+fn rounded(energy: F64) -> Int {
+  energy.round().to_int() else panic("the backup's power is limited")
+}
+
+// Returns a trial for each system, in order, with the best timer that was found for it.
+pub fn best_timers(year: Year, systems: [System], max_lukewarm: Size) -> List<Trial> {
+  from_hours = climb(year, systems, one_or_two_hours(), max_lukewarm)
+  from_period = climb(year, systems, single_periods(), max_lukewarm)
+  List.filled_by(systems.size, i => {
+    (first, second) = (from_period[i], from_hours[i])
+    if rank(second, max_lukewarm) < rank(first, max_lukewarm) { second } else { first }
+  })
+}
+
+fn one_or_two_hours() -> List<Timer> {
+  var settings = List<Timer>()
+  for first in 0..hours_per_day {
+    one_hour = timer.off.switched(first)
+    settings.push(one_hour)
+    for second in 0..first { settings.push(one_hour.switched(second)) }
+  }
+
+  settings
+}
+
+fn single_periods() -> List<Timer> {
+  var settings: List<Timer> = [timer.always_on]
+  for length in 1..hours_per_day {
+    for start in 0..hours_per_day { settings.push(Timer.period(start, length)) }
+  }
+
+  settings
+}
+
+// A timer to try on the system at this index.
+data Proposal { index: Int, timer: Timer }
+
+// Tries each system with the backup off and with these settings, and then with the neighbors of its
+// best until none is better.
+fn climb(year: Year, systems: [System], settings: [Timer], max_lukewarm: Size) -> List<Trial> {
+  unaided = lanes.simulate(year, systems.map(system => Heater(system, timer.off)))
+  var best = List.filled_by(systems.size, i => {
+    Trial { system: systems[i], timer: timer.off, tally: unaided[i] }
+  })
+
+  var proposals = settings.flat_map(setting => {
+    List.filled_by(systems.size, index => Proposal { index, timer: setting })
+  })
+
+  while not proposals.is_empty() {
+    improved = keep_better(year, edit best, proposals, max_lukewarm)
+    proposals = improved.keys().flat_map(index => {
+      best[index].timer.neighbors().map(setting => Proposal { index, timer: setting })
+    })
+  }
+
+  best
+}
+
+// Keeps each proposal that beats its system's best, and returns the systems that got a new one.
+fn keep_better(
+  year: Year,
+  edit best: [Trial],
+  proposals: [Proposal],
+  max_lukewarm: Size,
+) -> Set<Int> {
+  heaters = proposals.map(proposal => Heater(best[proposal.index].system, proposal.timer))
+  var improved = Set<Int>()
+  for i, tally in lanes.simulate(year, heaters) {
+    proposal = proposals[i]
+    edit trial = best[proposal.index]
+    if Rank(proposal.timer, tally, max_lukewarm) < rank(trial, max_lukewarm) {
+      trial.timer = proposal.timer
+      trial.tally = tally
+      improved.add(proposal.index)
+    }
+  }
+
+  improved
+}
