@@ -6,9 +6,11 @@
 // Each round finds the best of a list of candidates. The order in which they're tried changes only
 // how long that takes.
 import random
+import ./evidence { Evidence, Logbook }
 import ./heater { Heater }
 import ./race { Run }
 import ./rank { Candidate, Rank }
+import ./rounding { Allowance, Rounding }
 import ./timer { Timer }
 import ./weather { hours_per_day }
 
@@ -18,15 +20,23 @@ data Leader { timer: Timer, rank: Rank }
 // A leader from an earlier round keeps its lead in a tie.
 const incumbent_place = -1
 
+// This bounds the memory of a race.
+const max_runs = 32
+
 pub type Climber {
   heater: Heater,
+  max_lukewarm: Size,
+  evidence: Evidence,
   untried: List<Candidate>,  // What's left of this round. The last is tried first.
   tried_count: Size = 0,     // How many runs this round has had.
   leader: Leader? = none,
   from_hours: Leader? = none,  // The first climb's result, once that has ended.
 }
 
-pub fn Climber.new(heater: Heater) -> Climber { Climber { heater, untried: short_settings } }
+pub fn Climber.new(heater: Heater, max_lukewarm: Size, rounding: Rounding) -> Climber {
+  evidence = Evidence(Allowance(rounding, heater))
+  Climber { heater, max_lukewarm, evidence, untried: short_settings }
+}
 
 const short_settings: List<Candidate> =
   shuffled(one_or_two_hours()).sorted_by(candidate => -candidate.timer.hour_count())
@@ -64,19 +74,64 @@ fn shuffled(settings: [Timer]) -> List<Candidate> {
 
 // Adds the next runs. They can't learn from each other, so a round starts with few.
 pub fn Climber.enter(edit self, owner: Int, at_least: Int, edit runs: List<Run>) {
-  for _ in 0..max(at_least, @tried_count / 2) {
-    candidate = @untried.pop() else return
-    heater = Heater { ..@heater, timer: candidate.timer }
-    runs.push(Run { owner, candidate, heater, rival: @leader?.rank })
-    @tried_count += 1
+  if @evidence.is_empty() {
+    runs.push(@new_run(owner, Candidate { timer: timer.always_on, place: 0 }))
+    return
+  }
+
+  end = runs.size + max(at_least, min(@tried_count / 2, max_runs))
+  while runs.size < end and @untried.pop() is some(candidate) {
+    floor = @evidence.floor(candidate.timer)
+    if not @would_lead(@rank(candidate, floor.lukewarm_showers, floor.backup_degrees)) { continue }
+
+    guides = @evidence.guides(candidate.timer)
+    if guides.more_hours.timer == candidate.timer {
+      @consider(candidate, guides.more_hours)
+    } else {
+      runs.push(Run { ..@new_run(owner, candidate), rival: @leader?.rank, guides, floor })
+      @tried_count += 1
+    }
+  }
+}
+
+fn Climber.new_run(self, owner: Int, candidate: Candidate) -> Run {
+  Run {
+    owner,
+    candidate,
+    heater: Heater { ..@heater, timer: candidate.timer },
+    allowance: @evidence.allowance,
+    logbook: Logbook { timer: candidate.timer },
   }
 }
 
 pub fn Climber.learn(edit self, run: Run) {
-  rank = run.rank else return
-  if @leader is not some(leader) or rank < leader.rank {
-    @leader = Leader { timer: run.candidate.timer, rank }
-  }
+  // The first run is only there to bound the others.
+  if run.is_finished and not @evidence.is_empty() { @consider(run.candidate, run.logbook) }
+  @evidence.add(run.logbook, run.floor, run.is_finished)
+}
+
+fn Climber.consider(edit self, candidate: Candidate, finished: Logbook) {
+  rank = @rank(candidate, finished.lukewarm_showers, finished.backup_degrees)
+  if @would_lead(rank) { @leader = Leader { timer: candidate.timer, rank } }
+}
+
+fn Climber.rank(self, candidate: Candidate, lukewarm_showers: Int, backup_degrees: F64) -> Rank {
+  Rank(candidate, lukewarm_showers, backup_degrees * @heater.kwh_per_degree, @max_lukewarm)
+}
+
+fn Climber.would_lead(self, rank: Rank) -> Bool {
+  @leader is not some(leader) or rank < leader.rank
+}
+
+// Returns a leader's neighbors, in the reverse of the order to try them. Moving an hour comes last,
+// since it's bounded by both adding and dropping one.
+fn Climber.neighbors(self, leader: Leader) -> List<Candidate> {
+  fewest_lukewarm = max(@evidence.floor(timer.always_on).lukewarm_showers, @max_lukewarm)
+  wanted_change = if leader.rank.lukewarm_showers > fewest_lukewarm { 1 } else { -1 }
+  shuffled(leader.timer.neighbors()).sorted_by(candidate => {
+    change = candidate.timer.hour_count() - leader.timer.hour_count()
+    change.abs() + Int(change == wanted_change)
+  })
 }
 
 // Starts the next round if this one is over, and returns the best timer if that was the last. Call
@@ -87,7 +142,7 @@ pub fn Climber.move_on(edit self) -> Timer? {
   @tried_count = 0
   if leader.rank.place != incumbent_place {
     @leader = Leader { ..leader, rank: Rank { ..leader.rank, place: incumbent_place } }
-    @untried = shuffled(leader.timer.neighbors())
+    @untried = @neighbors(leader)
   } else if @from_hours is some(other) {
     return if other.rank < leader.rank { other.timer } else { leader.timer }
   } else {

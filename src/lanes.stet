@@ -23,6 +23,7 @@ type Batch {
   loss_share: Row = zeros,
   backup_degrees: Row = zeros,
   thermostat_c: Row = zeros,
+  cold_below_c: Row = zeros,
   timer_bits: [u32; lane_count] = [0; lane_count],
   any_timer_bits: u32 = 0,
 }
@@ -45,6 +46,7 @@ type WideRow = [F64; lane_count]
 // Heat is in degrees. The two sums of gaps become heat when they're multiplied by their shares.
 type Totals {
   lukewarm_showers: [u32; lane_count] = [0; lane_count],
+  cold_showers: [u32; lane_count] = [0; lane_count],
   overheated_hours: WideRow = [0.0; lane_count],
   peak_c: Row = [-F32.infinity(); lane_count],
   sun_gaps: WideRow = [0.0; lane_count],
@@ -96,8 +98,10 @@ simd fn tally_days(year: Year, days: [Day], batch: Batch, start: Layers) -> (Lay
 // A heater part of the way through a year, with only the figures that timers are ranked by.
 pub data Lane {
   heater: Heater,
+  cold_below_c: F32 = 0.0,  // A second limit, under which a shower counts as cold.
   layers: [F32; layer_count],
   lukewarm_showers: u32 = 0,
+  cold_showers: u32 = 0,
   backup_degrees: F64 = 0.0,
 }
 
@@ -116,16 +120,19 @@ simd fn advance_batch(year: Year, days: [Day], edit lanes: [Lane]) {
   var backup: WideRow = [0.0; lane_count]
   for k, lane in lanes {
     batch.set(k, lane.heater)
+    batch.cold_below_c[k] = lane.cold_below_c
     for i in 0..layer_count { start[i][k] = lane.layers[i] }
     backup[k] = lane.backup_degrees
   }
 
   (end, totals) = run_days(year, days, batch, start, Totals { backup })
   lukewarm_showers = copy totals.lukewarm_showers
+  cold_showers = copy totals.cold_showers
   backup = totals.backup
   for k, edit lane in lanes {
     for i in 0..layer_count { lane.layers[i] = end[i][k] }
     lane.lukewarm_showers += lukewarm_showers[k]
+    lane.cold_showers += cold_showers[k]
     lane.backup_degrees = backup[k]
   }
 }
@@ -213,6 +220,7 @@ inline fn run_shower(
   add_row(edit totals.used, used)
   for k in 0..lane_count {
     totals.lukewarm_showers[k] += u32(coolest[k] < year.lukewarm_below_c)
+    totals.cold_showers[k] += u32(coolest[k] < batch.cold_below_c[k])
   }
 }
 

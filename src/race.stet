@@ -1,56 +1,102 @@
 // Runs timers through the year a leg at a time, and drops each as soon as it can't win.
+import ./evidence { Floor, Guides, Logbook, leg_count }
 import ./heater { Heater, layer_count }
 import ./lanes { Lane }
 import ./rank { Candidate, Rank }
+import ./rounding { Allowance }
 import ./year { Day, Year }
-
-// A leg of a whole year is a fortnight.
-const leg_count = 26
-
-fn legs(year: Year, from: Int, to: Int) -> [Day] {
-  year.days[from * year.days.size / leg_count..to * year.days.size / leg_count]
-}
 
 // One candidate's year with one system. It's dropped if it can't beat its rival.
 pub data Run {
   owner: Int,  // For the caller to tell whose it is.
   candidate: Candidate,
   heater: Heater,
-  rival: Rank?,
-  rank: Rank? = none,  // This is set if it reaches the end of the year.
+  allowance: Allowance,
+  rival: Rank? = none,
+  guides: Guides? = none,
+  floor: Floor = Floor {},
+  logbook: Logbook,
+  is_finished: Bool = false,
 }
+
+// The runs that are still in the race, by index, and a lane for each.
+type Field { indexes: List<Int>, lanes: List<Lane> }
 
 pub fn race(year: Year, max_lukewarm: Size, edit runs: [Run]) {
-  // Lanes with the same timer can all skip its off hours.
-  var running = List.filled_by(runs.size, index => index)
-  running.sort_by_int(index => runs[index].heater.timer.bits)
-
-  warm_up = year.warm_up_days()
-  cold = [warm_up[0].mains; layer_count]
-  var field = running.map(index => Lane { heater: runs[index].heater, layers: cold })
-  lanes.advance(year, warm_up, edit field)
-  for edit lane in field { lane = Lane { heater: lane.heater, layers: lane.layers } }
-
-  for leg in 0..leg_count {
-    lanes.advance(year, legs(year, leg, leg + 1), edit field)
-    var kept = 0
-    for k in 0..field.size {
-      run = runs[running[k]]
-      if run.rival is some(rival) and rival < run.rank_so_far(field[k], max_lukewarm) { continue }
-      (running[kept], field[kept]) = (running[k], field[k])
-      kept += 1
+  var field = warmed_up(year, runs)
+  for checkpoint in 0..=leg_count {
+    if checkpoint > 0 {
+      lanes.advance(year, legs(year, checkpoint - 1, checkpoint), edit field.lanes)
     }
 
-    running.truncate(kept)
-    field.truncate(kept)
-  }
-
-  for k, index in running {
-    runs[index].rank = runs[index].rank_so_far(field[k], max_lukewarm)
+    field.retain(edit runs, (edit run, lane) => {
+      run.reach(checkpoint, lane)
+      run.can_win(max_lukewarm)
+    })
   }
 }
 
-fn Run.rank_so_far(self, lane: Lane, max_lukewarm: Size) -> Rank {
-  backup_kwh = lane.backup_degrees * @heater.kwh_per_degree
-  Rank(@candidate, lane.lukewarm_showers, backup_kwh, max_lukewarm)
+fn legs(year: Year, from: Int, to: Int) -> [Day] {
+  year.days[from * year.days.size / leg_count..to * year.days.size / leg_count]
+}
+
+fn warmed_up(year: Year, runs: [Run]) -> Field {
+  // Lanes with the same timer can all skip its off hours.
+  var indexes = List.filled_by(runs.size, index => index)
+  indexes.sort_by_int(index => runs[index].heater.timer.bits)
+
+  warm_up = year.warm_up_days()
+  var started = indexes.map(index => runs[index].lane(year, [warm_up[0].mains; layer_count]))
+  lanes.advance(year, warm_up, edit started)
+  for k, edit lane in started { lane = runs[indexes[k]].lane(year, lane.layers) }
+  Field { indexes, lanes: started }
+}
+
+fn Run.lane(self, year: Year, layers: [F32; layer_count]) -> Lane {
+  cold_below_c = F32(F64(year.lukewarm_below_c) - @allowance.warmer_c)
+  Lane { heater: @heater, cold_below_c, layers }
+}
+
+fn Field.retain(edit self, edit runs: [Run], keep: fn(edit Run, Lane) -> Bool) {
+  var kept = 0
+  for k in 0..@indexes.size {
+    if not keep(edit runs[@indexes[k]], @lanes[k]) { continue }
+    (@indexes[kept], @lanes[kept]) = (@indexes[k], @lanes[k])
+    kept += 1
+  }
+
+  @indexes.truncate(kept)
+  @lanes.truncate(kept)
+}
+
+fn Run.reach(edit self, checkpoint: Int, lane: Lane) {
+  spent = lane.backup_degrees - lane.layers.sum(layer => F64(layer))
+  @logbook.cold_showers[checkpoint] = u16(lane.cold_showers)
+  @logbook.spent_degrees[checkpoint] = F32(spent)
+  @logbook.lukewarm_showers = lane.lukewarm_showers
+  @logbook.backup_degrees = lane.backup_degrees
+  @is_finished = checkpoint == leg_count
+
+  var cold_ahead = 0, backup_degrees = lane.backup_degrees
+  if @guides is some(guides) {
+    cold_ahead = guides.more_hours.cold_between(checkpoint, leg_count)
+
+    // It needs as much as this guide did from here on, less any extra heat that its tank holds.
+    if guides.fewer_hours is some(guide) {
+      total = spent + guide.backup_degrees - F64(guide.spent_degrees[checkpoint])
+      backup_degrees = max(backup_degrees, @allowance.discounted(total))
+    }
+  }
+
+  @floor.raise(Floor {
+    lukewarm_showers: lane.lukewarm_showers + cold_ahead,
+    cold_showers: lane.cold_showers + cold_ahead,
+    backup_degrees,
+  })
+}
+
+fn Run.can_win(self, max_lukewarm: Size) -> Bool {
+  backup_kwh = @floor.backup_degrees * @heater.kwh_per_degree
+  @rival is not some(rival)
+    or Rank(@candidate, @floor.lukewarm_showers, backup_kwh, max_lukewarm) < rival
 }

@@ -9,6 +9,7 @@ import ./climb { Climber }
 import ./heater { Heater, Tally }
 import ./lanes
 import ./race { Run, race }
+import ./rounding { Rounding }
 import ./timer { Timer }
 import ./year { Year }
 
@@ -40,11 +41,14 @@ pub fn best_timers(year: Year, systems: [System], max_lukewarm: Size) -> List<Tr
     timers: List.filled(systems.size, timer.off),
   }
 
+  rounding = Rounding(year)
   core_count = cores.count()
   timers = parallel.work_through(
     agenda,
     at_once: core_count,
-    next: (edit plan) => plan.take_team(systems, core_count),
+    next: (edit plan) => plan.take_team(core_count, index => {
+      Climber(Heater(systems[index], timer.off), max_lukewarm, rounding)
+    }),
     run: (take team) => after_race(year, max_lukewarm, team),
     finish: (edit plan, take team) => plan.put_back(team),
   ).timers
@@ -57,13 +61,13 @@ pub fn best_timers(year: Year, systems: [System], max_lukewarm: Size) -> List<Tr
   })
 }
 
-fn Agenda.take_team(edit self, systems: [System], core_count: Int) -> List<Member>? {
+fn Agenda.take_team(edit self, core_count: Int, start: fn(Int) -> Climber) -> List<Member>? {
   var team = List<Member>()
   for _ in 0..min(team_size, @unfinished_count.ceil_div(core_count)) {
     if @waiting.pop_front() is some(member) {
       team.push(member)
     } else if @unstarted.pop() is some(index) {
-      team.push(Member { index, climber: Climber(Heater(systems[index], timer.off)) })
+      team.push(Member { index, climber: start(index) })
     }
   }
 

@@ -22,6 +22,8 @@ pub fn Timer.is_on(self, hour: Int) -> Bool { @bits & bit_of(hour) != 0 }
 
 pub fn Timer.hour_count(self) -> Int { @bits.count_ones() }
 
+pub fn Timer.includes(self, other: Timer) -> Bool { @bits & other.bits == other.bits }
+
 pub fn Timer.switched(self, hour: Int) -> Timer { Timer { bits: @bits ^ bit_of(hour) } }
 
 // Returns the hours at which it switches on.

@@ -1,0 +1,84 @@
+import ./catalog { System }
+import ./evidence { Evidence }
+import ./rounding { Rounding }
+import ./samples { mild_year, small_system, steady_year, wild_year }
+import ./timer { Timer }
+
+fn new_run(year: Year, system: System, setting: Timer) -> Run {
+  heater = Heater(system, setting)
+  Run {
+    owner: 0,
+    candidate: Candidate { timer: setting, place: 0 },
+    heater,
+    allowance: Allowance(Rounding(year), heater),
+    logbook: Logbook { timer: setting },
+  }
+}
+
+fn raced(year: Year, run: Run) -> Run {
+  var runs: List<Run> = [run]
+  race(year, 0, edit runs)
+  runs[0]
+}
+
+fn evidence_of(year: Year, system: System, settings: [Timer]) -> Evidence {
+  var runs = settings.map(setting => new_run(year, system, setting))
+  race(year, 0, edit runs)
+  var known = Evidence(runs[0].allowance)
+  for run in runs { known.add(run.logbook, run.floor, run.is_finished) }
+  known
+}
+
+fn guided_run(year: Year, system: System, setting: Timer, known: Evidence) -> Run {
+  Run {
+    ..new_run(year, system, setting),
+    guides: known.guides(setting),
+    floor: known.floor(setting),
+  }
+}
+
+// A floor only rises, so one that ends at the true figures was never above them. The guides differ
+// from the timer by an hour, which makes their bounds tight.
+test "no bound is ever above a timer's true figures" (
+  system: System,
+  setting: Timer,
+  hours: [u8; 2],
+  seed: u64,
+  is_wild: Bool,
+) {
+  year = if is_wild { wild_year(seed, 30) } else { mild_year(seed, 30) }
+  known = evidence_of(year, system, [
+    timer.always_on,
+    setting.switched(hours[0]),
+    setting.switched(hours[1]),
+  ])
+  run = raced(year, guided_run(year, system, setting, known))
+  tally = lanes.simulate(year, [run.heater])[0]
+  expect run.is_finished
+  expect run.floor.lukewarm_showers == tally.lukewarm_showers
+  expect run.floor.backup_degrees * run.heater.kwh_per_degree == tally.backup_kwh
+}
+
+test "a timer's floor comes from timers with more hours and with fewer, and from no others" {
+  year = steady_year(26, 0.0, [19, 19, 19, 19])
+  known = evidence_of(year, small_system(), [timer.always_on, Timer.period(3, 2)])
+  expect known.floor(Timer.period(3, 1)).lukewarm_showers >= 26
+  expect known.floor(Timer.period(3, 1)).backup_degrees == 0.0
+  expect known.floor(Timer.period(3, 3)).backup_degrees > 1000.0
+  expect known.floor(Timer.period(4, 2)) == Floor {
+    ..known.floor(timer.always_on),
+    lukewarm_showers: known.floor(timer.always_on).cold_showers,
+    backup_degrees: 0.0,
+  }
+}
+
+test "a run is dropped once it's behind its rival, and finishes if it only ties" {
+  year = steady_year(26, 0.0, [19])
+  run = new_run(year, small_system(), timer.off)
+  rival = Rank(Candidate { timer: timer.off, place: 1 }, 3, 0.0, 0)
+  dropped = raced(year, Run { ..run, rival })
+  expect not dropped.is_finished and dropped.floor.lukewarm_showers == 4
+
+  equal = Rank(Candidate { timer: timer.off, place: 1 }, 26, 0.0, 0)
+  expect raced(year, Run { ..run, rival: equal }).is_finished
+}
