@@ -3,11 +3,15 @@
 // A timer has at least the lukewarm showers of one that includes its hours, and uses at least the
 // electricity of one whose hours it includes. rounding.stet says why, and what to allow for. A
 // shower is *cold* if it's lukewarm by more than that allowance, and only cold showers carry over.
+import ./heater { layer_count }
 import ./rounding { Allowance }
 import ./timer { Timer }
 
 // The year is run in legs of a fortnight. Checkpoint n is where leg n starts.
 pub const leg_count = 26
+
+// The checkpoint in early November, from which the end of the year is previewed (see race.stet).
+pub const autumn = 22
 
 // Lower bounds on a timer's figures for the year. Electricity is in degrees.
 pub data Floor {
@@ -27,6 +31,8 @@ pub data Logbook {
   timer: Timer,
   cold_showers: [u16; leg_count + 1] = [0; leg_count + 1],
   spent_degrees: [F32; leg_count + 1] = [0.0; leg_count + 1],  // Electricity, less the heat held.
+  autumn_layers: [F32; layer_count] = [0.0; layer_count],
+  backup_by_autumn: F64 = 0.0,
   lukewarm_showers: Int = 0,
   backup_degrees: F64 = 0.0,
 }

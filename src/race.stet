@@ -1,10 +1,19 @@
 // Runs timers through the year a leg at a time, and drops each as soon as it can't win.
-import ./evidence { Floor, Guides, Logbook, leg_count }
+//
+// Winter decides most races, and half of it comes at the end of the year. So the runs that last
+// until spring get a preview of that, from a tank that's at least as warm as their own will be.
+// Their real autumn can only be worse, which drops many of them before they run the summer.
+import ./evidence { Floor, Guides, Logbook, autumn, leg_count }
 import ./heater { Heater, layer_count }
 import ./lanes { Lane }
 import ./rank { Candidate, Rank }
 import ./rounding { Allowance }
 import ./year { Day, Year }
+
+const spring = 7
+
+// Lower bounds on a run's figures from autumn on.
+data Preview { cold_showers: Int, backup_degrees: F64 }
 
 // One candidate's year with one system. It's dropped if it can't beat its rival.
 pub data Run {
@@ -15,6 +24,7 @@ pub data Run {
   rival: Rank? = none,
   guides: Guides? = none,
   floor: Floor = Floor {},
+  preview: Preview? = none,
   logbook: Logbook,
   is_finished: Bool = false,
 }
@@ -33,6 +43,14 @@ pub fn race(year: Year, max_lukewarm: Size, edit runs: [Run]) {
       run.reach(checkpoint, lane)
       run.can_win(max_lukewarm)
     })
+
+    if checkpoint == spring {
+      preview(year, field.indexes, edit runs)
+      field.retain(edit runs, (edit run, lane) => {
+        run.reach(checkpoint, lane)
+        run.can_win(max_lukewarm)
+      })
+    }
   }
 }
 
@@ -50,6 +68,23 @@ fn warmed_up(year: Year, runs: [Run]) -> Field {
   lanes.advance(year, warm_up, edit started)
   for k, edit lane in started { lane = runs[indexes[k]].lane(year, lane.layers) }
   Field { indexes, lanes: started }
+}
+
+fn preview(year: Year, indexes: [Int], edit runs: [Run]) {
+  var previewed = List<Int>(), started = List<Lane>()
+  for index in indexes {
+    guides = runs[index].guides else continue
+    previewed.push(index)
+    started.push(runs[index].lane(year, guides.more_hours.autumn_layers))
+  }
+
+  lanes.advance(year, legs(year, autumn, leg_count), edit started)
+  for k, lane in started {
+    runs[previewed[k]].preview = Preview {
+      cold_showers: lane.cold_showers,
+      backup_degrees: lane.backup_degrees,
+    }
+  }
 }
 
 fn Run.lane(self, year: Year, layers: [F32; layer_count]) -> Lane {
@@ -76,15 +111,27 @@ fn Run.reach(edit self, checkpoint: Int, lane: Lane) {
   @logbook.lukewarm_showers = lane.lukewarm_showers
   @logbook.backup_degrees = lane.backup_degrees
   @is_finished = checkpoint == leg_count
+  if checkpoint == autumn {
+    @logbook.autumn_layers = lane.layers
+    @logbook.backup_by_autumn = lane.backup_degrees
+  }
 
   var cold_ahead = 0, backup_degrees = lane.backup_degrees
   if @guides is some(guides) {
     cold_ahead = guides.more_hours.cold_between(checkpoint, leg_count)
+    var by_autumn = lane.backup_degrees
 
     // It needs as much as this guide did from here on, less any extra heat that its tank holds.
     if guides.fewer_hours is some(guide) {
-      total = spent + guide.backup_degrees - F64(guide.spent_degrees[checkpoint])
-      backup_degrees = max(backup_degrees, @allowance.discounted(total))
+      lead = spent - F64(guide.spent_degrees[checkpoint])
+      backup_degrees = max(backup_degrees, @allowance.discounted(lead + guide.backup_degrees))
+      by_autumn = max(by_autumn, lead + guide.backup_by_autumn)
+    }
+
+    if @preview is some(later) and checkpoint <= autumn {
+      cold_ahead =
+        max(cold_ahead, guides.more_hours.cold_between(checkpoint, autumn) + later.cold_showers)
+      backup_degrees = max(backup_degrees, @allowance.discounted(by_autumn + later.backup_degrees))
     }
   }
 

@@ -82,3 +82,14 @@ test "a run is dropped once it's behind its rival, and finishes if it only ties"
   equal = Rank(Candidate { timer: timer.off, place: 1 }, 26, 0.0, 0)
   expect raced(year, Run { ..run, rival: equal }).is_finished
 }
+
+test "a run that would only lose in the autumn is dropped in the spring" {
+  var year = steady_year(26, 0.0, [19, 19])
+  for edit day in year.days[..autumn] { day.hours[19].showers.truncate(0) }
+  known = evidence_of(year, small_system(), [timer.always_on])
+  run = guided_run(year, small_system(), timer.off, known)
+  dropped = raced(year, Run { ..run, rival: Rank(run.candidate, 1, 0.0, 0) })
+  expect dropped.floor.lukewarm_showers > 1
+  expect dropped.logbook.spent_degrees[spring] != 0.0
+  expect dropped.logbook.spent_degrees[spring + 1] == 0.0
+}
