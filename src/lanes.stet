@@ -1,34 +1,39 @@
-// The fast simulation: one heater in each SIMD lane, and batches of lanes on every core.
+// The fast simulation: one heater in each SIMD lane.
 //
 // Each temperature comes from the same operations, in the same order, as in plain.stet, so the two
 // agree to the last bit, and so do their counts. Only the heat is added up in another order. To
 // change the model, change plain.stet first.
+import hint
 import parallel
 import ./heater {
   Heater, Tally, conduction, element_layer, layer_count, overheated_c, relief_valve_c, top,
 }
-import ./year { Day, Hour, Shower, Year }
+import ./year { Day, Hour, Shower, Year, max_sip_litres }
 
-// Each hour waits on the one before, so two or four vectors side by side are faster than one.
-const lane_count = 32
+// Each sip waits on a division in the one before, and it takes three vectors side by side to fill
+// that time. With four, the layers no longer fit in AVX-512's registers.
+const vector_size = 16
+const max_vectors = 3
+const max_lanes = max_vectors * vector_size
 
-type Row = [F32; lane_count]
-type Layers = [Row; layer_count]
+type Row<n> = [F32; n]
+type Layers<n> = [Row<n>; layer_count]
 
 // The heaters' fields, with a lane for each heater. In a lane that's left over, nothing happens.
-type Batch {
-  layers_per_litre: Row = zeros,
-  stagnation_per_sun: Row = zeros,
-  sun_share: Row = zeros,
-  loss_share: Row = zeros,
-  backup_degrees: Row = zeros,
-  thermostat_c: Row = zeros,
-  cold_below_c: Row = zeros,
-  timer_bits: [u32; lane_count] = [0; lane_count],
-  any_timer_bits: u32 = 0,
+type Batch<n> {
+  layers_per_litre: Row<n> = [0.0; n],
+  stagnation_per_sun: Row<n> = [0.0; n],
+  sun_share: Row<n> = [0.0; n],
+  loss_share: Row<n> = [0.0; n],
+  backup_degrees: Row<n> = [0.0; n],
+  thermostat_c: Row<n> = [0.0; n],
+  cold_below_c: Row<n> = [0.0; n],
+  timer_bits: [u32; n] = [0; n],
+  any_timer_bits: [u32; max_vectors] = [0; max_vectors],  // For each vector.
+  can_sip_whole_layer: Bool = false,
 }
 
-fn Batch.set(edit self, k: Int, heater: Heater) {
+fn Batch.set<n>(edit self, k: Int, heater: Heater) {
   @layers_per_litre[k] = heater.layers_per_litre
   @stagnation_per_sun[k] = heater.stagnation_per_sun
   @sun_share[k] = heater.sun_share
@@ -36,45 +41,52 @@ fn Batch.set(edit self, k: Int, heater: Heater) {
   @backup_degrees[k] = heater.backup_degrees
   @thermostat_c[k] = heater.thermostat_c
   @timer_bits[k] = heater.timer.bits
-  @any_timer_bits |= heater.timer.bits
+  @any_timer_bits[k / vector_size] |= heater.timer.bits
+  if F32(max_sip_litres) * heater.layers_per_litre >= 1.0 { @can_sip_whole_layer = true }
 }
 
-// An F32 would lose small amounts beside a year's total, so the hours are added up in F32s for just
-// a day, and the days in F64s.
-type WideRow = [F64; lane_count]
+// Water this hot keeps a lane that's left over from sending its batch down the slow path.
+const spare_lane_c = relief_valve_c
 
 // Heat is in degrees. The two sums of gaps become heat when they're multiplied by their shares.
-type Totals {
-  lukewarm_showers: [u32; lane_count] = [0; lane_count],
-  cold_showers: [u32; lane_count] = [0; lane_count],
-  overheated_hours: WideRow = [0.0; lane_count],
-  peak_c: Row = [-F32.infinity(); lane_count],
-  sun_gaps: WideRow = [0.0; lane_count],
-  air_gaps: WideRow = [0.0; lane_count],
-  backup: WideRow = [0.0; lane_count],
-  used: WideRow = [0.0; lane_count],
-  vented: WideRow = [0.0; lane_count],
+//
+// An F32 would lose small amounts beside a year's total, so the hours are added up in F32s for just
+// a day, and the days in F64s.
+type Totals<n> {
+  lukewarm_showers: [u32; n] = [0; n],
+  cold_showers: [u32; n] = [0; n],
+  backup: [F64; n] = [0.0; n],
+  overheated_hours: [F64; n] = [0.0; n],
+  peak_c: Row<n> = [-F32.infinity(); n],
+  sun_gaps: [F64; n] = [0.0; n],
+  air_gaps: [F64; n] = [0.0; n],
+  used: [F64; n] = [0.0; n],
+  vented: [F64; n] = [0.0; n],
 }
 
 // Returns each heater's tally for the whole year.
 pub fn simulate(year: Year, heaters: [Heater]) -> List<Tally> {
-  batches = parallel.filled_by(heaters.size.ceil_div(lane_count), index => {
-    simulate_batch(year, heaters[index * lane_count..].first_items(lane_count))
+  batches = parallel.filled_by(heaters.size.ceil_div(max_lanes), index => {
+    simulate_batch(year, heaters[index * max_lanes..].first_items(max_lanes))
   })
 
   batches.flat_map(tallies => tallies)
 }
 
 fn simulate_batch(year: Year, heaters: [Heater]) -> List<Tally> {
-  var batch = Batch {}
+  var batch = Batch<max_lanes> {}
   for k, heater in heaters { batch.set(k, heater) }
+
   warm_up = year.warm_up_days()
-  (start, _) = tally_days(year, warm_up, batch, [[warm_up[0].mains; lane_count]; layer_count])
-  (end, totals) = tally_days(year, year.days, batch, start)
+  var layers = [[warm_up[0].mains; max_lanes]; layer_count], totals = Totals<max_lanes> {}
+  race_days(year, warm_up, batch, edit layers, edit totals)
+  start = copy layers
+  totals = Totals {}
+  tally_days(year, year.days, batch, edit layers, edit totals)
 
   List.filled_by(heaters.size, k => {
     heater = heaters[k]
-    stored = end.sum(row => F64(row[k])) - start.sum(row => F64(row[k]))
+    stored = layers.sum(row => F64(row[k])) - start.sum(row => F64(row[k]))
     Tally {
       lukewarm_showers: totals.lukewarm_showers[k],
       overheated_hours: as_count(totals.overheated_hours[k]),
@@ -91,10 +103,6 @@ fn simulate_batch(year: Year, heaters: [Heater]) -> List<Tally> {
 
 fn as_count(total: F64) -> Size { total.to_int(0, 1 << 53) else panic("a count is exact") }
 
-simd fn tally_days(year: Year, days: [Day], batch: Batch, start: Layers) -> (Layers, Totals) {
-  run_days(year, days, batch, start, Totals {})
-}
-
 // A heater part of the way through a year, with only the figures that timers are ranked by.
 pub data Lane {
   heater: Heater,
@@ -107,80 +115,111 @@ pub data Lane {
 
 // Runs these days in each lane. However a year is divided, its figures are those of `simulate`.
 pub fn advance(year: Year, days: [Day], edit lanes: [Lane]) {
-  for first in 0..lanes.size by lane_count {
-    advance_batch(year, days, edit lanes[first..min(first + lane_count, lanes.size)])
+  for first in 0..lanes.size by max_lanes {
+    edit part = lanes[first..min(first + max_lanes, lanes.size)]
+    match part.size.ceil_div(vector_size) {
+      1 => advance_batch<16>(year, days, edit part)
+      2 => advance_batch<32>(year, days, edit part)
+      else => advance_batch<max_lanes>(year, days, edit part)
+    }
   }
 }
 
-// The totals that aren't read here aren't computed, since `run_days` is inlined.
-simd fn advance_batch(year: Year, days: [Day], edit lanes: [Lane]) {
-  require lanes.size <= lane_count
+fn advance_batch<n>(year: Year, days: [Day], edit lanes: [Lane]) {
+  require lanes.size <= n
 
-  var batch = Batch {}, start = [[relief_valve_c; lane_count]; layer_count]
-  var backup: WideRow = [0.0; lane_count]
+  var batch = Batch<n> {}, layers = [[spare_lane_c; n]; layer_count], totals = Totals<n> {}
   for k, lane in lanes {
     batch.set(k, lane.heater)
     batch.cold_below_c[k] = lane.cold_below_c
-    for i in 0..layer_count { start[i][k] = lane.layers[i] }
-    backup[k] = lane.backup_degrees
+    for i in 0..layer_count { layers[i][k] = lane.layers[i] }
+    totals.backup[k] = lane.backup_degrees
   }
 
-  (end, totals) = run_days(year, days, batch, start, Totals { backup })
-  lukewarm_showers = copy totals.lukewarm_showers
-  cold_showers = copy totals.cold_showers
-  backup = totals.backup
+  race_days(year, days, batch, edit layers, edit totals)
   for k, edit lane in lanes {
-    for i in 0..layer_count { lane.layers[i] = end[i][k] }
-    lane.lukewarm_showers += lukewarm_showers[k]
-    lane.cold_showers += cold_showers[k]
-    lane.backup_degrees = backup[k]
+    for i in 0..layer_count { lane.layers[i] = layers[i][k] }
+    lane.lukewarm_showers += totals.lukewarm_showers[k]
+    lane.cold_showers += totals.cold_showers[k]
+    lane.backup_degrees = totals.backup[k]
   }
 }
 
-inline fn run_days(
+simd fn race_days<n>(
   year: Year,
   days: [Day],
-  batch: Batch,
-  start: Layers,
-  so_far: Totals,
-) -> (Layers, Totals) {
-  var layers = copy start, totals = copy so_far, peak_c = copy so_far.peak_c
+  batch: Batch<n>,
+  edit layers: Layers<n>,
+  edit totals: Totals<n>,
+) {
+  hint.no_inline()
+  run_days(year, days, batch, edit layers, edit totals, is_full: false)
+}
+
+simd fn tally_days<n>(
+  year: Year,
+  days: [Day],
+  batch: Batch<n>,
+  edit layers: Layers<n>,
+  edit totals: Totals<n>,
+) {
+  run_days(year, days, batch, edit layers, edit totals, is_full: true)
+}
+
+// Unless `is_full`, it adds up only what a Lane holds. Here and below, such a flag is a literal in
+// each call, so it picks a copy of the code and is never tested.
+inline fn run_days<n>(
+  year: Year,
+  days: [Day],
+  batch: Batch<n>,
+  edit state: Layers<n>,
+  edit totals: Totals<n>,
+  is_full: Bool,
+) {
+  zeros: Row<n> = [0.0; n]
+  var layers = [zeros; layer_count]
+  copy_rows(state, edit layers)
   for day in days {
-    var sun_gaps = zeros, air_gaps = zeros, backup = zeros, vented = zeros, overheated = zeros
+    var sun_gaps = copy zeros, air_gaps = copy zeros, backup = copy zeros
+    var vented = copy zeros, overheated = copy zeros
     for clock, hour in day.hours {
-      for shower in hour.showers {
-        run_shower(edit layers, edit totals, batch, year, day.mains, shower)
+      if not hour.showers.is_empty() {
+        run_showers(edit layers, edit totals, batch, year, day.mains, hour.showers, is_full)
       }
 
       if hour.sun > 0.0 {
-        collect_sun(edit layers, edit sun_gaps, edit vented, batch, hour)
+        collect_sun(edit layers, edit sun_gaps, edit vented, batch, hour, is_full)
       }
 
       hour_bit = u32(1) << clock
-      if batch.any_timer_bits & hour_bit != 0 {
-        run_backup(edit layers, edit backup, batch, hour_bit)
+      for vector in 0..n / vector_size {
+        if batch.any_timer_bits[vector] & hour_bit != 0 {
+          run_backup(edit layers, edit backup, batch, hour_bit, vector * vector_size)
+        }
       }
 
-      for k in 0..lane_count {
-        overheated[k] += if layers[top][k] > overheated_c { 1.0 } else { 0.0 }
-        peak_c[k] = higher(layers[top][k], peak_c[k])
+      if is_full {
+        for k in 0..n {
+          overheated[k] += if layers[top][k] > overheated_c { 1.0 } else { 0.0 }
+          totals.peak_c[k] = higher(layers[top][k], totals.peak_c[k])
+        }
       }
 
-      cool(edit layers, edit air_gaps, batch, hour.air)
+      cool(edit layers, edit air_gaps, batch, hour.air, is_full)
       conduct(edit layers)
     }
 
-    add_row(edit totals.sun_gaps, sun_gaps)
-    add_row(edit totals.air_gaps, air_gaps)
     add_row(edit totals.backup, backup)
-    add_row(edit totals.vented, vented)
-    add_row(edit totals.overheated_hours, overheated)
+    if is_full {
+      add_row(edit totals.sun_gaps, sun_gaps)
+      add_row(edit totals.air_gaps, air_gaps)
+      add_row(edit totals.vented, vented)
+      add_row(edit totals.overheated_hours, overheated)
+    }
   }
 
-  (layers, Totals { ..totals, peak_c })
+  copy_rows(layers, edit state)
 }
-
-const zeros: Row = [0.0; lane_count]
 
 // Each of these is one instruction, where min and max take several to handle NaNs.
 inline fn lower(a: F32, b: F32) -> F32 {
@@ -191,110 +230,172 @@ inline fn higher(a: F32, b: F32) -> F32 {
   if a > b { a } else { b }
 }
 
-inline fn add_row(edit total: WideRow, row: Row) {
-  for k in 0..lane_count { total[k] += F64(row[k]) }
+// A copy that's made this way stays in registers, where one made by `copy` is edited in memory.
+inline fn copy_rows<n>(from: Layers<n>, edit to: Layers<n>) {
+  for i in 0..layer_count {
+    for k in 0..n { to[i][k] = from[i][k] }
+  }
 }
 
-inline fn run_shower(
-  edit layers: Layers,
-  edit totals: Totals,
-  batch: Batch,
+inline fn add_row<n>(edit total: [F64; n], row: Row<n>) {
+  for k in 0..n { total[k] += F64(row[k]) }
+}
+
+// A tank is nearly always *stacked*: no layer is cooler than the mains or the layer below it, even
+// by a rounding. Then each layer just moves toward the one below, and so the top only cools. A sip
+// of less than a layer can't overshoot, so the tank stays stacked.
+inline fn run_showers<n>(
+  edit layers: Layers<n>,
+  edit totals: Totals<n>,
+  batch: Batch<n>,
+  year: Year,
+  mains: F32,
+  showers: [Shower],
+  is_full: Bool,
+) {
+  if are_stacked(layers, mains) and not batch.can_sip_whole_layer {
+    for shower in showers {
+      run_shower(edit layers, edit totals, batch, year, mains, shower, is_full, is_stacked: true)
+    }
+  } else {
+    for shower in showers {
+      run_shower(edit layers, edit totals, batch, year, mains, shower, is_full, is_stacked: false)
+    }
+  }
+}
+
+inline fn are_stacked<n>(layers: Layers<n>, mains: F32) -> Bool {
+  var worst_drop: Row<n> = [0.0; n], any_drop: u32 = 0
+  for k in 0..n { worst_drop[k] = mains - layers[0][k] }
+  for i in 0..top {
+    for k in 0..n {
+      worst_drop[k] = higher(layers[i][k] - layers[i + 1][k], worst_drop[k])
+    }
+  }
+
+  for k in 0..n { any_drop |= u32(worst_drop[k] > 0.0) }
+  any_drop == 0
+}
+
+inline fn run_shower<n>(
+  edit layers: Layers<n>,
+  edit totals: Totals<n>,
+  batch: Batch<n>,
   year: Year,
   mains: F32,
   shower: Shower,
+  is_full: Bool,
+  is_stacked: Bool,
 ) {
   wanted_rise = year.shower_c - mains
-  var coolest = [F32.infinity(); lane_count], used = zeros, drawn = zeros
+  var coolest = [F32.infinity(); n], used: Row<n> = [0.0; n], drawn: Row<n> = [0.0; n]
   for _ in 0..shower.sip_count {
-    for k in 0..lane_count {
-      coolest[k] = lower(layers[top][k], coolest[k])
+    for k in 0..n {
+      coolest[k] = if is_stacked { layers[top][k] } else { lower(layers[top][k], coolest[k]) }
+
+      // Choosing after the division, and not before it, shortens the wait for the next sip.
       rise = layers[top][k] - mains
-      tank_share = wanted_rise / higher(rise, wanted_rise)
-      drawn[k] = shower.sip_litres * batch.layers_per_litre[k] * tank_share
-      used[k] = drawn[k].mul_add(rise, used[k])
+      unmixed = shower.sip_litres * batch.layers_per_litre[k]
+      mixed = unmixed * (wanted_rise / rise)
+      drawn[k] = if rise > wanted_rise { mixed } else { unmixed }
+      if is_full { used[k] = drawn[k].mul_add(rise, used[k]) }
     }
 
-    replace_top(edit layers, drawn, mains)
+    replace_top(edit layers, drawn, mains, is_stacked)
   }
 
-  add_row(edit totals.used, used)
-  for k in 0..lane_count {
+  if is_full { add_row(edit totals.used, used) }
+  for k in 0..n {
     totals.lukewarm_showers[k] += u32(coolest[k] < year.lukewarm_below_c)
     totals.cold_showers[k] += u32(coolest[k] < batch.cold_below_c[k])
   }
 }
 
-inline fn replace_top(edit layers: Layers, share: Row, mains: F32) {
+inline fn replace_top<n>(edit layers: Layers<n>, share: Row<n>, mains: F32, is_stacked: Bool) {
   for i in reverse 0..layer_count {
-    for k in 0..lane_count {
-      sinking = if i < top { lower(layers[i][k], mains) } else { mains }
-      incoming = if i > 0 { higher(layers[i - 1][k], sinking) } else { sinking }
+    for k in 0..n {
+      var incoming = if i == top or is_stacked { mains } else { lower(layers[i][k], mains) }
+      if i > 0 {
+        incoming = if is_stacked { layers[i - 1][k] } else { higher(layers[i - 1][k], incoming) }
+      }
+
       layers[i][k] = (incoming - layers[i][k]).mul_add(share[k], layers[i][k])
     }
   }
 }
 
-inline fn collect_sun(
-  edit layers: Layers,
-  edit gaps: Row,
-  edit vented: Row,
-  batch: Batch,
+inline fn collect_sun<n>(
+  edit layers: Layers<n>,
+  edit gaps: Row<n>,
+  edit vented: Row<n>,
+  batch: Batch<n>,
   hour: Hour,
+  is_full: Bool,
 ) {
-  var stagnation = zeros
-  for k in 0..lane_count {
+  var stagnation: Row<n> = [0.0; n]
+  for k in 0..n {
     stagnation[k] = hour.sun.mul_add(batch.stagnation_per_sun[k], hour.air)
   }
 
   for i in 0..layer_count {
-    for k in 0..lane_count {
+    for k in 0..n {
       gap = higher(stagnation[k] - layers[i][k], 0.0)
       warmed = gap.mul_add(batch.sun_share[k], layers[i][k])
       layers[i][k] = lower(warmed, relief_valve_c)
-      gaps[k] += gap
-      vented[k] += warmed - layers[i][k]
+      if is_full {
+        gaps[k] += gap
+        vented[k] += warmed - layers[i][k]
+      }
     }
   }
 }
 
-inline fn run_backup(edit layers: Layers, edit backup: Row, batch: Batch, hour_bit: u32) {
-  var setpoint = zeros, wanted = zeros, pooled = copy batch.backup_degrees
-
-  // A lane whose timer is off gets a thermostat that no water is below.
-  for k in 0..lane_count {
+// Runs the one vector whose lanes begin at `first`.
+inline fn run_backup<n>(
+  edit layers: Layers<n>,
+  edit backup: Row<n>,
+  batch: Batch<n>,
+  hour_bit: u32,
+  first: Int,
+) {
+  for k in first..first + vector_size {
+    // A lane whose timer is off gets a thermostat that no water is below.
     is_on = batch.timer_bits[k] & hour_bit != 0
-    setpoint[k] = if is_on { batch.thermostat_c[k] } else { -F32.infinity() }
-  }
+    setpoint = if is_on { batch.thermostat_c[k] } else { -F32.infinity() }
 
-  var level = copy setpoint
-  for i in element_layer..layer_count {
-    for k in 0..lane_count {
-      pooled[k] += layers[i][k]
-      level[k] = lower(level[k], pooled[k] * (1.0 / F32(i - element_layer + 1)))
-      wanted[k] += higher(setpoint[k] - layers[i][k], 0.0)
+    var pooled = batch.backup_degrees[k] + layers[element_layer][k]
+    var level = lower(setpoint, pooled), wanted = higher(setpoint - layers[element_layer][k], 0.0)
+    for i in element_layer + 1..layer_count {
+      pooled += layers[i][k]
+      level = lower(level, pooled * (1.0 / F32(i - element_layer + 1)))
+      wanted += higher(setpoint - layers[i][k], 0.0)
     }
-  }
 
-  for k in 0..lane_count { backup[k] += lower(wanted[k], batch.backup_degrees[k]) }
-  for i in element_layer..layer_count {
-    for k in 0..lane_count { layers[i][k] = higher(layers[i][k], level[k]) }
+    backup[k] += lower(wanted, batch.backup_degrees[k])
+    for i in element_layer..layer_count { layers[i][k] = higher(layers[i][k], level) }
   }
 }
 
-inline fn cool(edit layers: Layers, edit gaps: Row, batch: Batch, air: F32) {
+inline fn cool<n>(
+  edit layers: Layers<n>,
+  edit gaps: Row<n>,
+  batch: Batch<n>,
+  air: F32,
+  is_full: Bool,
+) {
   for i in 0..layer_count {
-    for k in 0..lane_count {
+    for k in 0..n {
       gap = air - layers[i][k]
-      gaps[k] += gap
+      if is_full { gaps[k] += gap }
       layers[i][k] = gap.mul_add(batch.loss_share[k], layers[i][k])
     }
   }
 }
 
-inline fn conduct(edit layers: Layers) {
+inline fn conduct<n>(edit layers: Layers<n>) {
   before = copy layers
   for i in 0..top {
-    for k in 0..lane_count {
+    for k in 0..n {
       step = before[i + 1][k] - before[i][k]
       layers[i][k] = step.mul_add(conduction, layers[i][k])
       layers[i + 1][k] = step.mul_add(-conduction, layers[i + 1][k])

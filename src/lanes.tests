@@ -1,6 +1,6 @@
-import ./catalog { Panel, System, Tank }
+import ./catalog { Litres, Panel, System, Tank }
 import ./plain
-import ./samples { example_systems, small_system, steady_year, wild_year }
+import ./samples { example_systems, mild_year, small_system, steady_year, wild_year }
 import ./timer { Timer }
 
 fn expect_plain_answers(year: Year, heaters: [Heater]) {
@@ -22,11 +22,32 @@ test "any heaters get the plain answers" (trials: List<(System, Timer)>, seed: u
 
 test "each heater keeps its place, whether or not the last batch is full" {
   systems = example_systems()
-  heaters = List.filled_by(each(0, 1, 31, 32, 33, 65), k => {
+  heaters = List.filled_by(each(0, 1, 31, 32, 33, 47, 48, 49, 65), k => {
     Heater(systems[k % systems.size], Timer.period(k, k % 3))
   })
 
   expect_plain_answers(steady_year(9, each(0.0, 300.0, 1000.0), [7, 7, 19, 19, 19]), heaters)
+}
+
+// Unlike a wild year's, these tanks are mostly stacked, so they take the short path for showers.
+test "real heaters get the plain answers" (settings: [Timer; 4], litres: Litres, seed: u64) {
+  var system = small_system()
+  system.tank.litres = each(40, 41, litres)
+  expect_plain_answers(mild_year(seed, 5), settings.map(setting => Heater(system, setting)))
+}
+
+test "a lane's figures don't depend on how many vectors its batch has" {
+  year = mild_year(1, 3)
+  running = List.filled_by(each(16, 17, 32, 33, 48, 49), k => Lane {
+    heater: Heater(example_systems()[k % 24], Timer.period(k, k % 3)),
+    cold_below_c: F32(20 + k),
+    layers: [F32(k); layer_count],
+  })
+
+  var together = copy running, alone = copy running
+  advance(year, year.days, edit together)
+  for k in 0..alone.size { advance(year, year.days, edit alone[k..k + 1]) }
+  expect together == alone
 }
 
 fn with_limit(year: Year, bits: u32) -> Year {
