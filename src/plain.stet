@@ -6,8 +6,9 @@ import ./year { Day, Hour, Shower, Year }
 
 type Simulation { heater: Heater, layers: [F32; layer_count], tally: Tally = Tally {} }
 
-// Returns a tally for each of the year's days.
-pub fn simulate(year: Year, heater: Heater) -> List<Tally> {
+// Returns a tally for each of the year's days. It's `simd` only so that the eight layers can share
+// a register, since it checks every system of every quote.
+pub simd fn simulate(year: Year, heater: Heater) -> List<Tally> {
   warm_up = year.warm_up_days()
   var simulation = Simulation { heater, layers: [warm_up[0].mains; layer_count] }
   for day in warm_up { _ = simulation.run_day(year, day) }
@@ -21,7 +22,7 @@ fn Simulation.run_day(edit self, year: Year, day: Day) -> Tally {
     for shower in hour.showers { @run_shower(year, day.mains, shower) }
     if hour.sun > 0.0 {
       @collect_sun(hour)
-      @vent()
+      if @layers.any(layer => layer > relief_valve_c) { @vent() }
     }
 
     if @heater.timer.is_on(clock) { @run_backup() }
@@ -59,21 +60,35 @@ fn Simulation.run_shower(edit self, year: Year, mains: F32, shower: Shower) {
 // Takes a share of the top layer, and lets in as much mains water. That settles below all that's
 // warmer, which is nearly always at the bottom, and pushes the rest up.
 fn Simulation.replace_top(edit self, share: F32, mains: F32) {
-  var after_whole_layer = copy @layers
-  after_whole_layer[top] = mains
-  after_whole_layer.sort()
+  [a, b, c, d, e, f, g, _] = @layers
+  var after_whole_layer = [mains, a, b, c, d, e, f, g]
+  if not after_whole_layer.is_sorted() { after_whole_layer = sorted(after_whole_layer) }
   for i, edit layer in @layers { layer = (after_whole_layer[i] - layer).mul_add(share, layer) }
+}
+
+fn sorted(take layers: [F32; layer_count]) -> [F32; layer_count] {
+  layers.sort()
+  layers
 }
 
 // The water circulates through the panels, where each layer warms toward the temperature at which
 // they lose all that they collect. Water that's already hotter stays in the tank.
 fn Simulation.collect_sun(edit self, hour: Hour) {
   stagnation = hour.sun.mul_add(@heater.stagnation_per_sun, hour.air)
-  for i in 0..layer_count {
-    gap = max(stagnation - @layers[i], 0.0)
-    @tally.solar_kwh += @kwh(gap * @heater.sun_share)
-    @layers[i] = gap.mul_add(@heater.sun_share, @layers[i])
+  var gaps = [F32(0); layer_count]
+  for i, layer in @layers {
+    gaps[i] = if layer < stagnation { stagnation - layer } else { 0.0 }
   }
+
+  for gain in @close(gaps, @heater.sun_share) { @tally.solar_kwh += gain }
+}
+
+// Moves each layer by a share of its gap, and returns the kWh that each gained.
+fn Simulation.close(edit self, gaps: [F32; layer_count], share: F32) -> [F64; layer_count] {
+  var gains = [0.0; layer_count]
+  for i in 0..layer_count { @layers[i] = gaps[i].mul_add(share, @layers[i]) }
+  for i in 0..layer_count { gains[i] = @kwh(gaps[i] * share) }
+  gains
 }
 
 fn Simulation.vent(edit self) {
@@ -101,18 +116,17 @@ fn Simulation.run_backup(edit self) {
 }
 
 fn Simulation.cool(edit self, air: F32) {
-  for i in 0..layer_count {
-    gap = air - @layers[i]
-    @tally.lost_kwh -= @kwh(gap * @heater.loss_share)
-    @layers[i] = gap.mul_add(@heater.loss_share, @layers[i])
-  }
+  var gaps = [F32(0); layer_count]
+  for i, layer in @layers { gaps[i] = air - layer }
+  for gain in @close(gaps, @heater.loss_share) { @tally.lost_kwh -= gain }
 }
 
+// The bottom and the top stand in for their own missing neighbors.
 fn Simulation.conduct(edit self) {
-  before = @layers
-  for i in 0..top {
-    step = before[i + 1] - before[i]
-    @layers[i] = step.mul_add(conduction, @layers[i])
-    @layers[i + 1] = step.mul_add(-conduction, @layers[i + 1])
+  [a, b, c, d, e, f, g, h] = @layers
+  (below, above) = ([a, a, b, c, d, e, f, g], [b, c, d, e, f, g, h, h])
+  for i in 0..layer_count {
+    (down, up) = (below[i] - @layers[i], above[i] - @layers[i])
+    @layers[i] = up.mul_add(conduction, down.mul_add(conduction, @layers[i]))
   }
 }
