@@ -38,10 +38,25 @@ pub fn Climber.new(heater: Heater, max_lukewarm: Size, rounding: Rounding) -> Cl
   Climber { heater, max_lukewarm, evidence, untried: short_settings }
 }
 
-const short_settings: List<Candidate> =
-  shuffled(one_or_two_hours()).sorted_by(candidate => -candidate.timer.hour_count())
-
+const short_settings: List<Candidate> = with_probes(shuffled(one_or_two_hours()))
 const period_settings: List<Candidate> = shuffled(single_periods())
+
+// When two hours aren't enough, most pairs are so much worse than the best that two whole blocks of
+// hours are too. The probes for that come after enough pairs to have found a good leader.
+const block_hours = 3
+const pairs_before_probes = 40
+
+fn with_probes(take candidates: List<Candidate>) -> List<Candidate> {
+  tried_first = candidates.split_off(candidates.size - pairs_before_probes)
+  for first in 0..hours_per_day by block_hours {
+    for second in 0..first by block_hours {
+      bits = Timer.period(first, block_hours).bits | Timer.period(second, block_hours).bits
+      candidates.push(Candidate { timer: Timer { bits }, is_probe: true })
+    }
+  }
+
+  candidates + tried_first
+}
 
 fn one_or_two_hours() -> List<Timer> {
   var settings: List<Timer> = [timer.off]
@@ -66,7 +81,7 @@ fn single_periods() -> List<Timer> {
 // In a random order, a nearly best candidate turns up early, and the rest are dropped sooner.
 fn shuffled(settings: [Timer]) -> List<Candidate> {
   var candidates =
-    List.filled_by(settings.size, i => Candidate { timer: settings[i], place: i32(i) })
+    List.filled_by(settings.size, i => Candidate { timer: settings[i], place: i16(i) })
   var rng = random.new(0)
   rng.shuffle(edit candidates)
   candidates
@@ -75,14 +90,15 @@ fn shuffled(settings: [Timer]) -> List<Candidate> {
 // Adds the next runs. They can't learn from each other, so a round starts with few.
 pub fn Climber.enter(edit self, owner: Int, at_least: Int, edit runs: List<Run>) {
   if @evidence.is_empty() {
-    runs.push(@new_run(owner, Candidate { timer: timer.always_on, place: 0 }))
+    runs.push(@new_run(owner, Candidate { timer: timer.always_on, is_probe: true }))
     return
   }
 
   end = runs.size + max(at_least, min(@tried_count / 2, max_runs))
   while runs.size < end and @untried.pop() is some(candidate) {
+    if candidate.is_probe and not @is_worth_probing(candidate.timer) { continue }
     floor = @evidence.floor(candidate.timer)
-    if not @would_lead(@rank(candidate, floor.lukewarm_showers, floor.backup_degrees)) { continue }
+    if not @would_lead(floor.rank(candidate, @heater, @max_lukewarm)) { continue }
 
     guides = @evidence.guides(candidate.timer)
     if guides.more_hours.timer == candidate.timer {
@@ -92,6 +108,10 @@ pub fn Climber.enter(edit self, owner: Int, at_least: Int, edit runs: List<Run>)
       @tried_count += 1
     }
   }
+}
+
+fn Climber.is_worth_probing(self, probe: Timer) -> Bool {
+  @leader is some(leader) and leader.rank.excess_showers > 0 and not probe.includes(leader.timer)
 }
 
 fn Climber.new_run(self, owner: Int, candidate: Candidate) -> Run {
@@ -105,18 +125,15 @@ fn Climber.new_run(self, owner: Int, candidate: Candidate) -> Run {
 }
 
 pub fn Climber.learn(edit self, run: Run) {
-  // The first run is only there to bound the others.
-  if run.is_finished and not @evidence.is_empty() { @consider(run.candidate, run.logbook) }
+  if run.is_finished { @consider(run.candidate, run.logbook) }
   @evidence.add(run.logbook, run.floor, run.is_finished)
 }
 
 fn Climber.consider(edit self, candidate: Candidate, finished: Logbook) {
-  rank = @rank(candidate, finished.lukewarm_showers, finished.backup_degrees)
+  if candidate.is_probe { return }
+  backup_kwh = finished.backup_degrees * @heater.kwh_per_degree
+  rank = Rank(candidate, finished.lukewarm_showers, backup_kwh, @max_lukewarm)
   if @would_lead(rank) { @leader = Leader { timer: candidate.timer, rank } }
-}
-
-fn Climber.rank(self, candidate: Candidate, lukewarm_showers: Int, backup_degrees: F64) -> Rank {
-  Rank(candidate, lukewarm_showers, backup_degrees * @heater.kwh_per_degree, @max_lukewarm)
 }
 
 fn Climber.would_lead(self, rank: Rank) -> Bool {

@@ -3,7 +3,8 @@
 // A timer has at least the lukewarm showers of one that includes its hours, and uses at least the
 // electricity of one whose hours it includes. rounding.stet says why, and what to allow for. A
 // shower is *cold* if it's lukewarm by more than that allowance, and only cold showers carry over.
-import ./heater { layer_count }
+import ./heater { Heater, layer_count }
+import ./rank { Candidate, Rank }
 import ./rounding { Allowance }
 import ./timer { Timer }
 
@@ -24,6 +25,15 @@ pub fn Floor.raise(edit self, other: Floor) {
   @lukewarm_showers = max(@lukewarm_showers, other.lukewarm_showers)
   @cold_showers = max(@cold_showers, other.cold_showers)
   if other.backup_degrees > @backup_degrees { @backup_degrees = other.backup_degrees }
+}
+
+// Returns the best rank that a candidate could have, or for a probe, that any part of it could.
+pub fn Floor.rank(self, candidate: Candidate, heater: Heater, max_lukewarm: Size) -> Rank {
+  if candidate.is_probe {
+    return Rank(Candidate { timer: timer.off }, @cold_showers, 0.0, max_lukewarm)
+  }
+
+  Rank(candidate, @lukewarm_showers, @backup_degrees * heater.kwh_per_degree, max_lukewarm)
 }
 
 // How a run stood at each checkpoint.

@@ -143,7 +143,5 @@ fn Run.reach(edit self, checkpoint: Int, lane: Lane) {
 }
 
 fn Run.can_win(self, max_lukewarm: Size) -> Bool {
-  backup_kwh = @floor.backup_degrees * @heater.kwh_per_degree
-  @rival is not some(rival)
-    or Rank(@candidate, @floor.lukewarm_showers, backup_kwh, max_lukewarm) < rival
+  @rival is not some(rival) or @floor.rank(@candidate, @heater, max_lukewarm) < rival
 }

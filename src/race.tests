@@ -93,3 +93,13 @@ test "a run that would only lose in the autumn is dropped in the spring" {
   expect dropped.logbook.spent_degrees[spring] != 0.0
   expect dropped.logbook.spent_degrees[spring + 1] == 0.0
 }
+
+test "a probe goes on until no part of it could win, whatever electricity it uses" {
+  year = steady_year(26, 0.0, [19])
+  rival = Rank(Candidate { timer: timer.off, place: 1 }, 3, 0.0, 0)
+  (setting, is_finished) = each((Timer.period(16, 3), true), (timer.off, false))
+  candidate = Candidate { timer: setting, is_probe: true }
+  run = raced(year, Run { ..new_run(year, small_system(), setting), candidate, rival })
+  expect run.is_finished == is_finished
+  expect run.floor.cold_showers == if is_finished { 0 } else { 4 }
+}

@@ -2,7 +2,9 @@
 import ./timer { Timer }
 
 // A timer to try. Of two that are equally good, the one with the lower place is better.
-pub data Candidate { timer: Timer, place: i32 }
+//
+// A probe can't win. It's run to rule out the timers that have only some of its hours.
+pub data Candidate { timer: Timer, place: i16 = 0, is_probe: Bool = false }
 
 // Lower is better, and the first field that differs decides. More lukewarm showers or more
 // electricity never lower it, so lower bounds on those give a lower bound on the rank.
