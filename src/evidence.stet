@@ -53,14 +53,22 @@ pub fn Logbook.cold_between(self, from: Int, to: Int) -> Int {
 
 fn Logbook.starting_heat(self) -> F64 { -F64(@spent_degrees[0]) }
 
-// The lists have an item for each run, in a form that vectors can scan.
+const block_size = 16
+
+// The floors of some runs, in rows that vectors can scan. A place that's empty proves nothing.
+// A year has at most 36,600 showers, so a count fits a u16.
+data Block {
+  timer_bits: [u32; block_size] = [0; block_size],
+  lukewarm_showers: [u16; block_size] = [0; block_size],
+  cold_showers: [u16; block_size] = [0; block_size],
+  backup_degrees: [i32; block_size] = [0; block_size],
+  backup_with_more_hours: [i32; block_size] = [0; block_size],
+}
+
 pub type Evidence {
   pub readonly allowance: Allowance,
-  timer_bits: List<u32> = [],
-  lukewarm_showers: List<i32> = [],
-  cold_showers: List<i32> = [],
-  backup_degrees: List<i32> = [],
-  backup_with_more_hours: List<i32> = [],
+  run_count: Size = 0,
+  blocks: List<Block> = [],
   finished: List<Frozen<Logbook>> = [],  // The first is always on.
 }
 
@@ -74,11 +82,15 @@ pub fn Evidence.add(edit self, logbook: Logbook, floor: Floor, is_finished: Bool
 
   // A timer with more hours may start the year with more heat, but not with more than always on.
   head_start = @finished[0].starting_heat() - logbook.starting_heat()
-  @timer_bits.push(logbook.timer.bits)
-  @lukewarm_showers.push(i32(floor.lukewarm_showers))
-  @cold_showers.push(i32(floor.cold_showers))
-  @backup_degrees.push(whole(floor.backup_degrees))
-  @backup_with_more_hours.push(whole(@allowance.discounted(floor.backup_degrees - head_start)))
+  k = @run_count % block_size
+  if k == 0 { @blocks.push(Block {}) }
+  edit block = @blocks[@run_count / block_size]
+  block.timer_bits[k] = logbook.timer.bits
+  block.lukewarm_showers[k] = u16(floor.lukewarm_showers)
+  block.cold_showers[k] = u16(floor.cold_showers)
+  block.backup_degrees[k] = whole(floor.backup_degrees)
+  block.backup_with_more_hours[k] = whole(@allowance.discounted(floor.backup_degrees - head_start))
+  @run_count += 1
 }
 
 fn whole(degrees: F64) -> i32 {
@@ -87,16 +99,25 @@ fn whole(degrees: F64) -> i32 {
 
 // Returns what's known about a timer before it's run.
 pub simd fn Evidence.floor(self, setting: Timer) -> Floor {
-  count = @timer_bits.size
-  (lukewarm, cold) = (@lukewarm_showers[..count], @cold_showers[..count])
-  (backup, with_more_hours) = (@backup_degrees[..count], @backup_with_more_hours[..count])
-  var most_lukewarm: i32 = 0, most_cold: i32 = 0, most_backup: i32 = 0
-  for i, bits in @timer_bits {
-    shared = bits & setting.bits
-    most_cold = max(most_cold, if shared == setting.bits { cold[i] } else { 0 })
-    most_backup = max(most_backup, if shared == bits { with_more_hours[i] } else { 0 })
-    most_lukewarm = max(most_lukewarm, if bits == setting.bits { lukewarm[i] } else { 0 })
-    most_backup = max(most_backup, if bits == setting.bits { backup[i] } else { 0 })
+  var lukewarm = [u16(0); block_size], cold = [u16(0); block_size], backup = [i32(0); block_size]
+  for block in @blocks {
+    for k in 0..block_size {
+      bits = block.timer_bits[k]
+      shared = bits & setting.bits
+      if shared == setting.bits { cold[k] = max(cold[k], block.cold_showers[k]) }
+      if shared == bits { backup[k] = max(backup[k], block.backup_with_more_hours[k]) }
+      if bits == setting.bits {
+        lukewarm[k] = max(lukewarm[k], block.lukewarm_showers[k])
+        backup[k] = max(backup[k], block.backup_degrees[k])
+      }
+    }
+  }
+
+  var most_lukewarm: u16 = 0, most_cold: u16 = 0, most_backup: i32 = 0
+  for k in 0..block_size {
+    most_lukewarm = max(most_lukewarm, lukewarm[k])
+    most_cold = max(most_cold, cold[k])
+    most_backup = max(most_backup, backup[k])
   }
 
   Floor {

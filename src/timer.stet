@@ -31,6 +31,12 @@ fn Timer.starts(self) -> List<Int> {
   List.filled_by(hours_per_day, hour => hour).filter(hour => @is_on(hour) and not @is_on(hour - 1))
 }
 
+// Counts the hours at which it switches on, which is none if it's always on.
+fn Timer.period_count(self) -> Int {
+  an_hour_later = (@bits << 1) | (@bits >> (hours_per_day - 1))
+  (@bits & ~an_hour_later).count_ones()
+}
+
 // More periods than this save little, and make a timer that nobody would set.
 pub const max_periods = 3
 
@@ -38,12 +44,13 @@ pub const max_periods = 3
 pub fn Timer.neighbors(self) -> List<Timer> {
   var neighbors = List.filled_by(hours_per_day, hour => @switched(hour))
   for from in 0..hours_per_day {
+    if not @is_on(from) { continue }
     for to in 0..hours_per_day {
-      if @is_on(from) and not @is_on(to) { neighbors.push(@switched(from).switched(to)) }
+      if not @is_on(to) { neighbors.push(@switched(from).switched(to)) }
     }
   }
 
-  neighbors.filter(neighbor => neighbor.starts().size <= max_periods)
+  neighbors.filter(neighbor => neighbor.period_count() <= max_periods)
 }
 
 pub Timer is Shown {
@@ -67,3 +74,7 @@ expect "{Timer { bits: 0b0110_0000_0000_0100_0000 }}" == "06:00-07:00, 17:00-19:
 expect "{Timer.period(23, 3)}" == "23:00-02:00"
 expect Set.of(Timer.period(5, 2).neighbors()).size == 24 + 2 * 22
 expect not Timer { bits: 0b010101 }.neighbors().has(Timer { bits: 0b1010101 })
+
+test "periods are counted by where they start" (setting: Timer) {
+  expect setting.period_count() == setting.starts().size
+}
