@@ -20,8 +20,8 @@ data Leader { timer: Timer, rank: Rank }
 // A leader from an earlier round keeps its lead in a tie.
 const incumbent_place = -1
 
-// This bounds the memory of a race.
-const max_runs = 32
+// More at once would take more memory, and make the race no faster.
+const max_runs = 12
 
 pub type Climber {
   heater: Heater,

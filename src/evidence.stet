@@ -68,7 +68,7 @@ data Block {
 pub type Evidence {
   pub readonly allowance: Allowance,
   run_count: Size = 0,
-  blocks: List<Block> = [],
+  blocks: List<Box<Block>> = [],         // Boxed, so that the list's spare room costs little.
   finished: List<Frozen<Logbook>> = [],  // The first is always on.
 }
 
@@ -83,7 +83,7 @@ pub fn Evidence.add(edit self, logbook: Logbook, floor: Floor, is_finished: Bool
   // A timer with more hours may start the year with more heat, but not with more than always on.
   head_start = @finished[0].starting_heat() - logbook.starting_heat()
   k = @run_count % block_size
-  if k == 0 { @blocks.push(Block {}) }
+  if k == 0 { @blocks.push(Box.of(Block {})) }
   edit block = @blocks[@run_count / block_size]
   block.timer_bits[k] = logbook.timer.bits
   block.lukewarm_showers[k] = u16(floor.lukewarm_showers)
