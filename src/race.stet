@@ -10,6 +10,7 @@ import ./rank { Candidate, Rank }
 import ./rounding { Allowance }
 import ./year { Day, Year }
 
+// The checkpoint in early April.
 const spring = 7
 
 // Lower bounds on a run's figures from autumn on.
@@ -39,17 +40,11 @@ pub fn race(year: Year, max_lukewarm: Size, edit runs: [Run]) {
       lanes.advance(year, legs(year, checkpoint - 1, checkpoint), edit field.lanes)
     }
 
-    field.retain(edit runs, (edit run, lane) => {
-      run.reach(checkpoint, lane)
-      run.can_win(max_lukewarm)
-    })
-
+    for k, index in field.indexes { runs[index].log(checkpoint, field.lanes[k]) }
+    field.drop_losers(checkpoint, max_lukewarm, edit runs)
     if checkpoint == spring {
       preview(year, field.indexes, edit runs)
-      field.retain(edit runs, (edit run, lane) => {
-        run.reach(checkpoint, lane)
-        run.can_win(max_lukewarm)
-      })
+      field.drop_losers(checkpoint, max_lukewarm, edit runs)
     }
   }
 }
@@ -92,10 +87,12 @@ fn Run.lane(self, year: Year, layers: [F32; layer_count]) -> Lane {
   Lane { heater: @heater, cold_below_c, layers }
 }
 
-fn Field.retain(edit self, edit runs: [Run], keep: fn(edit Run, Lane) -> Bool) {
+fn Field.drop_losers(edit self, checkpoint: Int, max_lukewarm: Size, edit runs: [Run]) {
   var kept = 0
   for k in 0..@indexes.size {
-    if not keep(edit runs[@indexes[k]], @lanes[k]) { continue }
+    edit run = runs[@indexes[k]]
+    run.floor.raise(run.floor_at(checkpoint))
+    if not run.can_win(max_lukewarm) { continue }
     (@indexes[kept], @lanes[kept]) = (@indexes[k], @lanes[k])
     kept += 1
   }
@@ -104,7 +101,7 @@ fn Field.retain(edit self, edit runs: [Run], keep: fn(edit Run, Lane) -> Bool) {
   @lanes.truncate(kept)
 }
 
-fn Run.reach(edit self, checkpoint: Int, lane: Lane) {
+fn Run.log(edit self, checkpoint: Int, lane: Lane) {
   spent = lane.backup_degrees - lane.layers.sum(layer => F64(layer))
   @logbook.cold_showers[checkpoint] = u16(lane.cold_showers)
   @logbook.spent_degrees[checkpoint] = F32(spent)
@@ -115,31 +112,34 @@ fn Run.reach(edit self, checkpoint: Int, lane: Lane) {
     @logbook.autumn_layers = lane.layers
     @logbook.backup_by_autumn = lane.backup_degrees
   }
+}
 
-  var cold_ahead = 0, backup_degrees = lane.backup_degrees
+// Adds what it must still do to what it has done by this checkpoint, the last that it logged.
+fn Run.floor_at(self, checkpoint: Int) -> Floor {
+  var cold_ahead = 0, backup_degrees = @logbook.backup_degrees
   if @guides is some(guides) {
     cold_ahead = guides.more_hours.cold_between(checkpoint, leg_count)
-    var by_autumn = lane.backup_degrees
+    var by_autumn = @logbook.backup_degrees
 
     // It needs as much as this guide did from here on, less any extra heat that its tank holds.
     if guides.fewer_hours is some(guide) {
-      lead = spent - F64(guide.spent_degrees[checkpoint])
-      backup_degrees = max(backup_degrees, @allowance.discounted(lead + guide.backup_degrees))
-      by_autumn = max(by_autumn, lead + guide.backup_by_autumn)
+      extra = F64(@logbook.spent_degrees[checkpoint]) - F64(guide.spent_degrees[checkpoint])
+      backup_degrees = max(backup_degrees, @allowance.discounted(extra + guide.backup_degrees))
+      by_autumn = max(by_autumn, extra + guide.backup_by_autumn)
     }
 
     if @preview is some(later) and checkpoint <= autumn {
-      cold_ahead =
-        max(cold_ahead, guides.more_hours.cold_between(checkpoint, autumn) + later.cold_showers)
+      cold_by_autumn = guides.more_hours.cold_between(checkpoint, autumn)
+      cold_ahead = max(cold_ahead, cold_by_autumn + later.cold_showers)
       backup_degrees = max(backup_degrees, @allowance.discounted(by_autumn + later.backup_degrees))
     }
   }
 
-  @floor.raise(Floor {
-    lukewarm_showers: lane.lukewarm_showers + cold_ahead,
-    cold_showers: lane.cold_showers + cold_ahead,
+  Floor {
+    lukewarm_showers: @logbook.lukewarm_showers + cold_ahead,
+    cold_showers: @logbook.cold_showers[checkpoint] + cold_ahead,
     backup_degrees,
-  })
+  }
 }
 
 fn Run.can_win(self, max_lukewarm: Size) -> Bool {

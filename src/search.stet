@@ -20,7 +20,7 @@ pub data Trial { system: System, timer: Timer, tally: Tally }
 const team_size = 64
 
 // A team that's smaller than that tries more timers at once.
-const min_race_size = 192
+const min_race_size = 96
 
 // The system at this index, and its best timer once that's known.
 type Member { index: Int, climber: Climber, best: Timer? = none }
