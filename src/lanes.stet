@@ -3,7 +3,6 @@
 // Each temperature comes from the same operations, in the same order, as in plain.stet, so the two
 // agree to the last bit, and so do their counts. Only the heat is added up in another order. To
 // change the model, change plain.stet first.
-import hint
 import parallel
 import ./heater {
   Heater, Tally, conduction, element_layer, layer_count, overheated_c, relief_valve_c, top,
@@ -152,7 +151,6 @@ simd fn race_days<n>(
   edit layers: Layers<n>,
   edit totals: Totals<n>,
 ) {
-  hint.no_inline()
   run_days(year, days, batch, edit layers, edit totals, is_full: false)
 }
 
