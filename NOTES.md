@@ -15,6 +15,8 @@
 4. A family is never recommended a system with more lukewarm showers than they accept.
 5. No cheaper tested system would have done, and if any would do, one is recommended.
 6. The figures that are quoted for a system are those of the timer hours that are quoted with it.
+7. The search's shortcuts never change a timer. They rely on a warmer tank staying warmer, so a change
+   to the model has to keep to what src/rounding.stet says.
 
 ## Other rules
 - Of systems at one price, the one with the least electricity is recommended, and then the first listed.

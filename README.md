@@ -47,9 +47,25 @@ leaks to the air and between the layers. [src/plain.stet](src/plain.stet) is the
 leaves out pipe losses, the sun's angle on the glass, scale and frost, and it hasn't been compared
 with a real heater.
 
-[src/lanes.stet](src/lanes.stet) runs 32 combinations side by side in SIMD lanes, on every core. Each
-is tried with a thousand or so timer settings. On four cores with AVX-512, the example's 24 systems
-take 0.4 s, and 4,000 take 54 s and 27 MB.
+## The timer search
+Each system is tried with about 1,500 timer settings. [src/plain_search.tests](src/plain_search.tests)
+runs them all through the year, and defines the answer. The program finds the same timers with about
+a ninth of that simulation:
+
+| Module | What it does |
+|-|-|
+| [search](src/search.stet) | Shares the systems among the cores |
+| [climb](src/climb.stet) | Says which of a system's timers to try next |
+| [evidence](src/evidence.stet) | Bounds a timer by the runs of timers with more hours and with fewer, so most need no run |
+| [rounding](src/rounding.stet) | Says why those bounds hold, and allows for the worst that rounding can do to them |
+| [race](src/race.stet) | Runs the rest a fortnight at a time, and drops each as soon as it can't win |
+| [lanes](src/lanes.stet) | Simulates 48 heaters side by side in SIMD lanes |
+
+On four cores with AVX-512, the example's 24 systems take 0.06 s. The 1,200 of
+[examples/large-catalog.sh](examples/large-catalog.sh), for
+[examples/large-family.json](examples/large-family.json), take 1.4 s and 15 MB, or 2.3 s with AVX2
+alone. It takes two or three times as long if winter is in the middle of the year, or if most timers
+tie, as they do for tanks with no backup. Ties can also double the memory.
 
 ## What's proved, checked and tested
 **Proved,** given each system's simulated count of lukewarm showers:
@@ -64,4 +80,6 @@ take 0.4 s, and 4,000 take 54 s and 27 MB.
 
 **Only tested:** the physics, against figures worked out by hand; reading the files; listing the
 combinations; printing the quote; and the timer search, which is thorough but doesn't try every
-setting.
+setting. That its shortcuts never change a timer is argued in src/rounding.stet, and tested against
+the plain search. It isn't proved, and the checks on each run wouldn't notice a timer that's second
+best.
