@@ -7,6 +7,7 @@ import parallel
 import ./heater {
   Heater, Tally, conduction, element_layer, layer_count, overheated_c, relief_valve_c, top,
 }
+import ./rounding { used_degrees }
 import ./year { Day, Hour, Shower, Year, max_sip_litres }
 
 // Each sip waits on a division in the one before, and it takes three vectors side by side to fill
@@ -286,7 +287,8 @@ inline fn run_shower<n>(
   is_stacked: Bool,
 ) {
   wanted_rise = year.shower_c - mains
-  var coolest = [F32.infinity(); n], used: Row<n> = [0.0; n], drawn: Row<n> = [0.0; n]
+  before = copy layers
+  var coolest = [F32.infinity(); n], drawn_degrees: Row<n> = [0.0; n], drawn: Row<n> = [0.0; n]
   for _ in 0..shower.sip_count {
     for k in 0..n {
       coolest[k] = if is_stacked { layers[top][k] } else { lower(layers[top][k], coolest[k]) }
@@ -296,16 +298,36 @@ inline fn run_shower<n>(
       unmixed = shower.sip_litres * batch.layers_per_litre[k]
       mixed = unmixed * (wanted_rise / rise)
       drawn[k] = if rise > wanted_rise { mixed } else { unmixed }
-      if is_full { used[k] = drawn[k].mul_add(rise, used[k]) }
+      if is_full { drawn_degrees[k] = drawn[k].mul_add(rise, drawn_degrees[k]) }
     }
 
     replace_top(edit layers, drawn, mains, is_stacked)
   }
 
-  if is_full { add_row(edit totals.used, used) }
+  if is_full {
+    add_used(edit totals.used, drawn_degrees, before, layers, shower.sip_count)
+  }
+
   for k in 0..n {
     totals.lukewarm_showers[k] += u32(coolest[k] < year.lukewarm_below_c)
     totals.cold_showers[k] += u32(coolest[k] < batch.cold_below_c[k])
+  }
+}
+
+inline fn add_used<n>(
+  edit used: [F64; n],
+  drawn_degrees: Row<n>,
+  before: Layers<n>,
+  after: Layers<n>,
+  sip_count: Int,
+) {
+  var fall: Row<n> = [0.0; n]
+  for i in 0..layer_count {
+    for k in 0..n { fall[k] += before[i][k] - after[i][k] }
+  }
+
+  for k in 0..n {
+    used[k] += F64(used_degrees(drawn_degrees[k], fall[k], sip_count))
   }
 }
 

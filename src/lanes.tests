@@ -89,6 +89,20 @@ test "a year of the most and smallest showers, from the largest tank, balances" 
   expect_plain_answers(year, [Heater(system, Timer.period(0, each(0, 24)))])
 }
 
+// These showers leave the tank a few bits above the mains, where a sip no longer changes it.
+test "heat balances when the showers empty the tank many times over" {
+  var system = small_system(), year = steady_year(1, 0.0, [])
+  system.tank.litres = each(120, 5000)
+  for edit day in year.days { day.hours[7].showers = List.filled(100, Shower(1000.0)) }
+  heater = Heater(system, Timer.period(6, 1))
+  expect_plain_answers(year, [heater])
+
+  // A year of such days has to balance, even if all that it's allowed is a quarter of a degree.
+  for tally in simulate(year, [heater]) + plain.simulate(year, heater) {
+    expect tally.imbalance_kwh().abs() < 0.25 * 8.0 * heater.kwh_per_degree / 366.0
+  }
+}
+
 test "a year in two parts gives the figures of the whole" (
   trials: List<(System, Timer)>,
   seed: u64,

@@ -2,6 +2,7 @@
 import ./heater {
   Heater, Tally, conduction, element_layer, layer_count, overheated_c, relief_valve_c, top,
 }
+import ./rounding { used_degrees }
 import ./year { Day, Hour, Shower, Year }
 
 type Simulation { heater: Heater, layers: [F32; layer_count], tally: Tally = Tally {} }
@@ -42,7 +43,8 @@ fn Simulation.held_kwh(self) -> F64 { @layers.sum(layer => @kwh(layer)) }
 // A shower is lukewarm if any of its water is.
 fn Simulation.run_shower(edit self, year: Year, mains: F32, shower: Shower) {
   wanted_rise = year.shower_c - mains
-  var is_lukewarm = false
+  before = @layers
+  var is_lukewarm = false, drawn_degrees = F32(0), fall = F32(0)
   for _ in 0..shower.sip_count {
     if @layers[top] < year.lukewarm_below_c { is_lukewarm = true }
 
@@ -50,10 +52,12 @@ fn Simulation.run_shower(edit self, year: Year, mains: F32, shower: Shower) {
     rise = @layers[top] - mains
     tank_share = if rise > wanted_rise { wanted_rise / rise } else { 1.0 }
     drawn = shower.sip_litres * @heater.layers_per_litre * tank_share
-    @tally.used_kwh += @kwh(drawn * rise)
+    drawn_degrees += drawn * rise
     @replace_top(drawn, mains)
   }
 
+  for i in 0..layer_count { fall += before[i] - @layers[i] }
+  @tally.used_kwh += @kwh(used_degrees(drawn_degrees, fall, shower.sip_count))
   if is_lukewarm { @tally.lukewarm_showers += 1 }
 }
 

@@ -19,6 +19,15 @@ const unit = 1.0 / 262_144.0
 const units_per_sip = 16
 const units_per_hour = 96
 
+// Returns the heat that a shower used, from the heat in the water that it drew and the fall in the
+// tank's layers. Those differ by rounding, and the fall is the one to believe: a spent tank sticks
+// just above the mains, where each sip would draw the same trace of heat again. Any more difference
+// than rounding explains is a fault, so it's left for the balance to show.
+pub inline fn used_degrees(drawn: F32, fall: F32, sip_count: Int) -> F32 {
+  slack = F32(unit * F64(units_per_sip)) * F32(sip_count)
+  min(max(fall, drawn - slack), drawn + slack)
+}
+
 // The most that rounding adds to or takes from one tank, in degrees.
 pub data Rounding { worst_day: F64, whole_year: F64 }
 

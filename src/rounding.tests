@@ -49,3 +49,9 @@ test "the allowance is small for a real tank, and finite for one that loses no h
   system.tank.loss_w_per_k = 0.0
   expect Allowance(rounding, Heater(system, timer.off)).warmer_c == 2.0 * rounding.whole_year
 }
+
+test "a shower's heat is the tank's fall, but only as far as rounding explains the difference" {
+  expect used_degrees(0.01, 0.0, 200) == 0.0
+  expect used_degrees(50.0, 50.0001, 10) == 50.0001
+  expect used_degrees(50.0, each(0.0, 49.9, 50.1), 10).is_near(50.0, 0.001)
+}
