@@ -8,7 +8,7 @@ import ./heater {
   Heater, Tally, conduction, element_layer, layer_count, overheated_c, relief_valve_c, top,
 }
 import ./rounding { used_degrees }
-import ./year { Day, Hour, Shower, Year, max_sip_litres }
+import ./year { Day, Hour, Shower, Year }
 
 // Each sip waits on a division in the one before, and it takes three vectors side by side to fill
 // that time. With four, the layers no longer fit in AVX-512's registers.
@@ -30,7 +30,6 @@ type Batch<n> {
   cold_below_c: Row<n> = [0.0; n],
   timer_bits: [u32; n] = [0; n],
   any_timer_bits: [u32; max_vectors] = [0; max_vectors],  // For each vector.
-  can_sip_whole_layer: Bool = false,
 }
 
 fn Batch.set<n>(edit self, k: Int, heater: Heater) {
@@ -42,7 +41,6 @@ fn Batch.set<n>(edit self, k: Int, heater: Heater) {
   @thermostat_c[k] = heater.thermostat_c
   @timer_bits[k] = heater.timer.bits
   @any_timer_bits[k / vector_size] |= heater.timer.bits
-  if F32(max_sip_litres) * heater.layers_per_litre >= 1.0 { @can_sip_whole_layer = true }
 }
 
 // Water this hot keeps a lane that's left over from sending its batch down the slow path.
@@ -240,9 +238,7 @@ inline fn add_row<n>(edit total: [F64; n], row: Row<n>) {
   for k in 0..n { total[k] += F64(row[k]) }
 }
 
-// A tank is nearly always *stacked*: no layer is cooler than the mains or the layer below it, even
-// by a rounding. Then each layer just moves toward the one below, and so the top only cools. A sip
-// of less than a layer can't overshoot, so the tank stays stacked.
+// Mains water nearly always enters at the bottom of every tank, which takes less work.
 inline fn run_showers<n>(
   edit layers: Layers<n>,
   edit totals: Totals<n>,
@@ -252,28 +248,32 @@ inline fn run_showers<n>(
   showers: [Shower],
   is_full: Bool,
 ) {
-  if are_stacked(layers, mains) and not batch.can_sip_whole_layer {
+  var inlets = [i32(0); n]
+  if are_all_as_warm(layers[0], mains) {
     for shower in showers {
-      run_shower(edit layers, edit totals, batch, year, mains, shower, is_full, is_stacked: true)
+      run_shower(edit layers, edit totals, batch, year, mains, inlets, shower, is_full, true)
     }
   } else {
+    find_inlets(layers, mains, edit inlets)
     for shower in showers {
-      run_shower(edit layers, edit totals, batch, year, mains, shower, is_full, is_stacked: false)
+      run_shower(edit layers, edit totals, batch, year, mains, inlets, shower, is_full, false)
     }
   }
 }
 
-inline fn are_stacked<n>(layers: Layers<n>, mains: F32) -> Bool {
-  var worst_drop: Row<n> = [0.0; n], any_drop: u32 = 0
-  for k in 0..n { worst_drop[k] = mains - layers[0][k] }
-  for i in 0..top {
+inline fn are_all_as_warm<n>(row: Row<n>, mains: F32) -> Bool {
+  var any_colder: u32 = 0
+  for k in 0..n { any_colder |= u32(not (row[k] >= mains)) }
+  any_colder == 0
+}
+
+inline fn find_inlets<n>(layers: Layers<n>, mains: F32, edit inlets: [i32; n]) {
+  for k in 0..n { inlets[k] = top }
+  for i in reverse 0..top {
     for k in 0..n {
-      worst_drop[k] = higher(layers[i][k] - layers[i + 1][k], worst_drop[k])
+      inlets[k] = if layers[i][k] >= mains { i32(i) } else { inlets[k] }
     }
   }
-
-  for k in 0..n { any_drop |= u32(worst_drop[k] > 0.0) }
-  any_drop == 0
 }
 
 inline fn run_shower<n>(
@@ -282,16 +282,17 @@ inline fn run_shower<n>(
   batch: Batch<n>,
   year: Year,
   mains: F32,
+  inlets: [i32; n],
   shower: Shower,
   is_full: Bool,
-  is_stacked: Bool,
+  is_at_bottom: Bool,
 ) {
   wanted_rise = year.shower_c - mains
   before = copy layers
   var coolest = [F32.infinity(); n], drawn_degrees: Row<n> = [0.0; n], drawn: Row<n> = [0.0; n]
   for _ in 0..shower.sip_count {
     for k in 0..n {
-      coolest[k] = if is_stacked { layers[top][k] } else { lower(layers[top][k], coolest[k]) }
+      coolest[k] = lower(layers[top][k], coolest[k])
 
       // Choosing after the division, and not before it, shortens the wait for the next sip.
       rise = layers[top][k] - mains
@@ -301,7 +302,7 @@ inline fn run_shower<n>(
       if is_full { drawn_degrees[k] = drawn[k].mul_add(rise, drawn_degrees[k]) }
     }
 
-    replace_top(edit layers, drawn, mains, is_stacked)
+    replace_top(edit layers, drawn, mains, inlets, is_at_bottom)
   }
 
   if is_full {
@@ -331,12 +332,19 @@ inline fn add_used<n>(
   }
 }
 
-inline fn replace_top<n>(edit layers: Layers<n>, share: Row<n>, mains: F32, is_stacked: Bool) {
+inline fn replace_top<n>(
+  edit layers: Layers<n>,
+  share: Row<n>,
+  mains: F32,
+  inlets: [i32; n],
+  is_at_bottom: Bool,
+) {
   for i in reverse 0..layer_count {
     for k in 0..n {
-      var incoming = if i == top or is_stacked { mains } else { lower(layers[i][k], mains) }
+      inlet = if is_at_bottom { 0 } else { inlets[k] }
+      var incoming = if i32(i) == inlet { mains } else { layers[i][k] }
       if i > 0 {
-        incoming = if is_stacked { layers[i - 1][k] } else { higher(layers[i - 1][k], incoming) }
+        incoming = if i32(i) > inlet { layers[i - 1][k] } else { incoming }
       }
 
       layers[i][k] = (incoming - layers[i][k]).mul_add(share[k], layers[i][k])

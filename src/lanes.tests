@@ -29,7 +29,8 @@ test "each heater keeps its place, whether or not the last batch is full" {
   expect_plain_answers(steady_year(9, each(0.0, 300.0, 1000.0), [7, 7, 19, 19, 19]), heaters)
 }
 
-// Unlike a wild year's, these tanks are mostly stacked, so they take the short path for showers.
+// Unlike a wild year's, these tanks are seldom colder than the mains, so showers take the short
+// path.
 test "real heaters get the plain answers" (settings: [Timer; 4], litres: Litres, seed: u64) {
   var system = small_system()
   system.tank.litres = each(40, 41, litres)

@@ -20,7 +20,7 @@ fn Simulation.run_day(edit self, year: Year, day: Day) -> Tally {
   @tally = Tally {}
   held_before = @held_kwh()
   for clock, hour in day.hours {
-    for shower in hour.showers { @run_shower(year, day.mains, shower) }
+    if not hour.showers.is_empty() { @run_showers(year, day.mains, hour.showers) }
     if hour.sun > 0.0 {
       @collect_sun(hour)
       if @layers.any(layer => layer > relief_valve_c) { @vent() }
@@ -40,8 +40,19 @@ fn Simulation.kwh(self, degrees: F32) -> F64 { F64(degrees) * @heater.kwh_per_de
 
 fn Simulation.held_kwh(self) -> F64 { @layers.sum(layer => @kwh(layer)) }
 
+// Mains water settles in the lowest layer that isn't colder, which is nearly always the bottom.
+// Showers don't stir the layers below that inlet, so it stays where it is until they're over.
+fn Simulation.run_showers(edit self, year: Year, mains: F32, showers: [Shower]) {
+  var inlet = top
+  for i in reverse 0..top {
+    if @layers[i] >= mains { inlet = i }
+  }
+
+  for shower in showers { @run_shower(year, mains, inlet, shower) }
+}
+
 // A shower is lukewarm if any of its water is.
-fn Simulation.run_shower(edit self, year: Year, mains: F32, shower: Shower) {
+fn Simulation.run_shower(edit self, year: Year, mains: F32, inlet: Int, shower: Shower) {
   wanted_rise = year.shower_c - mains
   before = @layers
   var is_lukewarm = false, drawn_degrees = F32(0), fall = F32(0)
@@ -53,7 +64,7 @@ fn Simulation.run_shower(edit self, year: Year, mains: F32, shower: Shower) {
     tank_share = if rise > wanted_rise { wanted_rise / rise } else { 1.0 }
     drawn = shower.sip_litres * @heater.layers_per_litre * tank_share
     drawn_degrees += drawn * rise
-    @replace_top(drawn, mains)
+    @replace_top(drawn, mains, inlet)
   }
 
   for i in 0..layer_count { fall += before[i] - @layers[i] }
@@ -61,18 +72,14 @@ fn Simulation.run_shower(edit self, year: Year, mains: F32, shower: Shower) {
   if is_lukewarm { @tally.lukewarm_showers += 1 }
 }
 
-// Takes a share of the top layer, and lets in as much mains water. That settles below all that's
-// warmer, which is nearly always at the bottom, and pushes the rest up.
-fn Simulation.replace_top(edit self, share: F32, mains: F32) {
+// Takes a share of the top layer, and lets in as much mains water, which pushes up what's above it.
+fn Simulation.replace_top(edit self, share: F32, mains: F32, inlet: Int) {
   [a, b, c, d, e, f, g, _] = @layers
-  var after_whole_layer = [mains, a, b, c, d, e, f, g]
-  if not after_whole_layer.is_sorted() { after_whole_layer = sorted(after_whole_layer) }
-  for i, edit layer in @layers { layer = (after_whole_layer[i] - layer).mul_add(share, layer) }
-}
-
-fn sorted(take layers: [F32; layer_count]) -> [F32; layer_count] {
-  layers.sort()
-  layers
+  below = [mains, a, b, c, d, e, f, g]
+  for i, edit layer in @layers {
+    incoming = if i > inlet { below[i] } else if i == inlet { mains } else { layer }
+    layer = (incoming - layer).mul_add(share, layer)
+  }
 }
 
 // The water circulates through the panels, where each layer warms toward the temperature at which

@@ -1,5 +1,6 @@
 // The expected figures here were worked out by hand, from 4186 J to warm a litre by a degree.
 import ./catalog { System }
+import ./lanes { Lane }
 import ./samples { small_system, steady_year, wild_year }
 import ./timer { Timer }
 
@@ -13,7 +14,7 @@ fn Simulation.is_at(self, expected: [F32; layer_count]) -> Bool {
 
 test "a hot tank gives a shower just the heat that it needs, and keeps its top hot" {
   var tank = tank_at([65.0; 8])
-  tank.run_shower(steady_year(1, 0.0, []), 15.0, Shower(50.0))
+  tank.run_showers(steady_year(1, 0.0, []), 15.0, [Shower(50.0)])
   expect tank.tally.used_kwh.is_near(1.4535, 0.0001)  // 50 litres by 25 degrees
   expect tank.tally.lukewarm_showers == 0
   expect tank.layers[0] < 30.0 and tank.layers[top] > 64.9
@@ -23,14 +24,21 @@ test "a shower is lukewarm if it runs cool before its end, but not at just the l
   (top_c, rest_c, expected) = each((45.0, 15.0, 1), (37.99, 37.99, 1), (38.0, 38.0, 0))
   var tank = tank_at([F32(rest_c); 8])
   tank.layers[top] = F32(top_c)
-  tank.run_shower(steady_year(1, 0.0, []), 15.0, Shower(30.0))
+  tank.run_showers(steady_year(1, 0.0, []), 15.0, [Shower(30.0)])
   expect tank.tally.lukewarm_showers == expected
 }
 
 test "mains water settles above water that's colder" {
   var tank = tank_at([5.0, 5.0, 20.0, 30.0, 40.0, 50.0, 60.0, 70.0])
-  tank.replace_top(0.5, 10.0)
+  half_a_layer = Shower { sip_count: 1, sip_litres: 20.0 }  // The tap mixes in as much again.
+  tank.run_showers(steady_year(1, 0.0, []), 10.0, [half_a_layer])
   expect tank.is_at([5.0, 5.0, 15.0, 25.0, 35.0, 45.0, 55.0, 65.0])
+}
+
+test "mains water stays on top of a tank that's all colder" {
+  var tank = tank_at([5.0; 8])
+  tank.run_showers(steady_year(1, 0.0, []), 9.0, [Shower(5.0)])
+  expect tank.is_at([5.0, 5.0, 5.0, 5.0, 5.0, 5.0, 5.0, 6.0])
 }
 
 test "the panels follow the collector equation" {
@@ -90,4 +98,20 @@ test "heat that goes missing is noticed" {
   total = Tally.total(simulate(steady_year(30, 600.0, [19]), heater))
   expect total.is_balanced(heater)
   expect not Tally { ..total, used_kwh: total.used_kwh * each(0.99, 1.01) }.is_balanced(heater)
+}
+
+// Rounding can leave layers out of order, so the two have to agree on any order.
+test "a lane ends a day with the same layers, whatever they were" (
+  system: System,
+  setting: Timer,
+  start: [u8; layer_count],
+  seed: u64,
+) {
+  year = wild_year(seed, 1)
+  var tank = Simulation { heater: Heater(system, setting), layers: [0.0; layer_count] }
+  for i in 0..layer_count { tank.layers[i] = F32(start[i] % 96) }
+  var running = [Lane { heater: tank.heater, layers: tank.layers }]
+  lanes.advance(year, year.days, edit running)
+  expect running[0].lukewarm_showers == tank.run_day(year, year.days[0]).lukewarm_showers
+  expect running[0].layers == tank.layers
 }
