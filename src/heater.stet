@@ -82,6 +82,8 @@ pub fn Tally.add(edit self, other: Tally) {
 }
 
 pub fn Tally.total(parts: [Tally]) -> Tally {
+  claim result.lukewarm_showers == parts.sum(part => part.lukewarm_showers)
+
   var total = Tally {}
   for part in parts { total.add(part) }
   total

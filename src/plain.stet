@@ -2,30 +2,60 @@
 import ./heater {
   Heater, Tally, conduction, element_layer, layer_count, overheated_c, relief_valve_c, top,
 }
+import ./model { rates_of }
 import ./rounding { used_degrees }
 import ./year { Day, Hour, Shower, Year }
+
+type LayerIndex = Int where 0 <= it <= top
 
 type Simulation { heater: Heater, layers: [F32; layer_count], tally: Tally = Tally {} }
 
 // Returns a tally for each of the year's days. It's `simd` only so that the eight layers can share
 // a register, since it checks every system of every quote.
 pub simd fn simulate(year: Year, heater: Heater) -> List<Tally> {
+  claim result.size == year.days.size
+  claim result.sum(day => day.lukewarm_showers) == model.lukewarm_showers(year, heater)
+
   warm_up = year.warm_up_days()
   var simulation = Simulation { heater, layers: [warm_up[0].mains; layer_count] }
-  for day in warm_up { _ = simulation.run_day(year, day) }
-  year.days.map(day => simulation.run_day(year, day))
+  _ = simulation.run_days(year, warm_up)
+  simulation.run_days(year, year.days)
+}
+
+fn Simulation.run_days(edit self, year: Year, days: [Day]) -> List<Tally> {
+  spec after = model.after_days(year, rates_of(old @heater), old @layers, days, days.size)
+  claim identical(@heater, old @heater) and identical(@layers, after.layers)
+  claim result.size == days.size and result.sum(day => day.lukewarm_showers) == after.lukewarm
+
+  var tallies = List<Tally>()
+  for index, day in days {
+    spec so_far = model.after_days(year, rates_of(old @heater), old @layers, days, index)
+
+    invariant identical(@heater, old @heater) and identical(@layers, so_far.layers)
+    invariant tallies.size == index
+      and tallies.sum(tally => tally.lukewarm_showers) == so_far.lukewarm
+
+    tallies.push(@run_day(year, day))
+  }
+
+  tallies
 }
 
 fn Simulation.run_day(edit self, year: Year, day: Day) -> Tally {
+  spec after = model.after_hours(year, rates_of(old @heater), old @layers, day, 24)
+  claim identical(@heater, old @heater) and identical(@layers, after.layers)
+  claim result.lukewarm_showers == after.lukewarm
+
   @tally = Tally {}
   held_before = @held_kwh()
   for clock, hour in day.hours {
-    if not hour.showers.is_empty() { @run_showers(year, day.mains, hour.showers) }
-    if hour.sun > 0.0 {
-      @collect_sun(hour)
-      if @layers.any(layer => layer > relief_valve_c) { @vent() }
-    }
+    spec so_far = model.after_hours(year, rates_of(old @heater), old @layers, day, clock)
 
+    invariant identical(@heater, old @heater) and identical(@layers, so_far.layers)
+    invariant @tally.lukewarm_showers == so_far.lukewarm
+
+    if not hour.showers.is_empty() { @run_showers(year, day.mains, hour.showers) }
+    if hour.sun > 0.0 { @collect_sun(hour) }
     if @heater.timer.is_on(clock) { @run_backup() }
     if @layers[top] > overheated_c { @tally.overheated_hours += 1 }
     @tally.peak_c = max(@tally.peak_c, @layers[top])
@@ -43,26 +73,48 @@ fn Simulation.held_kwh(self) -> F64 { @layers.sum(layer => @kwh(layer)) }
 // Mains water settles in the lowest layer that isn't colder, which is nearly always the bottom.
 // Showers don't stir the layers below that inlet, so it stays where it is until they're over.
 fn Simulation.run_showers(edit self, year: Year, mains: F32, showers: [Shower]) {
-  var inlet = top
+  spec tap = model.tap_on(year, mains, model.inlet_of(old @layers, mains))
+  spec after = model.after_showers(tap, rates_of(old @heater), old @layers, showers, showers.size)
+  claim identical(@heater, old @heater) and identical(@layers, after.layers)
+  claim @tally.lukewarm_showers == old @tally.lukewarm_showers + after.lukewarm
+
+  var inlet: LayerIndex = top
   for i in reverse 0..top {
     if @layers[i] >= mains { inlet = i }
   }
 
-  for shower in showers { @run_shower(year, mains, inlet, shower) }
+  for index, shower in showers {
+    spec so_far = model.after_showers(tap, rates_of(old @heater), old @layers, showers, index)
+
+    invariant identical(@heater, old @heater) and identical(@layers, so_far.layers)
+    invariant @tally.lukewarm_showers == old @tally.lukewarm_showers + so_far.lukewarm
+
+    @run_shower(year, mains, inlet, shower)
+  }
 }
 
 // A shower is lukewarm if any of its water is.
-fn Simulation.run_shower(edit self, year: Year, mains: F32, inlet: Int, shower: Shower) {
+fn Simulation.run_shower(edit self, year: Year, mains: F32, inlet: LayerIndex, shower: Shower) {
+  spec tap = model.tap_on(year, mains, inlet)
+  spec after =
+    model.after_sips(tap, rates_of(old @heater), old @layers, shower.sip_litres, shower.sip_count)
+  claim identical(@heater, old @heater) and identical(@layers, after.layers)
+  claim @tally.lukewarm_showers == old @tally.lukewarm_showers + after.lukewarm
+
   wanted_rise = year.shower_c - mains
   before = @layers
   var is_lukewarm = false, drawn_degrees = F32(0), fall = F32(0)
-  for _ in 0..shower.sip_count {
+  for sip in 0..shower.sip_count {
+    spec so_far = model.after_sips(tap, rates_of(@heater), before, shower.sip_litres, sip)
+
+    invariant identical(@layers, so_far.layers) and Int(is_lukewarm) == so_far.lukewarm
+
     if @layers[top] < year.lukewarm_below_c { is_lukewarm = true }
 
     // The tap mixes in mains water if the tank's is too hot, and otherwise draws only the tank's.
     rise = @layers[top] - mains
-    tank_share = if rise > wanted_rise { wanted_rise / rise } else { 1.0 }
-    drawn = shower.sip_litres * @heater.layers_per_litre * tank_share
+    unmixed = shower.sip_litres * @heater.layers_per_litre
+    drawn = if rise > wanted_rise { unmixed * (wanted_rise / rise) } else { unmixed }
     drawn_degrees += drawn * rise
     @replace_top(drawn, mains, inlet)
   }
@@ -73,7 +125,9 @@ fn Simulation.run_shower(edit self, year: Year, mains: F32, inlet: Int, shower: 
 }
 
 // Takes a share of the top layer, and lets in as much mains water, which pushes up what's above it.
-fn Simulation.replace_top(edit self, share: F32, mains: F32, inlet: Int) {
+fn Simulation.replace_top(edit self, share: F32, mains: F32, inlet: LayerIndex) {
+  claim identical(@layers, model.after_draw(old @layers, share, mains, inlet))
+
   [a, b, c, d, e, f, g, _] = @layers
   below = [mains, a, b, c, d, e, f, g]
   for i, edit layer in @layers {
@@ -85,6 +139,8 @@ fn Simulation.replace_top(edit self, share: F32, mains: F32, inlet: Int) {
 // The water circulates through the panels, where each layer warms toward the temperature at which
 // they lose all that they collect. Water that's already hotter stays in the tank.
 fn Simulation.collect_sun(edit self, hour: Hour) {
+  claim identical(@layers, model.after_sun(rates_of(@heater), old @layers, hour))
+
   stagnation = hour.sun.mul_add(@heater.stagnation_per_sun, hour.air)
   var gaps = [F32(0); layer_count]
   for i, layer in @layers {
@@ -92,6 +148,7 @@ fn Simulation.collect_sun(edit self, hour: Hour) {
   }
 
   for gain in @close(gaps, @heater.sun_share) { @tally.solar_kwh += gain }
+  if @layers.any(layer => layer > relief_valve_c) { @vent() }
 }
 
 // Moves each layer by a share of its gap, and returns the kWh that each gained.
@@ -115,29 +172,39 @@ fn Simulation.vent(edit self) {
 // one level. That's the lowest that an hour's heat would give any run of layers that starts at the
 // element, unless the thermostat stops it first.
 fn Simulation.run_backup(edit self) {
+  claim identical(@layers, model.after_backup(rates_of(@heater), old @layers))
+
   var level = @heater.thermostat_c, pooled = @heater.backup_degrees, wanted = F32(0)
   for i in element_layer..layer_count {
     pooled += @layers[i]
-    level = min(level, pooled * (1.0 / F32(i - element_layer + 1)))
+    mean = pooled * (1.0 / F32(i - element_layer + 1))
+    if mean < level { level = mean }
     wanted += max(@heater.thermostat_c - @layers[i], 0.0)
   }
 
   @tally.backup_kwh += @kwh(min(wanted, @heater.backup_degrees))
-  for i in element_layer..layer_count { @layers[i] = max(@layers[i], level) }
+  for i in element_layer..layer_count {
+    if @layers[i] < level { @layers[i] = level }
+  }
 }
 
 fn Simulation.cool(edit self, air: F32) {
+  claim identical(@layers, model.after_cooling(rates_of(@heater), old @layers, air))
+
   var gaps = [F32(0); layer_count]
   for i, layer in @layers { gaps[i] = air - layer }
   for gain in @close(gaps, @heater.loss_share) { @tally.lost_kwh -= gain }
 }
 
-// The bottom and the top stand in for their own missing neighbors.
+// Heat crosses each boundary between two layers.
 fn Simulation.conduct(edit self) {
-  [a, b, c, d, e, f, g, h] = @layers
-  (below, above) = ([a, a, b, c, d, e, f, g], [b, c, d, e, f, g, h, h])
-  for i in 0..layer_count {
-    (down, up) = (below[i] - @layers[i], above[i] - @layers[i])
-    @layers[i] = up.mul_add(conduction, down.mul_add(conduction, @layers[i]))
+  claim identical(@layers, model.after_conduction(old @layers))
+
+  var steps = [F32(0); top]
+  for i in 0..top { steps[i] = @layers[i + 1] - @layers[i] }
+  for i in 0..top {
+    @layers[i + 1] = steps[i].mul_add(-conduction, @layers[i + 1])
   }
+
+  for i in 0..top { @layers[i] = steps[i].mul_add(conduction, @layers[i]) }
 }
