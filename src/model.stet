@@ -90,7 +90,7 @@ pub spec fn after_showers(
 pub spec fn after_sips(tap: Tap, rates: Rates, start: Layers, litres: F32, count: Int) -> State {
   if count <= 0 { return State { layers: start, lukewarm: 0 } }
   before = after_sips(tap, rates, start, litres, count - 1)
-  share = drawn_share(tap, rates, before.layers[top], litres)
+  share = drawn_share(rates, before.layers[top], tap.mains, tap.shower_c, litres)
   State {
     layers: after_draw(before.layers, share, tap.mains, tap.inlet),
     lukewarm: if before.layers[top] < tap.lukewarm_below_c { 1 } else { before.lukewarm },
@@ -113,13 +113,15 @@ pub spec fn inlet_from(layers: Layers, mains: F32, i: Int) -> Int {
   if layers[i] >= mains { i } else { inlet_from(layers, mains, i + 1) }
 }
 
-pub spec fn drawn_share(tap: Tap, rates: Rates, top_c: F32, litres: F32) -> F32 {
-  (rise, wanted_rise) = (top_c - tap.mains, tap.shower_c - tap.mains)
+pub spec fn drawn_share(rates: Rates, top_c: F32, mains: F32, shower_c: F32, litres: F32) -> F32 {
+  opaque
+  (rise, wanted_rise) = (top_c - mains, shower_c - mains)
   unmixed = litres * rates.layers_per_litre
   if rise > wanted_rise { unmixed * (wanted_rise / rise) } else { unmixed }
 }
 
 pub spec fn after_draw(layers: Layers, share: F32, mains: F32, inlet: Int) -> Layers {
+  opaque
   var after = layers
   for i in 0..layer_count { after[i] = drawn_layer(layers, i, share, mains, inlet) }
   after
@@ -140,6 +142,7 @@ pub spec fn drawn_layer(layers: Layers, i: Int, share: F32, mains: F32, inlet: I
 }
 
 pub spec fn after_sun(rates: Rates, layers: Layers, hour: Hour) -> Layers {
+  opaque
   var after = layers
   for i in 0..layer_count { after[i] = sunned_layer(rates, layers[i], hour) }
   after
@@ -159,36 +162,57 @@ pub spec fn after_timer(rates: Rates, layers: Layers, clock: Int) -> Layers {
 }
 
 pub spec fn after_backup(rates: Rates, layers: Layers) -> Layers {
-  var level = rates.thermostat_c, pooled = rates.backup_degrees, after = layers
+  opaque
+  level = backup_level(rates, layers)
+  var after = layers
+  for i in element_layer..layer_count {
+    after[i] = if layers[i] < level { level } else { layers[i] }
+  }
+
+  after
+}
+
+pub spec fn backup_level(rates: Rates, layers: Layers) -> F32 {
+  var level = rates.thermostat_c, pooled = rates.backup_degrees
   for i in element_layer..layer_count {
     pooled += layers[i]
     mean = pooled * (1.0 / F32(i - element_layer + 1))
     if mean < level { level = mean }
   }
 
-  for i in element_layer..layer_count {
-    if layers[i] < level { after[i] = level }
-  }
-
-  after
+  level
 }
 
 pub spec fn after_cooling(rates: Rates, layers: Layers, air: F32) -> Layers {
+  opaque
   var after = layers
-  for i in 0..layer_count {
-    after[i] = (air - layers[i]).mul_add(rates.loss_share, layers[i])
-  }
-
+  for i in 0..layer_count { after[i] = cooled_layer(rates, layers[i], air) }
   after
 }
 
+pub spec fn cooled_layer(rates: Rates, layer: F32, air: F32) -> F32 {
+  (air - layer).mul_add(rates.loss_share, layer)
+}
+
 pub spec fn after_conduction(layers: Layers) -> Layers {
+  opaque
   var after = layers
-  for i in 0..top {
-    step = layers[i + 1] - layers[i]
-    after[i] = step.mul_add(conduction, after[i])
-    after[i + 1] = step.mul_add(-conduction, after[i + 1])
+  for i in 0..layer_count { after[i] = conducted_layer(layers, i, top) }
+  after
+}
+
+// Layer i, once heat has crossed the lowest `count` boundaries.
+pub spec fn conducted_layer(layers: Layers, i: Int, count: Int) -> F32 {
+  require 0 <= i < layer_count
+
+  var layer = layers[i]
+  if 0 < i <= count {
+    layer = (layers[i] - layers[i - 1]).mul_add(-conduction, layer)
   }
 
-  after
+  if i < min(count, top) {
+    layer = (layers[i + 1] - layers[i]).mul_add(conduction, layer)
+  }
+
+  layer
 }
