@@ -3,6 +3,8 @@
 // Each temperature comes from the same operations, in the same order, as in plain.stet. Both are
 // proved to follow model.stet to the last bit, so their counts of lukewarm showers agree. Only the
 // heat is added up in another order. To change the physics, change plain.stet and the model first.
+part lanes/showers, lanes/heat, lanes/terms
+
 import parallel
 import ./heater {
   Heater, Tally, conduction, element_layer, layer_count, overheated_c, relief_valve_c, top,
@@ -48,78 +50,6 @@ fn Batch.set<n>(edit self, k: Int, heater: Heater) {
   @thermostat_c[k] = heater.thermostat_c
   @timer_bits[k] = heater.timer.bits
   @any_timer_bits[k / vector_size] |= heater.timer.bits
-}
-
-spec fn Batch.rates<n>(self, k: Int) -> Rates {
-  require 0 <= k < n
-
-  Rates {
-    layers_per_litre: @layers_per_litre[k],
-    stagnation_per_sun: @stagnation_per_sun[k],
-    sun_share: @sun_share[k],
-    loss_share: @loss_share[k],
-    backup_degrees: @backup_degrees[k],
-    thermostat_c: @thermostat_c[k],
-    timer_bits: @timer_bits[k],
-  }
-}
-
-// It's whole vectors, and none of them can skip an hour that one of its lanes has.
-spec fn Batch.is_sound<n>(self) -> Bool {
-  n % vector_size == 0 and n <= max_lanes and every k in 0..n {
-    @timer_bits[k] & @any_timer_bits[k / vector_size] == @timer_bits[k]
-  }
-}
-
-// The layers of the tank in lane k.
-spec fn tank<n>(layers: Layers<n>, k: Int) -> model.Layers {
-  require 0 <= k < n
-
-  [
-    layers[0][k],
-    layers[1][k],
-    layers[2][k],
-    layers[3][k],
-    layers[4][k],
-    layers[5][k],
-    layers[6][k],
-    layers[7][k],
-  ]
-}
-
-// Lane k has the model's layers, and has counted its lukewarm showers since `start`.
-spec fn has_reached<n>(
-  layers: Layers<n>,
-  totals: Totals<n>,
-  start: Totals<n>,
-  k: Int,
-  state: State,
-) -> Bool {
-  require 0 <= k < n
-
-  identical(tank(layers, k), state.layers)
-    and totals.lukewarm_showers[k] == start.lukewarm_showers[k] + state.lukewarm
-}
-
-spec fn has_run<n>(
-  year: Year,
-  days: [Day],
-  count: Int,
-  batch: Batch<n>,
-  layers: Layers<n>,
-  start: Layers<n>,
-  totals: Totals<n>,
-  start_totals: Totals<n>,
-) -> Bool {
-  every k in 0..n {
-    has_reached(
-      layers,
-      totals,
-      start_totals,
-      k,
-      model.after_days(year, batch.rates(k), tank(start, k), days, count),
-    )
-  }
 }
 
 // Water this hot keeps a lane that's left over from sending its batch down the slow path.
@@ -391,480 +321,4 @@ inline fn keep_lower<n>(edit lowest: Row<n>, row: Row<n>) {
 
 inline fn add_row<n>(edit total: [F64; n], row: Row<n>) {
   for k in 0..n { total[k] += F64(row[k]) }
-}
-
-// Mains water nearly always enters at the bottom of every tank, which takes less work.
-inline fn run_showers<n>(
-  edit layers: Layers<n>,
-  edit totals: Totals<n>,
-  batch: Batch<n>,
-  year: Year,
-  mains: F32,
-  showers: [Shower],
-  is_full: Bool,
-) {
-  claim every k in 0..n {
-    tap = model.tap_on(year, mains, model.inlet_of(tank(old layers, k), mains))
-    has_reached(
-      layers,
-      totals,
-      old totals,
-      k,
-      model.after_showers(tap, batch.rates(k), tank(old layers, k), showers, showers.size),
-    )
-  }
-
-  var inlets = [i32(0); n]
-  if are_all_as_warm(layers[0], mains) {
-    run_in_turn(edit layers, edit totals, batch, year, mains, inlets, showers, is_full, true)
-  } else {
-    find_inlets(layers, mains, edit inlets)
-    run_in_turn(edit layers, edit totals, batch, year, mains, inlets, showers, is_full, false)
-  }
-}
-
-inline fn run_in_turn<n>(
-  edit layers: Layers<n>,
-  edit totals: Totals<n>,
-  batch: Batch<n>,
-  year: Year,
-  mains: F32,
-  inlets: [i32; n],
-  showers: [Shower],
-  is_full: Bool,
-  is_at_bottom: Bool,
-) {
-  proved require every k in 0..n { 0 <= inlets[k] and (inlets[k] == 0 or not is_at_bottom) }
-  claim every k in 0..n {
-    tap = model.tap_on(year, mains, inlets[k])
-    has_reached(
-      layers,
-      totals,
-      old totals,
-      k,
-      model.after_showers(tap, batch.rates(k), tank(old layers, k), showers, showers.size),
-    )
-  }
-
-  for index, shower in showers {
-    invariant every k in 0..n {
-      tap = model.tap_on(year, mains, inlets[k])
-      has_reached(
-        layers,
-        totals,
-        old totals,
-        k,
-        model.after_showers(tap, batch.rates(k), tank(old layers, k), showers, index),
-      )
-    }
-
-    run_shower(edit layers, edit totals, batch, year, mains, inlets, shower, is_full, is_at_bottom)
-  }
-}
-
-inline fn are_all_as_warm<n>(row: Row<n>, mains: F32) -> Bool {
-  claim if result {
-    every k in 0..n { row[k] >= mains }
-  }
-
-  var any_colder: u32 = 0
-  for k in 0..n { any_colder |= u32(not (row[k] >= mains)) }
-  any_colder == 0
-}
-
-inline fn find_inlets<n>(layers: Layers<n>, mains: F32, edit inlets: [i32; n]) {
-  claim every k in 0..n {
-    inlets[k] == model.inlet_of(tank(layers, k), mains) and inlets[k] >= 0
-  }
-
-  for k in 0..n { inlets[k] = top }
-  for i in reverse 0..top {
-    for k in 0..n {
-      inlets[k] = if layers[i][k] >= mains { i32(i) } else { inlets[k] }
-    }
-  }
-}
-
-inline fn run_shower<n>(
-  edit layers: Layers<n>,
-  edit totals: Totals<n>,
-  batch: Batch<n>,
-  year: Year,
-  mains: F32,
-  inlets: [i32; n],
-  shower: Shower,
-  is_full: Bool,
-  is_at_bottom: Bool,
-) {
-  proved require every k in 0..n { 0 <= inlets[k] and (inlets[k] == 0 or not is_at_bottom) }
-  claim every k in 0..n {
-    has_reached(
-      layers,
-      totals,
-      old totals,
-      k,
-      model.after_sips(
-        model.tap_on(year, mains, inlets[k]),
-        batch.rates(k),
-        tank(old layers, k),
-        shower.sip_litres,
-        shower.sip_count,
-      ),
-    )
-  }
-
-  before = copy layers
-  var coolest = [F32.infinity(); n], drawn_degrees: Row<n> = [0.0; n], drawn: Row<n> = [0.0; n]
-  for sip in 0..shower.sip_count {
-    invariant every k in 0..n { not coolest[k].is_nan() }
-    invariant every k in 0..n {
-      so_far = model.after_sips(
-        model.tap_on(year, mains, inlets[k]),
-        batch.rates(k),
-        tank(before, k),
-        shower.sip_litres,
-        sip,
-      )
-      identical(tank(layers, k), so_far.layers)
-        and Int(coolest[k] < year.lukewarm_below_c) == so_far.lukewarm
-    }
-
-    keep_lower(edit coolest, layers[top])
-    mix(edit drawn, layers[top], batch, year, mains, shower)
-    if is_full {
-      for k in 0..n {
-        drawn_degrees[k] = drawn[k].mul_add(layers[top][k] - mains, drawn_degrees[k])
-      }
-    }
-
-    replace_top(edit layers, drawn, mains, inlets, is_at_bottom)
-  }
-
-  if is_full {
-    add_used(edit totals.used, drawn_degrees, before, layers, shower.sip_count)
-  }
-
-  for k in 0..n {
-    totals.lukewarm_showers[k] += u32(coolest[k] < year.lukewarm_below_c)
-    totals.cold_showers[k] += u32(coolest[k] < batch.cold_below_c[k])
-  }
-}
-
-// Works out the share of its top layer that each tank gives to a sip.
-inline fn mix<n>(
-  edit drawn: Row<n>,
-  top_c: Row<n>,
-  batch: Batch<n>,
-  year: Year,
-  mains: F32,
-  shower: Shower,
-) {
-  claim every k in 0..n {
-    identical(
-      drawn[k],
-      model.drawn_share(batch.rates(k), top_c[k], mains, year.shower_c, shower.sip_litres),
-    )
-  }
-
-  wanted_rise = year.shower_c - mains
-  for k in 0..n {
-    // Choosing after the division, and not before it, shortens the wait for the next sip.
-    rise = top_c[k] - mains
-    unmixed = shower.sip_litres * batch.layers_per_litre[k]
-    mixed = unmixed * (wanted_rise / rise)
-    drawn[k] = if rise > wanted_rise { mixed } else { unmixed }
-  }
-}
-
-inline fn add_used<n>(
-  edit used: [F64; n],
-  drawn_degrees: Row<n>,
-  before: Layers<n>,
-  after: Layers<n>,
-  sip_count: Int,
-) {
-  var fall: Row<n> = [0.0; n]
-  for i in 0..layer_count {
-    for k in 0..n { fall[k] += before[i][k] - after[i][k] }
-  }
-
-  for k in 0..n {
-    used[k] += F64(used_degrees(drawn_degrees[k], fall[k], sip_count))
-  }
-}
-
-inline fn replace_top<n>(
-  edit layers: Layers<n>,
-  share: Row<n>,
-  mains: F32,
-  inlets: [i32; n],
-  is_at_bottom: Bool,
-) {
-  proved require every k in 0..n { 0 <= inlets[k] and (inlets[k] == 0 or not is_at_bottom) }
-  claim every k in 0..n {
-    identical(tank(layers, k), model.after_draw(tank(old layers, k), share[k], mains, inlets[k]))
-  }
-
-  for i in reverse 0..layer_count {
-    invariant every j in 0..layer_count {
-      every m in 0..n {
-        identical(
-          layers[j][m],
-          if j >= i {
-            model.drawn_layer(tank(old layers, m), j, share[m], mains, inlets[m])
-          } else {
-            (old layers)[j][m]
-          },
-        )
-      }
-    }
-
-    for k in 0..n {
-      invariant every j in 0..layer_count {
-        every m in 0..n {
-          identical(
-            layers[j][m],
-            if j > i or (j == i and m < k) {
-              model.drawn_layer(tank(old layers, m), j, share[m], mains, inlets[m])
-            } else {
-              (old layers)[j][m]
-            },
-          )
-        }
-      }
-
-      inlet = if is_at_bottom { 0 } else { inlets[k] }
-      var incoming = if i32(i) == inlet { mains } else { layers[i][k] }
-      if i > 0 {
-        incoming = if i32(i) > inlet { layers[i - 1][k] } else { incoming }
-      }
-
-      layers[i][k] = (incoming - layers[i][k]).mul_add(share[k], layers[i][k])
-    }
-  }
-}
-
-inline fn collect_sun<n>(
-  edit layers: Layers<n>,
-  edit gaps: Row<n>,
-  edit vented: Row<n>,
-  batch: Batch<n>,
-  hour: Hour,
-  is_full: Bool,
-) {
-  claim every k in 0..n {
-    identical(tank(layers, k), model.after_sun(batch.rates(k), tank(old layers, k), hour))
-  }
-
-  var stagnation: Row<n> = [0.0; n]
-  for k in 0..n {
-    stagnation[k] = hour.sun.mul_add(batch.stagnation_per_sun[k], hour.air)
-  }
-
-  for i in 0..layer_count {
-    invariant every j in 0..layer_count {
-      every m in 0..n {
-        identical(
-          layers[j][m],
-          if j < i {
-            model.sunned_layer(batch.rates(m), (old layers)[j][m], hour)
-          } else {
-            (old layers)[j][m]
-          },
-        )
-      }
-    }
-
-    for k in 0..n {
-      invariant every j in 0..layer_count {
-        every m in 0..n {
-          identical(
-            layers[j][m],
-            if j < i or (j == i and m < k) {
-              model.sunned_layer(batch.rates(m), (old layers)[j][m], hour)
-            } else {
-              (old layers)[j][m]
-            },
-          )
-        }
-      }
-
-      gap = higher(stagnation[k] - layers[i][k], 0.0)
-      warmed = gap.mul_add(batch.sun_share[k], layers[i][k])
-      layers[i][k] = lower(relief_valve_c, warmed)
-      if is_full {
-        gaps[k] += gap
-        vented[k] += warmed - layers[i][k]
-      }
-    }
-  }
-}
-
-inline fn run_backup<n>(edit layers: Layers<n>, edit backup: Row<n>, batch: Batch<n>, clock: Int) {
-  proved require batch.is_sound() and 0 <= clock < 24
-  claim every k in 0..n {
-    identical(tank(layers, k), model.after_timer(batch.rates(k), tank(old layers, k), clock))
-  }
-
-  hour_bit = u32(1) << clock
-  for vector in 0..n / vector_size {
-    invariant is_heated_up_to(vector * vector_size, layers, old layers, batch, clock)
-
-    if batch.any_timer_bits[vector] & hour_bit == 0 { continue }
-    for k in vector * vector_size..(vector + 1) * vector_size {
-      invariant is_heated_up_to(k, layers, old layers, batch, clock)
-
-      heat_lane(edit layers, edit backup, batch, k, batch.timer_bits[k] & hour_bit != 0)
-    }
-  }
-}
-
-spec fn is_heated_up_to<n>(
-  end: Int,
-  layers: Layers<n>,
-  start: Layers<n>,
-  batch: Batch<n>,
-  clock: Int,
-) -> Bool {
-  require 0 <= clock < 24
-
-  every k in 0..n {
-    identical(
-      tank(layers, k),
-      if k < end {
-        model.after_timer(batch.rates(k), tank(start, k), clock)
-      } else {
-        tank(start, k)
-      },
-    )
-  }
-}
-
-inline fn heat_lane<n>(
-  edit layers: Layers<n>,
-  edit backup: Row<n>,
-  batch: Batch<n>,
-  k: Int,
-  is_on: Bool,
-) {
-  proved require 0 <= k < n
-  claim if is_on {
-    identical(tank(layers, k), model.after_backup(batch.rates(k), tank(old layers, k)))
-  }
-
-  claim every m in 0..n {
-    (m == k and is_on) or identical(tank(layers, m), tank(old layers, m))
-  }
-
-  // A lane whose timer is off gets a thermostat that no water is below.
-  setpoint = if is_on { batch.thermostat_c[k] } else { -F32.infinity() }
-  level = backup_level(layers, batch, k, setpoint)
-  prove is_on or level == -F32.infinity()
-
-  var wanted = higher(setpoint - layers[element_layer][k], 0.0)
-  for i in element_layer + 1..layer_count { wanted += higher(setpoint - layers[i][k], 0.0) }
-  backup[k] += lower(wanted, batch.backup_degrees[k])
-  for i in element_layer..layer_count {
-    invariant every j in 0..layer_count {
-      every m in 0..n {
-        was = (old layers)[j][m]
-        identical(
-          layers[j][m],
-          if m == k and element_layer <= j < i and was < level { level } else { was },
-        )
-      }
-    }
-
-    layers[i][k] = higher(level, layers[i][k])
-  }
-}
-
-inline fn backup_level<n>(layers: Layers<n>, batch: Batch<n>, k: Int, setpoint: F32) -> F32 {
-  proved require 0 <= k < n
-  claim identical(
-    result,
-    model.backup_level(Rates { ..batch.rates(k), thermostat_c: setpoint }, tank(layers, k)),
-  )
-  claim if setpoint == -F32.infinity() { result == setpoint }
-
-  var level = setpoint, pooled = batch.backup_degrees[k]
-  for i in element_layer..layer_count {
-    pooled += layers[i][k]
-    level = lower(pooled * (1.0 / F32(i - element_layer + 1)), level)
-  }
-
-  level
-}
-
-inline fn cool<n>(
-  edit layers: Layers<n>,
-  edit gaps: Row<n>,
-  batch: Batch<n>,
-  air: F32,
-  is_full: Bool,
-) {
-  claim every k in 0..n {
-    identical(tank(layers, k), model.after_cooling(batch.rates(k), tank(old layers, k), air))
-  }
-
-  for i in 0..layer_count {
-    invariant every j in 0..layer_count {
-      every m in 0..n {
-        identical(
-          layers[j][m],
-          if j < i {
-            model.cooled_layer(batch.rates(m), (old layers)[j][m], air)
-          } else {
-            (old layers)[j][m]
-          },
-        )
-      }
-    }
-
-    for k in 0..n {
-      invariant every j in 0..layer_count {
-        every m in 0..n {
-          identical(
-            layers[j][m],
-            if j < i or (j == i and m < k) {
-              model.cooled_layer(batch.rates(m), (old layers)[j][m], air)
-            } else {
-              (old layers)[j][m]
-            },
-          )
-        }
-      }
-
-      gap = air - layers[i][k]
-      if is_full { gaps[k] += gap }
-      layers[i][k] = gap.mul_add(batch.loss_share[k], layers[i][k])
-    }
-  }
-}
-
-inline fn conduct<n>(edit layers: Layers<n>) {
-  claim every k in 0..n {
-    identical(tank(layers, k), model.after_conduction(tank(old layers, k)))
-  }
-
-  before = copy layers
-  for i in 0..top {
-    invariant every j in 0..layer_count {
-      every m in 0..n {
-        identical(layers[j][m], model.conducted_layer(tank(before, m), j, i))
-      }
-    }
-
-    for k in 0..n {
-      invariant every j in 0..layer_count {
-        every m in 0..n {
-          identical(layers[j][m], model.conducted_layer(tank(before, m), j, i + Int(m < k)))
-        }
-      }
-
-      step = before[i + 1][k] - before[i][k]
-      layers[i][k] = step.mul_add(conduction, layers[i][k])
-      layers[i + 1][k] = step.mul_add(-conduction, layers[i + 1][k])
-    }
-  }
 }
