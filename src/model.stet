@@ -216,3 +216,15 @@ pub spec fn conducted_layer(layers: Layers, i: Int, count: Int) -> F32 {
 
   layer
 }
+
+// Running `count` more days from day `from` is the same as running them with the days before.
+pub proof fn days_add_up(year: Year, rates: Rates, start: Layers, from: Int, to: Int, count: Int) {
+  require 0 <= from <= to <= year.days.size and 0 <= count <= to - from
+
+  spec first = after_days(year, rates, start, year.days, from)
+  spec rest = after_days(year, rates, first.layers, year.days[from..to], count)
+  spec whole = after_days(year, rates, start, year.days, from + count)
+  claim identical(whole.layers, rest.layers) and whole.lukewarm == first.lukewarm + rest.lukewarm
+
+  if count > 0 { days_add_up(year, rates, start, from, to, count - 1) }
+}

@@ -6,6 +6,7 @@
 import ./evidence { Floor, Guides, Logbook, autumn, leg_count }
 import ./heater { Heater, layer_count }
 import ./lanes { Lane }
+import ./model { rates_of }
 import ./rank { Candidate, Rank }
 import ./rounding { Allowance }
 import ./year { Day, Year }
@@ -33,14 +34,62 @@ pub data Run {
 // The runs that are still in the race, by index, and a lane for each.
 type Field { indexes: List<Int>, lanes: List<Lane> }
 
+// Each lane has its run's heater, and has come this many days into the year as the model does.
+spec fn Field.is_at(self, year: Year, day_count: Int, runs: [Run]) -> Bool {
+  @lanes.size == @indexes.size and every k, index in @indexes {
+    0 <= index < runs.size and has_come(@lanes[k], year, runs[index].heater, day_count)
+  }
+}
+
+spec fn has_come(lane: Lane, year: Year, heater: Heater, day_count: Int) -> Bool {
+  state = model.after_days(
+    year,
+    rates_of(heater),
+    model.new_year(year, rates_of(heater)),
+    year.days,
+    day_count,
+  )
+  identical(lane.heater, heater)
+    and identical(lane.layers, state.layers)
+    and lane.lukewarm_showers == state.lukewarm
+}
+
+spec fn are_counted_right(year: Year, runs: [Run], start: [Run]) -> Bool {
+  runs.size == start.size and every i, run in runs {
+    identical(run.heater, start[i].heater)
+      and (not run.is_finished
+        or start[i].is_finished
+        or run.logbook.lukewarm_showers == model.lukewarm_showers(year, run.heater))
+  }
+}
+
+// Only the bounds have changed.
+spec fn have_same_logs(runs: [Run], start: [Run]) -> Bool {
+  runs.size == start.size and every i, run in runs {
+    identical(run.heater, start[i].heater)
+      and run.is_finished == start[i].is_finished
+      and run.logbook.lukewarm_showers == start[i].logbook.lukewarm_showers
+  }
+}
+
 pub fn race(year: Year, max_lukewarm: Size, edit runs: [Run]) {
+  // A run that finishes has the count of a whole year's plain simulation, whatever was dropped
+  // around it.
+  claim are_counted_right(year, runs, old runs)
+
   var field = warmed_up(year, runs)
-  for checkpoint in 0..=leg_count {
-    if checkpoint > 0 {
-      lanes.advance(year, legs(year, checkpoint - 1, checkpoint), edit field.lanes)
+  for checkpoint in 0..leg_count + 1 {
+    invariant field.is_at(year, first_day(year, max(checkpoint - 1, 0)), runs)
+    invariant are_counted_right(year, runs, old runs)
+
+    if checkpoint > 0 { field.run_leg(year, checkpoint - 1) }
+    for k, index in field.indexes {
+      invariant field.is_at(year, first_day(year, checkpoint), runs)
+      invariant are_counted_right(year, runs, old runs)
+
+      runs[index].log(checkpoint, field.lanes[k])
     }
 
-    for k, index in field.indexes { runs[index].log(checkpoint, field.lanes[k]) }
     field.drop_losers(checkpoint, max_lukewarm, edit runs)
     if checkpoint == spring {
       preview(year, field.indexes, edit runs)
@@ -49,11 +98,36 @@ pub fn race(year: Year, max_lukewarm: Size, edit runs: [Run]) {
   }
 }
 
+spec fn first_day(year: Year, leg: Int) -> Int { leg * year.days.size / leg_count }
+
 fn legs(year: Year, from: Int, to: Int) -> [Day] {
   year.days[from * year.days.size / leg_count..to * year.days.size / leg_count]
 }
 
+fn Field.run_leg(edit self, year: Year, leg: Int) {
+  proved require 0 <= leg < leg_count
+  proved require every lane in @lanes { has_come(lane, year, lane.heater, first_day(year, leg)) }
+  claim @indexes == old @indexes and @lanes.size == old @lanes.size
+  claim every k, lane in @lanes {
+    has_come(lane, year, (old @lanes)[k].heater, first_day(year, leg + 1))
+  }
+
+  lanes.advance(year, legs(year, leg, leg + 1), edit @lanes)
+  prove every lane in @lanes { has_come(lane, year, lane.heater, first_day(year, leg + 1)) } by {
+    model.days_add_up(
+      year,
+      rates_of(lane.heater),
+      model.new_year(year, rates_of(lane.heater)),
+      first_day(year, leg),
+      first_day(year, leg + 1),
+      first_day(year, leg + 1) - first_day(year, leg),
+    )
+  }
+}
+
 fn warmed_up(year: Year, runs: [Run]) -> Field {
+  claim result.is_at(year, 0, runs)
+
   // Lanes with the same timer can all skip its off hours.
   var indexes = List.filled_by(runs.size, index => index)
   indexes.sort_by_int(index => runs[index].heater.timer.bits)
@@ -66,6 +140,8 @@ fn warmed_up(year: Year, runs: [Run]) -> Field {
 }
 
 fn preview(year: Year, indexes: [Int], edit runs: [Run]) {
+  claim have_same_logs(runs, old runs)
+
   var previewed = List<Int>(), started = List<Lane>()
   for index in indexes {
     guides = runs[index].guides else continue
@@ -87,9 +163,28 @@ fn Run.lane(self, year: Year, layers: [F32; layer_count]) -> Lane {
   Lane { heater: @heater, cold_below_c, layers }
 }
 
+spec fn are_among(field: Field, start: Field, count: Int) -> Bool {
+  count <= field.indexes.size
+    and count <= field.lanes.size
+    and start.lanes.size == start.indexes.size
+    and every k in 0..count {
+      any m in 0..start.indexes.size {
+        field.indexes[k] == start.indexes[m] and identical(field.lanes[k], start.lanes[m])
+      }
+    }
+}
+
 fn Field.drop_losers(edit self, checkpoint: Int, max_lukewarm: Size, edit runs: [Run]) {
+  proved require @lanes.size == @indexes.size
+  claim have_same_logs(runs, old runs) and @lanes.size == @indexes.size
+  claim are_among(self, old self, @indexes.size)
+
   var kept = 0
   for k in 0..@indexes.size {
+    invariant have_same_logs(runs, old runs) and 0 <= kept <= k
+    invariant @indexes.size == old @indexes.size and @lanes.size == @indexes.size
+    invariant are_among(self, old self, @indexes.size)
+
     edit run = runs[@indexes[k]]
     run.floor.raise(run.floor_at(checkpoint))
     if not run.can_win(max_lukewarm) { continue }
