@@ -8,6 +8,7 @@ import ./catalog { System }
 import ./climb { Climber }
 import ./heater { Heater, Tally }
 import ./lanes
+import ./model
 import ./race { Run, race }
 import ./rounding { Rounding }
 import ./timer { Timer }
@@ -32,8 +33,79 @@ type Agenda {
   timers: List<Timer>,
 }
 
+// Its count of lukewarm showers is that of its own system with its own timer.
+pub spec fn Trial.is_true_to(self, year: Year) -> Bool {
+  @tally.lukewarm_showers == model.lukewarm_showers(year, Heater(@system, @timer))
+}
+
+pub spec fn lukewarm_if_always_on(year: Year, system: System) -> Int {
+  model.lukewarm_showers(year, Heater(system, timer.always_on))
+}
+
 // Returns a trial for each system, in order, with the best timer that was found for it.
 pub fn best_timers(year: Year, systems: [System], max_lukewarm: Size) -> List<Trial> {
+  // Every system is tried, and keeps its place and its own count.
+  claim result.size == systems.size
+  claim every i, trial in result {
+    identical(trial.system, systems[i]) and trial.is_true_to(year)
+  }
+
+  // A system is only too cool if it is with the backup always on.
+  claim every trial in result {
+    trial.tally.lukewarm_showers <= max_lukewarm
+      or lukewarm_if_always_on(year, trial.system) > max_lukewarm
+  }
+
+  timers = found_timers(year, systems, max_lukewarm)
+  var trials = tried(year, systems, timers)
+  fall_back(year, max_lukewarm, edit trials)
+  trials
+}
+
+fn tried(year: Year, systems: [System], timers: [Timer]) -> List<Trial> {
+  claim result.size == systems.size
+  claim every i, trial in result {
+    identical(trial.system, systems[i]) and trial.is_true_to(year)
+  }
+
+  tallies = lanes.simulate(year, List.filled_by(systems.size, i => Heater(systems[i], timers[i])))
+  List.filled_by(systems.size, i => Trial {
+    system: systems[i],
+    timer: timers[i],
+    tally: tallies[i],
+  })
+}
+
+// Leaves the backup always on for each system that's too cool as it is, and wouldn't be then. The
+// search tries that setting too, so this changes nothing unless one of its shortcuts is wrong. But
+// those aren't proved, and a family mustn't pay for a larger system because of one.
+fn fall_back(year: Year, max_lukewarm: Size, edit trials: [Trial]) {
+  proved require every trial in trials { trial.is_true_to(year) }
+  claim every i, trial in trials { is_settled(trial, (old trials)[i], year, max_lukewarm) }
+
+  too_cool =
+    List.filled_by(trials.size, i => i).filter(i => trials[i].tally.lukewarm_showers > max_lukewarm)
+  tallies = lanes.simulate(year, too_cool.map(i => Heater(trials[i].system, timer.always_on)))
+  for k, i in too_cool {
+    invariant every j, trial in trials {
+      is_settled(trial, (old trials)[j], year, max_lukewarm)
+        or (identical(trial, (old trials)[j]) and too_cool[k..].has(j))
+    }
+
+    if tallies[k].lukewarm_showers <= max_lukewarm {
+      (trials[i].timer, trials[i].tally) = (timer.always_on, tallies[k])
+    }
+  }
+}
+
+spec fn is_settled(trial: Trial, start: Trial, year: Year, max_lukewarm: Size) -> Bool {
+  identical(trial.system, start.system)
+    and trial.is_true_to(year)
+    and (trial.tally.lukewarm_showers <= max_lukewarm
+      or lukewarm_if_always_on(year, trial.system) > max_lukewarm)
+}
+
+fn found_timers(year: Year, systems: [System], max_lukewarm: Size) -> List<Timer> {
   // Small tanks take longest, so they go first, and the cores finish together.
   agenda = Agenda {
     unstarted: List.filled_by(systems.size, i => i).sorted_by(i => -systems[i].tank.litres),
@@ -43,7 +115,7 @@ pub fn best_timers(year: Year, systems: [System], max_lukewarm: Size) -> List<Tr
 
   rounding = Rounding(year)
   core_count = cores.count()
-  timers = parallel.work_through(
+  parallel.work_through(
     agenda,
     at_once: core_count,
     next: (edit plan) => plan.take_team(core_count, index => {
@@ -52,13 +124,6 @@ pub fn best_timers(year: Year, systems: [System], max_lukewarm: Size) -> List<Tr
     run: (take team) => after_race(year, max_lukewarm, team),
     finish: (edit plan, take team) => plan.put_back(team),
   ).timers
-
-  tallies = lanes.simulate(year, List.filled_by(systems.size, i => Heater(systems[i], timers[i])))
-  List.filled_by(systems.size, i => Trial {
-    system: systems[i],
-    timer: timers[i],
-    tally: tallies[i],
-  })
 }
 
 fn Agenda.take_team(edit self, core_count: Int, start: fn(Int) -> Climber) -> List<Member>? {

@@ -78,6 +78,17 @@ test "with no backup every timer ties, and the plain search's is still chosen" {
   expect_plain_answers(steady_year(1, 300.0, [7, 19]), [system], 0)
 }
 
+test "a timer that's too cool gives way to always on, but only if that would do" {
+  year = steady_year(3, 0.0, [19])
+  var no_backup = small_system()
+  no_backup.tank.backup_kw = 0.0
+  evening = Timer.period(18, 1)
+  systems = [no_backup, small_system(), small_system()]
+  var trials = tried(year, systems, [evening, evening, timer.off])
+  fall_back(year, 0, edit trials)
+  expect trials == tried(year, systems, [evening, evening, timer.always_on])
+}
+
 test "no systems get no trials" {
   expect best_timers(steady_year(1, 0.0, []), [], 0).is_empty()
 }
