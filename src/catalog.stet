@@ -50,14 +50,59 @@ pub data System { panel: Panel, panel_count: PanelCount, tank: Tank }
 
 // Returns every combination, in the catalog's order.
 pub fn Catalog.systems(self) -> List<System> {
+  // None is left out, made up or listed twice.
+  claim every system: System { is_listed(system, result) == @offers(system) }
+  claim result.size == @panels.sum(panel => panel.max_count) * @tanks.size
+
   var systems = List<System>()
-  for panel in @panels {
-    for panel_count in 1..=panel.max_count {
-      for tank in @tanks { systems.push(System { panel, panel_count, tank }) }
+  for index, panel in @panels {
+    invariant systems.size == @panels[..index].sum(done => done.max_count) * @tanks.size
+    invariant every system: System {
+      is_listed(system, systems) == is_made_of(system, @panels[..index], @tanks)
     }
+
+    systems.append(systems_with(panel, @tanks))
   }
 
   systems
+}
+
+fn systems_with(panel: Panel, tanks: [Tank]) -> List<System> {
+  claim result.size == panel.max_count * tanks.size
+  claim every system: System {
+    is_listed(system, result)
+      == (identical(system.panel, panel)
+        and system.panel_count <= panel.max_count
+        and any tank in tanks { identical(system.tank, tank) })
+  }
+
+  var systems = List<System>()
+  for panel_count in 1..panel.max_count + 1 {
+    invariant systems.size == (panel_count - 1) * tanks.size
+    invariant every system: System {
+      is_listed(system, systems)
+        == (identical(system.panel, panel)
+          and system.panel_count < panel_count
+          and any tank in tanks { identical(system.tank, tank) })
+    }
+
+    systems.append(tanks.map(tank => System { panel, panel_count, tank }))
+  }
+
+  systems
+}
+
+// The fitter sells this system.
+pub spec fn Catalog.offers(self, system: System) -> Bool { is_made_of(system, @panels, @tanks) }
+
+spec fn is_made_of(system: System, panels: [Panel], tanks: [Tank]) -> Bool {
+  system.panel_count <= system.panel.max_count
+    and (any panel in panels { identical(system.panel, panel) })
+    and (any tank in tanks { identical(system.tank, tank) })
+}
+
+pub spec fn is_listed(system: System, systems: [System]) -> Bool {
+  any listed in systems { identical(listed, system) }
 }
 
 pub fn System.name(self) -> Text { "{@panel_count} x {@panel.name} + {@tank.name}" }
