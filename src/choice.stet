@@ -1,5 +1,5 @@
 // Chooses the system to recommend.
-import ./catalog { Kilograms }
+import ./catalog { Kilograms, System }
 import ./household { Household }
 import ./search { Trial }
 
@@ -26,7 +26,7 @@ pub fn recommend(trials: [Trial], household: Household) -> Int? {
   // The family could not have paid less.
   claim if result is some(chosen) {
     every trial in trials {
-      if would_do(trial, household) { cents(trials[chosen]) <= cents(trial) }
+      if would_do(trial, household) { cents(trials[chosen].system) <= cents(trial.system) }
     }
   }
 
@@ -47,18 +47,21 @@ fn is_better_buy(trial: Trial, other: Trial) -> Bool {
 
 // The claims' terms go back to the catalog's own figures, so that they also check the sums that the
 // code uses.
-spec fn would_do(trial: Trial, household: Household) -> Bool {
+pub spec fn would_do(trial: Trial, household: Household) -> Bool {
   trial.tally.lukewarm_showers <= household.max_lukewarm_showers
-    and grams_on_roof(trial) <= 100 * household.roof_limit_kg.units
+    and can_carry(household, trial.system)
 }
 
-spec fn grams_on_roof(trial: Trial) -> Int {
-  system = trial.system
+pub spec fn can_carry(household: Household, system: System) -> Bool {
+  grams_on_roof(system) <= 100 * household.roof_limit_kg.units
+}
+
+spec fn grams_on_roof(system: System) -> Int {
   100 * system.panel.filled_kg.units * system.panel_count
     + 100 * system.tank.empty_kg.units
     + 1000 * system.tank.litres
 }
 
-spec fn cents(trial: Trial) -> Int {
-  trial.system.panel.price.units * trial.system.panel_count + trial.system.tank.price.units
+pub spec fn cents(system: System) -> Int {
+  system.panel.price.units * system.panel_count + system.tank.price.units
 }

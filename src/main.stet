@@ -7,10 +7,9 @@ import io
 import system
 import ./catalog { Catalog }
 import ./household { Household }
-import ./quote { FailedCheck, Quote }
+import ./quote { FailedCheck, Request }
 import ./report
 import ./weather { Weather }
-import ./year { Year }
 
 // Simulates a year of showers with each solar water heater on sale, and recommends one.
 data Options {
@@ -30,11 +29,12 @@ fn load<T: Owned, E: Shown>(file: cli.File, parse: fn(Str) -> T fails E) -> T {
   parse(text) catch e { fail BadInput { message: "{file.text()}: {e}" } }
 }
 
-fn make_quote(options: Options) -> Quote {
-  climate = load(options.weather, Weather.parse)
-  family = load(options.household, Household.parse)
-  on_sale = load(options.catalog, Catalog.parse)
-  Quote(Year(climate, family), family, on_sale.systems())
+fn read_request(options: Options) -> Request {
+  Request {
+    weather: load(options.weather, Weather.parse),
+    household: load(options.household, Household.parse),
+    catalog: load(options.catalog, Catalog.parse),
+  }
 }
 
 fn stop(exit_code: u8, message: Str) -> u8 {
@@ -43,7 +43,7 @@ fn stop(exit_code: u8, message: Str) -> u8 {
 
 fn main() -> u8 {
   options = cli.read<Options>("solar-sizing") catch e { return cli.report(e) }
-  offer = make_quote(options) catch e {
+  offer = read_request(options).quote() catch e {
     return match e {
       BadInput(bad) => stop(2, bad.message)
       FailedCheck(check) => stop(3, "can't quote {check.system_name}: {check.fault.message}")

@@ -1,15 +1,19 @@
 // Works out a quote, and checks its figures before anyone sees them.
 import parallel
-import ./catalog { System }
-import ./choice
+import ./catalog { Catalog, System }
+import ./choice { can_carry, cents, would_do }
 import ./heater { Heater, Tally }
 import ./household { Household }
 import ./plain
-import ./search { Trial }
+import ./search { Trial, lukewarm_if_always_on }
+import ./weather { Weather }
 import ./year { Year }
 
-// The months are in order from January.
-pub data Recommendation { trial: Trial, months: List<Tally> }
+// What the fitter enters.
+pub data Request { weather: Weather, household: Household, catalog: Catalog }
+
+// The index is that of a trial, and the months are in order from January.
+pub data Recommendation { index: Int, months: List<Tally> }
 
 pub data Quote {
   household: Household,
@@ -25,32 +29,113 @@ pub table Fault | message: Str {
 
 pub data FailedCheck { system_name: Text, fault: Fault }
 
+pub fn Request.quote(self) -> Quote {
+  spec year = Year(@weather, @household)
+
+  // The quote has every system on sale, and no other.
+  claim if succeeds {
+    every system: System {
+      @catalog.offers(system) == any trial in result.trials { identical(trial.system, system) }
+    }
+  }
+
+  claim if succeeds { result.is_right(year, @household) }
+
+  // Whatever the search did: if a system on sale would suit the family with its backup always on,
+  // they're recommended one that costs no more.
+  claim if succeeds {
+    every system: System {
+      if @catalog.offers(system)
+          and can_carry(@household, system)
+          and lukewarm_if_always_on(year, system) <= @household.max_lukewarm_showers {
+        result.recommendation is some(chosen)
+          and cents(result.trials[chosen.index].system) <= cents(system)
+      }
+    }
+  }
+
+  Quote(Year(@weather, @household), @household, @catalog.systems())
+}
+
+pub spec fn Quote.is_right(self, year: Year, household: Household) -> Bool {
+  identical(@household, household)
+    and (every trial in @trials { is_sound(trial, year, household) })
+    and match @recommendation {
+      some(chosen) => is_best_buy(chosen.index, @trials, household)
+        and chosen.months.sum(month => month.lukewarm_showers)
+          == @trials[chosen.index].tally.lukewarm_showers
+      none => every trial in @trials { not would_do(trial, household) }
+    }
+}
+
+spec fn is_sound(trial: Trial, year: Year, household: Household) -> Bool {
+  target = household.max_lukewarm_showers
+  trial.is_true_to(year)
+    and (trial.tally.lukewarm_showers <= target
+      or lukewarm_if_always_on(year, trial.system) > target)
+}
+
+spec fn is_best_buy(index: Int, trials: [Trial], household: Household) -> Bool {
+  0 <= index < trials.size and would_do(trials[index], household) and every trial in trials {
+    if would_do(trial, household) { cents(trials[index].system) <= cents(trial.system) }
+  }
+}
+
 pub fn Quote.new(year: Year, household: Household, systems: [System]) -> Quote {
+  claim if succeeds { result.is_right(year, household) }
+  claim if succeeds {
+    result.trials.size == systems.size
+      and every i, trial in result.trials { identical(trial.system, systems[i]) }
+  }
+
+  // Each count of lukewarm showers is exactly the plain simulation's.
+  claim if succeeds {
+    every trial in result.trials {
+      if plain.simulate(year, Heater(trial.system, trial.timer)) returns days {
+        trial.tally.lukewarm_showers == days.sum(day => day.lukewarm_showers)
+      }
+    }
+  }
+
+  // No system escapes the checks of its heat.
+  claim if succeeds {
+    every trial in result.trials { fault_in(year, trial) is none }
+  }
+
   trials = search.best_timers(year, systems, household.max_lukewarm_showers)
-  _ = parallel.map(trials, trial => check(year, trial))
+  faults = parallel.map(trials, trial => fault_in(year, trial))
+  for i, fault in faults {
+    if fault is some(found) {
+      fail FailedCheck { system_name: trials[i].system.name(), fault: found }
+    }
+  }
 
   recommendation = choice.recommend(trials, household).map(index => {
-    Recommendation { trial: trials[index], months: by_month(year, trials[index]) }
+    Recommendation { index, months: by_month(year, trials[index]) }
   })
 
   Quote { household, shower_count: year.shower_count(), trials, recommendation }
 }
 
 // Runs the year again with the plain simulation. That's one run, beside the search's thousand.
-fn check(year: Year, trial: Trial) {
+fn fault_in(year: Year, trial: Trial) -> Fault? {
   heater = Heater(trial.system, trial.timer)
-  if not trial.tally.is_balanced(heater) {
-    fail FailedCheck { system_name: trial.system.name(), fault: :unbalanced }
-  }
-
-  if not trial.tally.agrees_with(Tally.total(plain.simulate(year, heater)), heater) {
-    fail FailedCheck { system_name: trial.system.name(), fault: :disagreement }
-  }
+  if not trial.tally.is_balanced(heater) { return :unbalanced }
+  expected = Tally.total(plain.simulate(year, heater))
+  if trial.tally.agrees_with(expected, heater) { none } else { :disagreement }
 }
 
 fn by_month(year: Year, trial: Trial) -> List<Tally> {
+  claim if trial.is_true_to(year) {
+    result.sum(month => month.lukewarm_showers) == trial.tally.lukewarm_showers
+  }
+
   var months = List.filled(12, Tally {})
-  for index, day in plain.simulate(year, Heater(trial.system, trial.timer)) {
+  days = plain.simulate(year, Heater(trial.system, trial.timer))
+  for index, day in days {
+    invariant months.sum(month => month.lukewarm_showers)
+      == days[..index].sum(done => done.lukewarm_showers)
+
     months[year.days[index].month - 1].add(day)
   }
 

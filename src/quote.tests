@@ -13,7 +13,8 @@ test "a quote has every system, and the months of the one that it recommends" {
   quote = Quote(year, family(400), example_systems()[..4])
   expect quote.trials.size == 4 and quote.shower_count == 9
 
-  Recommendation { trial, months } = quote.recommendation else panic("none was recommended")
+  Recommendation { index, months } = quote.recommendation else panic("none was recommended")
+  trial = quote.trials[index]
   expect trial.system.name() == "1 x Flat 1.5 + Tank 200"
   expect months.map(month => month.used_kwh.round())
     == [9.0, 0.0, 0.0, 0.0, 0.0, 0.0, 4.0, 0.0, 0.0, 0.0, 0.0, 0.0]
@@ -28,19 +29,30 @@ test "nothing is recommended if the only comfortable systems are too heavy" {
 test "a wrong figure never reaches a quote" {
   year = steady_year(7, 300.0, [7, 19])
   trial = search.best_timers(year, [small_system()], 0)[0]
-  check(year, trial)
+  expect fault_in(year, trial) is none
 
   miscounted = Tally { ..trial.tally, lukewarm_showers: 1 }
-  expect check(year, Trial { ..trial, tally: miscounted }) fails FailedCheck {
-    fault: :disagreement,
-    ..,
-  }
-
-  expect check(year, Trial { ..trial, timer: trial.timer.switched(21) }) fails FailedCheck {
-    fault: :disagreement,
-    ..,
-  }
+  expect fault_in(year, Trial { ..trial, tally: miscounted }) is some(:disagreement)
+  expect fault_in(year, Trial { ..trial, timer: trial.timer.switched(21) }) is some(:disagreement)
 
   leaky = Tally { ..trial.tally, lost_kwh: 0.0 }
-  expect check(year, Trial { ..trial, tally: leaky }) fails FailedCheck { fault: :unbalanced, .. }
+  expect fault_in(year, Trial { ..trial, tally: leaky }) is some(:unbalanced)
+}
+
+test "wrong figures are noticed even if they balance" {
+  year = steady_year(7, 300.0, [7, 19])
+  var trial = copy search.best_timers(year, [small_system()], 0)[0]
+  slip = 1.5 * trial.tally.tolerance_kwh(Heater(trial.system, trial.timer))
+  edit tally = trial.tally
+  match each(0..7) {
+    0 => tally.overheated_hours += 1
+    1 => tally.peak_c += 0.001
+    2 => (tally.solar_kwh, tally.backup_kwh) = (tally.solar_kwh + slip, tally.backup_kwh - slip)
+    3 => (tally.used_kwh, tally.lost_kwh) = (tally.used_kwh + slip, tally.lost_kwh - slip)
+    4 => (tally.vented_kwh, tally.stored_kwh) = (tally.vented_kwh + slip, tally.stored_kwh - slip)
+    5 => (tally.backup_kwh, tally.stored_kwh) = (tally.backup_kwh + slip, tally.stored_kwh + slip)
+    else => tally.peak_c = F32.nan()
+  }
+
+  expect fault_in(year, trial) is some(:disagreement)
 }

@@ -12,7 +12,8 @@ const month_names = [
 pub fn render(quote: Quote) -> Text {
   var sections = List<Text>()
   if quote.recommendation is some(chosen) {
-    sections.append([summary(quote, chosen.trial), months(chosen), balance(chosen.trial)])
+    trial = quote.trials[chosen.index]
+    sections.append([summary(quote, trial), months(chosen), balance(trial)])
   } else {
     sections.push(no_recommendation(quote))
   }
@@ -112,7 +113,10 @@ fn all_systems(quote: Quote) -> Text {
 }
 
 fn verdict(quote: Quote, trial: Trial) -> Str {
-  if quote.recommendation is some(chosen) and chosen.trial == trial { return "RECOMMENDED" }
+  if quote.recommendation is some(chosen) and quote.trials[chosen.index] == trial {
+    return "RECOMMENDED"
+  }
+
   match (is_comfortable(trial, quote.household), fits_roof(trial, quote.household)) {
     (true, true) => "suitable"
     (true, false) => "too heavy"

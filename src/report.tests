@@ -18,7 +18,7 @@ fn report_on(trials: List<Trial>, chosen: Int? = none) -> Text {
     household: Household { showers, max_lukewarm_showers: 5, roof_limit_kg: 260 },
     shower_count: 365,
     trials,
-    recommendation: chosen.map(index => Recommendation { trial: trials[index], months: [] }),
+    recommendation: chosen.map(index => Recommendation { index, months: [] }),
   })
 }
 
