@@ -42,6 +42,22 @@ fn stop(exit_code: u8, message: Str) -> u8 {
 }
 
 fn main() -> u8 {
+  // The only quote that's printed is the one for the files that were read.
+  claim io.write_stdout.calls.size <= 1
+  claim before io.write_stdout(text) {
+    last read_request returned request
+      and last Request.quote(asked) returned quoted
+      and identical(asked, request)
+      and text == report.render(quoted)
+  }
+
+  claim never uses Stdout except [io.write_stdout, cli.read, cli.report]
+
+  // Once there's a quote, it exits with 0 only if it has printed a recommendation.
+  claim if last Request.quote returned quoted {
+    (result == 0) == (quoted.recommendation is not none and io.write_stdout returned _)
+  }
+
   options = cli.read<Options>("solar-sizing") catch e { return cli.report(e) }
   offer = read_request(options).quote() catch e {
     return match e {

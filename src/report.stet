@@ -1,6 +1,6 @@
 // Writes a quote as text for the family.
 import unicode { Align }
-import ./choice { fits_roof, is_comfortable }
+import ./choice { can_carry, fits_roof, is_comfortable, would_do }
 import ./heater { overheated_c }
 import ./quote { Quote, Recommendation }
 import ./search { Trial }
@@ -10,22 +10,39 @@ const month_names = [
 ]
 
 pub fn render(quote: Quote) -> Text {
-  var sections = List<Text>()
-  if quote.recommendation is some(chosen) {
-    trial = quote.trials[chosen.index]
-    sections.append([summary(quote, trial), months(chosen), balance(trial)])
+  // The system at the top is the recommended one, and every system is listed at the end.
+  claim if quote.recommendation is some(chosen) {
+    result.starts_with(summary(quote, quote.trials[chosen.index]))
   } else {
-    sections.push(no_recommendation(quote))
+    result.starts_with(no_recommendation(quote))
   }
 
-  sections.push(all_systems(quote))
-  sections.join("\n")
+  claim result.ends_with(all_systems(quote))
+
+  advice = if quote.recommendation is some(chosen) {
+    trial = quote.trials[chosen.index]
+    "{summary(quote, trial)}\n{months(chosen)}\n{balance(trial)}"
+  } else {
+    no_recommendation(quote)
+  }
+
+  "{advice}\n{all_systems(quote)}"
 }
 
 // Adding 0 turns a -0 into a 0.
 fn fixed(number: F64, places: Int) -> Text { (number.round_to(places) + 0.0).to_fixed(places) }
 
 fn summary(quote: Quote, trial: Trial) -> Text {
+  claim unicode.format_table.calls.size == 1
+  claim before unicode.format_table(cells) {
+    cells.size == 7
+      and cells[0] == ["Recommended", trial.system.name()]
+      and cells[1] == ["Price", "{trial.system.price()} EUR"]
+      and cells[3].size == 2
+      and cells[3][1].starts_with("{trial.tally.lukewarm_showers} of ")
+      and cells[5] == ["Backup timer", "{trial.timer}"]
+  }
+
   Trial { system, timer, tally } = trial
   lukewarm = "{tally.lukewarm_showers} of {quote.shower_count} a year"
   overheated = "{tally.overheated_hours.with_noun("hour", "hours")} a year above {overheated_c} °C"
@@ -92,31 +109,61 @@ fn balance(trial: Trial) -> Text {
   unicode.format_table(rows, [Align.left, :right])
 }
 
+const headings: List<Text> = [
+  "System", "EUR", "kg", "Lukewarm", "Backup kWh", "Overheated h", "Verdict", "Backup timer",
+]
+
 fn all_systems(quote: Quote) -> Text {
-  var rows: List<List<Text>> = [
-    ["System", "EUR", "kg", "Lukewarm", "Backup kWh", "Overheated h", "Verdict", "Backup timer"],
-  ]
-  for trial in quote.trials.sorted_by(trial => (trial.system.price(), trial.tally.backup_kwh)) {
-    rows.push([
-      trial.system.name(),
-      "{trial.system.price()}",
-      "{trial.system.full_weight()}",
-      "{trial.tally.lukewarm_showers}",
-      fixed(trial.tally.backup_kwh, 0),
-      "{trial.tally.overheated_hours}",
-      verdict(quote, trial),
-      "{trial.timer}",
-    ])
+  // Each system has its row, and there are no others below the headings.
+  claim last unicode.format_table returned text and text == result
+  claim before unicode.format_table(cells) {
+    cells.size == quote.trials.size + 1
+      and every index in 0..quote.trials.size { cells[1..].has(row(quote, index)) }
   }
 
+  order = List.filled_by(quote.trials.size, index => index).sorted_by(index => {
+    (quote.trials[index].system.price(), quote.trials[index].tally.backup_kwh)
+  })
+
+  rows = [headings] + order.map(index => row(quote, index))
   unicode.format_table(rows, [Align.left, :right, :right, :right, :right, :right])
 }
 
-fn verdict(quote: Quote, trial: Trial) -> Str {
-  if quote.recommendation is some(chosen) and quote.trials[chosen.index] == trial {
-    return "RECOMMENDED"
-  }
+fn row(quote: Quote, index: Int) -> List<Text> {
+  require 0 <= index < quote.trials.size
 
+  // Its name, its count, its verdict and its timer are all one trial's.
+  claim result.size == 8
+    and result[0] == quote.trials[index].system.name()
+    and result[3] == "{quote.trials[index].tally.lukewarm_showers}"
+    and result[6] == verdict(quote, index)
+    and result[7] == "{quote.trials[index].timer}"
+
+  trial = quote.trials[index]
+  [
+    trial.system.name(),
+    "{trial.system.price()}",
+    "{trial.system.full_weight()}",
+    "{trial.tally.lukewarm_showers}",
+    fixed(trial.tally.backup_kwh, 0),
+    "{trial.tally.overheated_hours}",
+    verdict(quote, index),
+    "{trial.timer}",
+  ]
+}
+
+fn verdict(quote: Quote, index: Int) -> Str {
+  require 0 <= index < quote.trials.size
+  spec is_chosen = quote.recommendation?.index == index
+  spec is_cool = quote.trials[index].tally.lukewarm_showers > quote.household.max_lukewarm_showers
+  spec is_heavy = not can_carry(quote.household, quote.trials[index].system)
+  claim (result == "RECOMMENDED") == is_chosen
+  claim (result == "suitable") == (not is_chosen and would_do(quote.trials[index], quote.household))
+  claim (result == "too cool" or result == "cool, heavy") == (not is_chosen and is_cool)
+  claim (result == "too heavy" or result == "cool, heavy") == (not is_chosen and is_heavy)
+
+  if quote.recommendation?.index == index { return "RECOMMENDED" }
+  trial = quote.trials[index]
   match (is_comfortable(trial, quote.household), fits_roof(trial, quote.household)) {
     (true, true) => "suitable"
     (true, false) => "too heavy"
