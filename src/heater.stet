@@ -34,6 +34,34 @@ pub data Heater {
 }
 
 pub fn Heater.new(system: System, timer: Timer) -> Heater {
+  // Both simulations start from these figures, so comparing them can't show a slip here. Each claim
+  // turns one back into what the catalog says, with constants of its own.
+  spec litres = F64(system.tank.litres)
+  spec joules_per_degree = 4186.0 * litres
+  claim result.timer == timer
+  claim is_close(F64(result.thermostat_c), system.tank.thermostat_c)
+  claim is_close(F64(result.layers_per_litre) * litres, 8.0)
+  claim is_close(8.0 * result.kwh_per_degree * 3_600_000.0, joules_per_degree)
+  claim is_close(F64(result.backup_degrees) * result.kwh_per_degree, system.tank.backup_kw)
+  claim is_close(
+    F64(result.stagnation_per_sun) * system.panel.loss_w_per_m2_k,
+    system.panel.efficiency,
+  )
+
+  // The prover can't follow an exponential.
+  tested claim is_close(
+    F64(result.loss_share),
+    1.0 - (-3600.0 * system.tank.loss_w_per_k / joules_per_degree).exp(),
+  )
+  tested claim is_close(
+    F64(result.sun_share),
+    1.0
+      - (
+        -3600.0 * F64(system.panel_count) * system.panel.area_m2 * system.panel.loss_w_per_m2_k
+          / joules_per_degree
+      ).exp(),
+  )
+
   panel = system.panel
   tank = system.tank
   tank_wh_per_k = F64(tank.litres) * joules_per_litre_degree / joules_per_watt_hour
@@ -51,6 +79,8 @@ pub fn Heater.new(system: System, timer: Timer) -> Heater {
     timer,
   }
 }
+
+spec fn is_close(ours: F64, wanted: F64) -> Bool { (ours - wanted).abs() <= 1e-6 * wanted + 1e-12 }
 
 // This is the exact solution of Newton's law of cooling, so that an hour's step never overshoots,
 // however large the panels are for their tank.

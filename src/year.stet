@@ -1,6 +1,6 @@
 // The weather and the family's habits, laid out hour by hour. Every system faces the same year.
 import time
-import ./household { Household }
+import ./household { Habit, Household }
 import ./weather { Weather, hours_per_day }
 
 // A shower draws its water in equal sips, none of which is more than a layer of the smallest tank.
@@ -13,6 +13,12 @@ const warm_up_day_count = 7
 pub data Shower { sip_count: Int, sip_litres: F32 }
 
 pub fn Shower.new(litres: F64) -> Shower {
+  claim if 1.0 <= litres <= 1000.0 {
+    1 <= result.sip_count
+      and F64(result.sip_litres) <= 5.0001
+      and (F64(result.sip_count) * F64(result.sip_litres) - litres).abs() <= 0.001
+  }
+
   sip_count = (litres / max_sip_litres).ceil().to_int() else panic("a shower's size is limited")
   Shower { sip_count, sip_litres: F32(litres / F64(sip_count)) }
 }
@@ -23,29 +29,67 @@ pub data Day { month: Int, mains: F32, hours: List<Hour> } where hours.size == h
 pub data Year { days: List<Day>, shower_c: F32, lukewarm_below_c: F32 } where days.size > 0
 
 pub fn Year.new(weather: Weather, household: Household) -> Year {
+  // Both simulations run this year, so comparing them can't show a slip here.
+  claim identical(result.shower_c, F32(household.shower_c))
+  claim identical(result.lukewarm_below_c, F32(household.lukewarm_below_c))
+
+  // Every hour of the weather is there, in its place.
+  claim 24 * result.days.size == weather.hours.size
+  claim every index, day in result.days {
+    every clock, hour in day.hours { has_weather(hour, weather.hours[24 * index + clock]) }
+  }
+
   // Both of these years begin on a Monday.
   number = if weather.day_count() == 366 { 2024 } else { 2018 }
-  new_year = time.Date { year: number, month: 1, day: 1 }
+  dates = time.Date { year: number, month: 1, day: 1 }.through(time.Date {
+    year: number,
+    month: 12,
+    day: 31,
+  }).list()
 
-  var days = List<Day>()
-  for index, date in new_year.through(time.Date { year: number, month: 12, day: 31 }) {
-    var hours = weather.hours[index * hours_per_day..(index + 1) * hours_per_day].map(hour => Hour {
-      sun: F32(hour.sun),
-      air: F32(hour.air),
-    })
-
-    for habit in household.habits_on(date) {
-      hours[habit.hour].showers.grow_by(habit.count, Shower(habit.litres))
-    }
-
-    days.push(Day { month: date.month, mains: F32(weather.mains_c(index)), hours })
-  }
+  days = List.filled_by(weather.day_count(), index => Day {
+    month: dates[index].month,
+    mains: F32(weather.mains_c(index)),
+    hours: lay_out(
+      weather.hours[index * hours_per_day..(index + 1) * hours_per_day],
+      household.habits_on(dates[index]),
+    ),
+  })
 
   Year {
     days,
     shower_c: F32(household.shower_c),
     lukewarm_below_c: F32(household.lukewarm_below_c),
   }
+}
+
+// Returns a day's hours, from its weather and the habits that are kept on it.
+fn lay_out(outside: [weather.Hour], habits: [Habit]) -> List<Hour> {
+  claim result.size == outside.size
+  claim every clock, hour in result { has_weather(hour, outside[clock]) }
+
+  // Each hour has as many showers as its habits ask for.
+  claim every clock, hour in result { hour.showers.size == showers_at(clock, habits) }
+
+  var hours = outside.map(hour => Hour { sun: F32(hour.sun), air: F32(hour.air) })
+  for index, habit in habits {
+    invariant hours.size == outside.size
+    invariant every clock, hour in hours {
+      has_weather(hour, outside[clock]) and hour.showers.size == showers_at(clock, habits[..index])
+    }
+
+    hours[habit.hour].showers.grow_by(habit.count, Shower(habit.litres))
+  }
+
+  hours
+}
+
+spec fn has_weather(hour: Hour, outside: weather.Hour) -> Bool {
+  identical(hour.sun, F32(outside.sun)) and identical(hour.air, F32(outside.air))
+}
+
+spec fn showers_at(clock: Int, habits: [Habit]) -> Int {
+  habits.sum(habit => if habit.hour == clock { habit.count } else { 0 })
 }
 
 pub fn Year.warm_up_days(self) -> [Day] { @days.last_items(warm_up_day_count) }
