@@ -1,7 +1,8 @@
 // The expected figures here were worked out by hand, from 4186 J to warm a litre by a degree.
 import ./catalog { System }
 import ./lanes { Lane }
-import ./samples { small_system, steady_year, wild_year }
+import ./reference
+import ./samples { any_family, any_weather, example_systems, small_system, steady_year, wild_year }
 import ./timer { Timer }
 
 fn tank_at(layers: [F32; layer_count]) -> Simulation {
@@ -114,4 +115,38 @@ test "a lane ends a day with the same layers, whatever they were" (
   lanes.advance(year, year.days, edit running)
   expect running[0].lukewarm_showers == tank.run_day(year, year.days[0]).lukewarm_showers
   expect running[0].layers == tank.layers
+}
+
+// The reference rounds differently, so a temperature this close to a limit may fall on either side.
+const margin_c = 0.01
+
+fn expect_reference_figures(seed: u64, system: System, setting: Timer) {
+  (climate, family) = (any_weather(seed), any_family(seed))
+  heater = Heater(system, setting)
+  ours = Tally.total(simulate(Year(climate, family), heater))
+  theirs = reference.simulate(climate, family, system, setting)
+
+  limit = family.lukewarm_below_c
+  expect ours.lukewarm_showers >= theirs.coolest_c.count(c => c < limit - margin_c)
+  expect ours.lukewarm_showers <= theirs.coolest_c.count(c => c < limit + margin_c)
+  expect ours.overheated_hours >= theirs.top_c.count(c => c > 85.0 + margin_c)
+  expect ours.overheated_hours <= theirs.top_c.count(c => c > 85.0 - margin_c)
+  expect theirs.top_c.max() is some(peak) and F64(ours.peak_c).is_near(peak, margin_c)
+  for (kwh, joules) in [
+    (ours.solar_kwh, theirs.solar),
+    (ours.backup_kwh, theirs.backup),
+    (ours.used_kwh, theirs.used),
+    (ours.lost_kwh, theirs.lost),
+    (ours.vented_kwh, theirs.vented),
+  ] {
+    expect kwh.is_near(joules / 3_600_000.0, ours.tolerance_kwh(heater))
+  }
+}
+
+test "a real system's year has the reference's figures" (seed: u64, pick: u8, setting: Timer) {
+  expect_reference_figures(seed, example_systems()[pick % 24], setting)
+}
+
+test "any system's year has the reference's figures" (seed: u64, system: System, setting: Timer) {
+  expect_reference_figures(seed, system, setting)
 }

@@ -1,6 +1,8 @@
 // Systems and years for the tests to share.
 import random
 import ./catalog { Catalog, Panel, System, Tank }
+import ./household { Absence, Habit, Household, MonthDay, Weekday }
+import ./weather { Weather }
 import ./year { Day, Hour, Shower, Year }
 
 const catalog_json: Str = embed "../examples/catalog.json"
@@ -86,4 +88,51 @@ pub fn mild_year(seed: u64, day_count: Int) -> Year {
   })
 
   Year { days, shower_c: 40.0, lukewarm_below_c: F32(31 + rng.below(10)) }
+}
+
+// A whole year's weather, leap or not, somewhere between the poles and the desert.
+pub fn any_weather(seed: u64) -> Weather {
+  var rng = random.new(seed)
+  hour_count = 24 * (365 + rng.below(2))
+  winter_c = 40.0 * rng.float() - 20.0
+  hours = List.filled_by(hour_count, i => {
+    summer = 1.0 - (2.0 * F64(i) / F64(hour_count) - 1.0).abs()
+    from_noon = F64((i % 24 - 12).abs())
+    weather.Hour {
+      sun: max(1.0 - from_noon / 6.0, 0.0) * (700.0 * rng.float() + 500.0 * summer),
+      air: winter_c + 30.0 * summer + 8.0 * rng.float() - from_noon,
+    }
+  })
+
+  Weather { hours }
+}
+
+// A family whose habits often share an hour, and who may be away over New Year or a leap day.
+pub fn any_family(seed: u64) -> Household {
+  var rng = random.new(seed)
+  showers = List.filled_by(1 + rng.below(5), _ => Habit {
+    hour: [0, 7, 23, rng.below(24)][rng.below(4)],
+    litres: 1.0 + 80.0 * rng.float(),
+    count: 1 + rng.below(3),
+    days: if rng.below(2) == 0 { none } else { Weekday.all.filter(_ => rng.below(2) == 0) },
+  })
+
+  Household {
+    showers,
+    away: List.filled_by(rng.below(3), _ => Absence {
+      from: any_date(edit rng),
+      to: any_date(edit rng),
+    }),
+    shower_c: 38.0 + 12.0 * rng.float(),
+    lukewarm_below_c: 31.0 + 7.0 * rng.float(),
+    max_lukewarm_showers: rng.below(20),
+    roof_limit_kg: 400,
+  }
+}
+
+fn any_date(edit rng: random.Rng) -> MonthDay {
+  MonthDay {
+    month: [2, 12, 1 + rng.below(12)][rng.below(3)],
+    day: [1, 29, 1 + rng.below(29)][rng.below(3)],
+  }
 }

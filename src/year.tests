@@ -1,3 +1,6 @@
+import ./reference
+import ./samples { any_family, any_weather }
+
 const example: Str = embed "../examples/household.json"
 
 // Each hour's sun is its position in the year, as far as that's in range.
@@ -28,4 +31,16 @@ test "a shower's sips add up to it, and none is too large" {
   shower = Shower(litres)
   expect F64(shower.sip_litres) <= max_sip_litres
   expect (F64(shower.sip_litres) * F64(shower.sip_count)).is_near(litres, 0.001)
+}
+
+test "each day has the reference's month, mains and showers, in their order" (seed: u64) {
+  (climate, family) = (any_weather(seed), any_family(seed))
+  days = Year(climate, family).days
+  for index, day in days {
+    expect day.month == reference.date_of(index, days.size).month
+    expect F64(day.mains).is_near(reference.mains_c(climate, index), 0.00001)
+    expect day.hours.map(hour => hour.showers)
+      == reference.showers_on(family, index, days.size)
+        .map(sizes => sizes.map(litres => Shower(litres)))
+  }
 }
