@@ -1,5 +1,7 @@
 import ./catalog { System }
 import ./evidence { Evidence }
+import ./heater { Tally }
+import ./plain
 import ./rounding { Rounding }
 import ./samples { mild_year, small_system, steady_year, wild_year }
 import ./timer { Timer }
@@ -102,4 +104,59 @@ test "a probe goes on until no part of it could win, whatever electricity it use
   run = raced(year, Run { ..new_run(year, small_system(), setting), candidate, rival })
   expect run.is_finished == is_finished
   expect run.floor.cold_showers == if is_finished { 0 } else { 4 }
+}
+
+// A real allowance is so small that few showers fall inside it. These tests use a large one, so
+// that a bound which forgets it shows.
+const generous = Allowance { warmer_c: 5.0, backup_degrees: 100.0 }
+
+fn generous_run(year: Year, setting: Timer) -> Run {
+  Run { ..new_run(year, small_system(), setting), allowance: generous }
+}
+
+fn evidence_from(run: Run) -> Evidence {
+  var known = Evidence(generous)
+  known.add(run.logbook, run.floor, run.is_finished)
+  known
+}
+
+fn showers_below(limit: F32, year: Year, heater: Heater) -> Int {
+  Tally.total(plain.simulate(Year { ..year, lukewarm_below_c: limit }, heater)).lukewarm_showers
+}
+
+test "only showers that are lukewarm by more than the allowance count against fewer hours" (
+  seed: u64,
+) {
+  year = mild_year(seed, 26)
+  run = raced(year, generous_run(year, Timer.period(3, 2)))
+  cold = showers_below(year.lukewarm_below_c - 5.0, year, run.heater)
+  expect run.logbook.cold_between(0, leg_count) == cold
+  expect run.floor.cold_showers == cold
+  expect evidence_from(run).floor(Timer.period(3, 1)).lukewarm_showers == cold
+
+  probe = Candidate { timer: run.heater.timer, is_probe: true }
+  expect run.floor.rank(probe, run.heater, 0).lukewarm_showers == cold
+}
+
+test "a shower at just the allowance isn't cold" {
+  var year = steady_year(26, 0.0, [19])  // With no heat, all of the water is at 15 °C.
+  (limit, cold) = each((20.0, 0), (20.0001, 26))
+  year.lukewarm_below_c = F32(limit)
+  run = raced(year, generous_run(year, timer.off))
+  expect run.floor.lukewarm_showers == 26 and run.floor.cold_showers == cold
+}
+
+test "a preview counts only the autumn's cold showers" {
+  var year = steady_year(26, 0.0, [19])
+  year.lukewarm_below_c = 18.0
+  guides = evidence_from(raced(year, generous_run(year, timer.off))).guides(timer.off)
+  run = raced(year, Run { ..generous_run(year, timer.off), guides })
+  expect run.floor.lukewarm_showers == 26 and run.preview?.cold_showers == 0
+}
+
+test "more hours are allowed to use a little less electricity" {
+  year = steady_year(26, 0.0, [19])
+  run = raced(year, generous_run(year, Timer.period(3, 2)))
+  saving = run.logbook.backup_degrees - evidence_from(run).floor(Timer.period(3, 3)).backup_degrees
+  expect 100.0 <= saving <= 101.1
 }

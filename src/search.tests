@@ -72,6 +72,16 @@ test "a real system gets the plain search's timer" (pick: u8, seed: u64, target:
   expect_plain_answers(mild_year(seed, 6), [example_systems()[pick % 24]], target % 4)
 }
 
+// In a shorter year most legs are empty, so the preview and the guides have little to go on.
+test "a year with days in every leg gets the plain search's timer" (
+  pick: u8,
+  seed: u64,
+  target: u8,
+) {
+  set_time_limit(120s)
+  expect_plain_answers(mild_year(seed, 30), [example_systems()[pick % 24]], target % 16)
+}
+
 test "with no backup every timer ties, and the plain search's is still chosen" {
   var system = small_system()
   system.tank.backup_kw = 0.0
