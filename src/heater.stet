@@ -35,7 +35,8 @@ pub data Heater {
 
 pub fn Heater.new(system: System, timer: Timer) -> Heater {
   // Both simulations start from these figures, so comparing them can't show a slip here. Each claim
-  // turns one back into what the catalog says, with constants of its own.
+  // turns one back into what the catalog says, with constants of its own. The prover can't follow
+  // the two shares' exponential, so heater.tests has those.
   spec litres = F64(system.tank.litres)
   spec joules_per_degree = 4186.0 * litres
   claim result.timer == timer
@@ -46,20 +47,6 @@ pub fn Heater.new(system: System, timer: Timer) -> Heater {
   claim is_close(
     F64(result.stagnation_per_sun) * system.panel.loss_w_per_m2_k,
     system.panel.efficiency,
-  )
-
-  // The prover can't follow an exponential.
-  tested claim is_close(
-    F64(result.loss_share),
-    1.0 - (-3600.0 * system.tank.loss_w_per_k / joules_per_degree).exp(),
-  )
-  tested claim is_close(
-    F64(result.sun_share),
-    1.0
-      - (
-        -3600.0 * F64(system.panel_count) * system.panel.area_m2 * system.panel.loss_w_per_m2_k
-          / joules_per_degree
-      ).exp(),
   )
 
   panel = system.panel

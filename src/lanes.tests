@@ -1,7 +1,9 @@
 import ./catalog { Litres, Panel, System, Tank }
+import ./household { Habit }
 import ./plain
 import ./samples { example_systems, mild_year, small_system, steady_year, wild_year }
 import ./timer { Timer }
+import ./weather
 
 fn expect_plain_answers(year: Year, heaters: [Heater]) {
   tallies = simulate(year, heaters)
@@ -101,6 +103,24 @@ test "heat balances when the showers empty the tank many times over" {
   // A year of such days has to balance, even if all that it's allowed is a quarter of a degree.
   for tally in simulate(year, [heater]) + plain.simulate(year, heater) {
     expect tally.imbalance_kwh().abs() < 0.25 * 8.0 * heater.kwh_per_degree / 366.0
+  }
+}
+
+// When every day is the same, so is every day's rounding, which then adds up and doesn't cancel.
+// Six days, 61 times over, stand for the year.
+test "a year of days that are all alike balances" (
+  systems: [System; 4],
+  setting: Timer,
+  outside: weather.Hour,
+  habit: Habit,
+) {
+  air = F32(outside.air)
+  var hours = List.filled(24, Hour { sun: F32(outside.sun), air })
+  hours[habit.hour].showers = List.filled(habit.count, Shower(habit.litres))
+  days = List.filled(6, Day { month: 1, mains: air.clamp(4.0, 30.0), hours })
+  heaters = systems.map(system => Heater(system, setting))
+  for k, tally in simulate(Year { days, shower_c: 40.0, lukewarm_below_c: 35.0 }, heaters) {
+    expect Tally.total(List.filled(61, tally)).is_balanced(heaters[k])
   }
 }
 
