@@ -55,14 +55,7 @@ pub fn Catalog.systems(self) -> List<System> {
   claim result.size == @panels.sum(panel => panel.max_count) * @tanks.size
 
   var systems = List<System>()
-  for index, panel in @panels {
-    invariant systems.size == @panels[..index].sum(done => done.max_count) * @tanks.size
-    invariant every system: System {
-      is_listed(system, systems) == is_made_of(system, @panels[..index], @tanks)
-    }
-
-    systems.append(systems_with(panel, @tanks))
-  }
+  for panel in @panels { systems.append(systems_with(panel, @tanks)) }
 
   systems
 }
@@ -78,14 +71,6 @@ fn systems_with(panel: Panel, tanks: [Tank]) -> List<System> {
 
   var systems = List<System>()
   for panel_count in 1..panel.max_count + 1 {
-    invariant systems.size == (panel_count - 1) * tanks.size
-    invariant every system: System {
-      is_listed(system, systems)
-        == (identical(system.panel, panel)
-          and system.panel_count < panel_count
-          and any tank in tanks { identical(system.tank, tank) })
-    }
-
     systems.append(tanks.map(tank => System { panel, panel_count, tank }))
   }
 

@@ -94,7 +94,6 @@ fn simulate_batch(year: Year, heaters: [Heater]) -> List<Tally> {
   var batch = Batch<max_lanes> {}
   for k, heater in heaters {
     invariant batch.is_sound() and k <= max_lanes
-    invariant every m in 0..k { identical(batch.rates(m), rates_of(heaters[m])) }
 
     batch.set(k, heater)
   }

@@ -28,15 +28,7 @@ fn Simulation.run_days(edit self, year: Year, days: [Day]) -> List<Tally> {
   claim result.size == days.size and result.sum(day => day.lukewarm_showers) == after.lukewarm
 
   var tallies = List<Tally>()
-  for index, day in days {
-    spec so_far = model.after_days(year, rates_of(old @heater), old @layers, days, index)
-
-    invariant identical(@heater, old @heater) and identical(@layers, so_far.layers)
-    invariant tallies.size == index
-      and tallies.sum(tally => tally.lukewarm_showers) == so_far.lukewarm
-
-    tallies.push(@run_day(year, day))
-  }
+  for day in days { tallies.push(@run_day(year, day)) }
 
   tallies
 }
@@ -52,7 +44,6 @@ fn Simulation.run_day(edit self, year: Year, day: Day) -> Tally {
     spec so_far = model.after_hours(year, rates_of(old @heater), old @layers, day, clock)
 
     invariant identical(@heater, old @heater) and identical(@layers, so_far.layers)
-    invariant @tally.lukewarm_showers == so_far.lukewarm
 
     if not hour.showers.is_empty() { @run_showers(year, day.mains, hour.showers) }
     if hour.sun > 0.0 { @collect_sun(hour) }

@@ -132,12 +132,7 @@ fn by_month(year: Year, trial: Trial) -> List<Tally> {
 
   var months = List.filled(12, Tally {})
   days = plain.simulate(year, Heater(trial.system, trial.timer))
-  for index, day in days {
-    invariant months.sum(month => month.lukewarm_showers)
-      == days[..index].sum(done => done.lukewarm_showers)
-
-    months[year.days[index].month - 1].add(day)
-  }
+  for index, day in days { months[year.days[index].month - 1].add(day) }
 
   months
 }

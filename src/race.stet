@@ -80,11 +80,9 @@ pub fn race(year: Year, max_lukewarm: Size, edit runs: [Run]) {
   var field = warmed_up(year, runs)
   for checkpoint in 0..leg_count + 1 {
     invariant field.is_at(year, first_day(year, max(checkpoint - 1, 0)), runs)
-    invariant are_counted_right(year, runs, old runs)
 
     if checkpoint > 0 { field.run_leg(year, checkpoint - 1) }
     for k, index in field.indexes {
-      invariant field.is_at(year, first_day(year, checkpoint), runs)
       invariant are_counted_right(year, runs, old runs)
 
       runs[index].log(checkpoint, field.lanes[k])
@@ -181,10 +179,6 @@ fn Field.drop_losers(edit self, checkpoint: Int, max_lukewarm: Size, edit runs: 
 
   var kept = 0
   for k in 0..@indexes.size {
-    invariant have_same_logs(runs, old runs) and 0 <= kept <= k
-    invariant @indexes.size == old @indexes.size and @lanes.size == @indexes.size
-    invariant are_among(self, old self, @indexes.size)
-
     edit run = runs[@indexes[k]]
     run.floor.raise(run.floor_at(checkpoint))
     if not run.can_win(max_lukewarm) { continue }

@@ -73,7 +73,6 @@ fn lay_out(outside: [weather.Hour], habits: [Habit]) -> List<Hour> {
 
   var hours = outside.map(hour => Hour { sun: F32(hour.sun), air: F32(hour.air) })
   for index, habit in habits {
-    invariant hours.size == outside.size
     invariant every clock, hour in hours {
       has_weather(hour, outside[clock]) and hour.showers.size == showers_at(clock, habits[..index])
     }

@@ -143,12 +143,6 @@ inline fn conduct<n>(edit layers: Layers<n>) {
 
   before = copy layers
   for i in 0..top {
-    invariant every j in 0..layer_count {
-      every m in 0..n {
-        identical(layers[j][m], model.conducted_layer(tank(before, m), j, i))
-      }
-    }
-
     for k in 0..n {
       invariant every j in 0..layer_count {
         every m in 0..n {

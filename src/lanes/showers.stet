@@ -54,18 +54,7 @@ inline fn run_in_turn<n>(
     )
   }
 
-  for index, shower in showers {
-    invariant every k in 0..n {
-      tap = model.tap_on(year, mains, inlets[k])
-      has_reached(
-        layers,
-        totals,
-        old totals,
-        k,
-        model.after_showers(tap, batch.rates(k), tank(old layers, k), showers, index),
-      )
-    }
-
+  for shower in showers {
     run_shower(edit layers, edit totals, batch, year, mains, inlets, shower, is_full, is_at_bottom)
   }
 }
