@@ -33,7 +33,7 @@ pub fn render(quote: Quote) -> Text {
 fn fixed(number: F64, places: Int) -> Text { (number.round_to(places) + 0.0).to_fixed(places) }
 
 fn summary(quote: Quote, trial: Trial) -> Text {
-  claim unicode.format_table.calls.size == 1
+  claim last unicode.format_table returned text and text == result
   claim before unicode.format_table(cells) {
     cells.size == 7
       and cells[0] == ["Recommended", trial.system.name()]
