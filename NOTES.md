@@ -9,21 +9,22 @@
 
 ## Rules that must always hold
 1. Heat doesn't appear or vanish: what the sun and the backup put in is what was used, lost or is
-   still in the tank, within tolerance.
+   still in the tank, within tolerance. That holds for any input that's accepted.
 2. The count of lukewarm showers is exactly the one that a plain simulation gives.
 3. A family is never recommended a system that, full of water, is too heavy for their roof.
 4. A family is never recommended a system with more lukewarm showers than they accept.
-5. No cheaper tested system would have done, and if any would do, one is recommended.
+5. Every combination in the catalog is tested. No cheaper one would have done, and if any would do,
+   one is recommended.
 6. The figures that are quoted for a system are those of the timer hours that are quoted with it.
 7. The search's shortcuts never change a timer. They rely on a warmer tank staying warmer, so a change
    to the model has to keep to what src/rounding.stet says.
+8. A system is only called too cool if it is with the backup always on.
 
 ## Other rules
 - Of systems at one price, the one with the least electricity is recommended, and then the first listed.
 - A timer has whole hours and at most three periods, and is the same all year.
 - The search tries the backup off, always on, every single period, and every two hours, and then adds,
-  drops or moves an hour while that helps. So a system is only too cool if it is with the backup
-  always on.
+  drops or moves an hour while that helps.
 - A timer that misses the comfort target by less is better. Then comes less electricity in whole kWh,
   then fewer lukewarm showers, then fewer hours.
 - An hour is overheated if the top of the tank is above 85 °C. The relief valve holds it to 95 °C.

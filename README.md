@@ -47,6 +47,10 @@ leaks to the air and between the layers. [src/plain.stet](src/plain.stet) is the
 leaves out pipe losses, the sun's angle on the glass, scale and frost, and it hasn't been compared
 with a real heater.
 
+A change to the physics is made in plain.stet, in [src/model.stet](src/model.stet), which says the same
+for the proofs, in the [lanes](src/lanes.stet) and in [src/reference.tests](src/reference.tests). The
+proofs and tests fail until all four agree.
+
 ## The timer search
 Each system is tried with about 1,500 timer settings. [src/plain_search.tests](src/plain_search.tests)
 runs them all through the year, and defines the answer. The program finds the same timers with about
@@ -63,23 +67,56 @@ a ninth of that simulation:
 
 On four cores with AVX-512, the example's 24 systems take 0.06 s. The 1,200 of
 [examples/large-catalog.sh](examples/large-catalog.sh), for
-[examples/large-family.json](examples/large-family.json), take 1.4 s and 15 MB, or 2.3 s with AVX2
+[examples/large-family.json](examples/large-family.json), take 1.4 s and 15 MB, or 2.4 s with AVX2
 alone. It takes two or three times as long if winter is in the middle of the year, or if most timers
 tie, as they do for tanks with no backup. Ties can also double the memory.
 
 ## What's proved, checked and tested
-**Proved,** given each system's simulated count of lukewarm showers:
-- The recommended system meets the comfort target, and with its water it's within the roof's limit.
-- No tested system that meets both is cheaper, and if any meets both, one is recommended.
+### Proved
+These hold for every weather, household and catalog that's read, whenever there's a quote.
 
-**Checked on every run,** for each system with its quoted timer. If either fails, there's no quote.
+- **Every combination is tried.** The quote has each count of each panel on each tank, once, and no
+  other system.
+- **Each count of lukewarm showers is exactly the plain simulation's,** for that system with the timer
+  that's quoted with it. The recommended system's months add up to its count.
+- **The race counts the same way.** A timer that it runs to the end of the year has the plain
+  simulation's count, though the race uses a leaner kernel and cuts the year into legs.
+- **A system is only too cool if it is with the backup always on.** This doesn't rest on the search.
+  Each system that the search leaves too cool is run again with the backup always on, and is quoted
+  with that setting if it will do.
+- **The recommended system meets the comfort target,** and with its water it's within the roof's limit.
+- **No quoted system that meets both is cheaper,** and if any meets both, one is recommended. Nor is
+  any system on sale cheaper that would meet both with its backup always on.
+- **What's printed is that quote.** It begins with the recommended system's name, price, count and
+  timer. Each system has a row with its own name, count, timer and verdict, and the verdict is true of
+  its count and weight. The exit code is 0 only if a recommendation was printed.
+- **The simulations start from the inputs.** Each hour has its own sun and air. A heater's size,
+  backup, thermostat and the hottest that its panels get are the catalog's, to a part in a million.
+
+The proofs stop here:
+- They don't say that there is a quote: that the checks below pass, and that nothing panics.
+- They start from the values that were read, and end at the cells that are given to the table formatter.
+- The two simulations agree with each other. That their physics is right is only tested.
+- They say nothing about electricity or any other heat, overheating, or whether a timer is the best.
+
+### Checked on every run
+It's proved that every system goes through these, with its quoted timer. If either fails, there's no
+quote.
 - Heat gained equals heat used, lost and stored, to within 0.01% of their sum plus the heat of a
-  quarter of a degree in the tank.
-- The counts of lukewarm showers and overheated hours are exactly the plain simulation's, and the
-  amounts of heat are within that tolerance of its.
+  quarter of a degree in the tank. A shower's heat is what the tank lost to it, so far as that's within
+  rounding (0.00006 °C in one layer for each sip of up to 5 litres) of the water that it drew. Any more
+  counts against the balance.
+- The overheated hours and the peak temperature are exactly the plain simulation's, and the amounts of
+  heat are within that tolerance of its.
 
-**Only tested:** the physics, against figures worked out by hand; reading the files; listing the
-combinations; printing the quote; and the timer search, which is thorough but doesn't try every
-setting. That its shortcuts never change a timer is argued in src/rounding.stet, and tested against
-the plain search. It isn't proved, and the checks on each run wouldn't notice a timer that's second
-best.
+### Only tested
+- **That the checks pass,** on generated years and systems, and at the ends of every range.
+- **The physics,** against figures worked out by hand, and over whole years against a reference that
+  shares no code with the program. That also covers how fast the panels and the tank's walls pass heat.
+- **The calendar:** which showers fall in which hour of which day, and the mains temperature.
+- **The timer search,** which is thorough but doesn't try every setting. That its shortcuts never
+  change a timer is argued in src/rounding.stet, and tested against the plain search. So is the
+  electricity that it ranks timers by. No proof or check would notice a timer that's second best, or a
+  system that's comfortable with fewer hours only because of a rounding.
+- **Reading the files,** the quote's layout and its other figures, and the choice among systems at one
+  price.

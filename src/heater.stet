@@ -5,7 +5,7 @@ import ./catalog { System }
 import ./timer { Timer }
 
 // The tank is a stack of equal layers. Layer 0 is at the bottom, and none is cooler than the one
-// below it.
+// below it, except by a rounding.
 pub const layer_count = 8
 pub const top = layer_count - 1
 

@@ -6,8 +6,7 @@ import ./catalog { Kilograms }
 // These are in the order of time.Date's weekdays.
 pub type Weekday = mon | tue | wed | thu | fri | sat | sun
 
-// No household takes more. Thousands of tiny showers a day, from a huge tank, would each change it
-// by too little for an F32, and its heat wouldn't balance.
+// No household takes more, and the search keeps a year's count of showers in a u16.
 const max_daily_showers = 100
 
 // Showers that are taken one after another, at the start of an hour.

@@ -6,7 +6,10 @@
 //
 // With F32s, a layer of the tank with fewer hours can end up a little warmer. But for the same
 // reasons no step adds to the sum of those excesses, except by its own rounding, and the heat that
-// leaks to the air shrinks it. If you change the model, check that all of this still holds.
+// leaks to the air shrinks it. The backup and the mains' inlet take the layers to be in order, as
+// they are but for rounding.
+//
+// None of this is proved. If you change the model, check that it all still holds.
 import ./heater { Heater }
 import ./weather { hours_per_day }
 import ./year { Day, Year }
