@@ -89,7 +89,7 @@ These hold for every weather, household and catalog that's read, whenever there'
   any system on sale cheaper that would meet both with its backup always on.
 - **What's printed is that quote.** It begins with the recommended system's name, price, count and
   timer. Each system has a row with its own name, count, timer and verdict, and the verdict is true of
-  its count and weight. The exit code is 0 only if a recommendation was printed.
+  its count and weight. Apart from `--help`, the exit code is 0 only if a recommendation was printed.
 - **The simulations start from the inputs.** Each hour has its own sun and air. A heater's size,
   backup, thermostat and the hottest that its panels get are the catalog's, to a part in a million.
 

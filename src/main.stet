@@ -53,7 +53,8 @@ fn main() -> u8 {
 
   claim never uses Stdout except [io.write_stdout, cli.read, cli.report]
 
-  // Once there's a quote, it exits with 0 only if it has printed a recommendation.
+  // Apart from --help, it exits with 0 just when it has printed a recommendation.
+  claim result != 0 or cli.read<Options> failed _ or Request.quote returned _
   claim if last Request.quote returned quoted {
     (result == 0) == (quoted.recommendation is not none and io.write_stdout returned _)
   }

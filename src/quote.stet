@@ -32,7 +32,11 @@ pub data FailedCheck { system_name: Text, fault: Fault }
 pub fn Request.quote(self) -> Quote {
   spec year = Year(@weather, @household)
 
-  // The quote has every system on sale, and no other.
+  // The quote has every system on sale, once, and no other.
+  claim if succeeds {
+    result.trials.size == @catalog.panels.sum(panel => panel.max_count) * @catalog.tanks.size
+  }
+
   claim if succeeds {
     every system: System {
       @catalog.offers(system) == any trial in result.trials { identical(trial.system, system) }
