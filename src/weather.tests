@@ -21,6 +21,12 @@ test "a bad cell is refused, with its line" {
   expect refusal("sun,air\n0,10\n{row}\n").contains("line 3")
 }
 
+test "a leap year with two half days of blank rows isn't taken for an ordinary year" {
+  gap = rows(12, ",")
+  text = "sun,air\n" + rows(240, "0,10") + gap + rows(8000, "0,10") + gap + rows(520, "0,10")
+  expect refusal(text).contains("line 242")
+}
+
 test "the mains follow the last 30 days of air, around the end of the year" {
   weather = Weather.parse("sun,air\n" + rows(350 * 24, "0,20") + rows(15 * 24, "0,10"))
   expect weather.mains_c(0) == 15.0
