@@ -27,6 +27,23 @@ test "a leap year with two half days of blank rows isn't taken for an ordinary y
   expect refusal(text).contains("line 242")
 }
 
+// The ways in which a file may say that an hour has no reading.
+const non_readings = [",", "", `"",""`, " , ", ",,", "0,", ",10", "-,-", "# offline", "sun,air"]
+
+fn numbered_hour(index: Int) -> Hour { Hour { sun: F64(index % 1000), air: F64(index / 1000) } }
+
+// Losing 24 hours of a leap year leaves as many as an ordinary year has, so the count can't tell.
+test "no hour is ever read as another, whichever rows have no reading" (start: u16, step: u8) {
+  lost = Set.of(List.filled_by(24, i => (start + i * (step + 1)) % 8784))
+  filler = non_readings[each(0..non_readings.size)]
+  lines = List.filled_by(8784, index => {
+    if lost.has(index) { filler } else { "{numbered_hour(index).sun},{numbered_hour(index).air}" }
+  })
+
+  hours = Weather.parse("sun,air\n{lines.join("\n")}\n").hours catch _ { [] }
+  expect every index, hour in hours { hour == numbered_hour(index) }
+}
+
 test "the mains follow the last 30 days of air, around the end of the year" {
   weather = Weather.parse("sun,air\n" + rows(350 * 24, "0,20") + rows(15 * 24, "0,10"))
   expect weather.mains_c(0) == 15.0
