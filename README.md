@@ -19,7 +19,7 @@ A value that's out of range, or a misspelled field, is refused with a message th
 
 **Weather** is CSV with a header and a row for each hour of a year (8760 or 8784), from midnight on
 1 January by the family's clock. `sun` is in W/m² on the plane of the panels, and `air` is in °C.
-Other columns are ignored.
+Other columns are ignored. A blank row among the hours is refused.
 
 **The household** is JSON, as in [examples/household.json](examples/household.json).
 

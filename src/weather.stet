@@ -25,11 +25,38 @@ pub NotAYear is Shown {
   }
 }
 
+pub data BlankRow { line: Int }
+
+pub BlankRow is Shown {
+  fn text(self) -> LogLine {
+    "every hour needs its sun and air, but line {@line} is blank"
+  }
+}
+
 pub fn Weather.parse(text: Str) -> Weather {
+  check_rows(text)
   hours = csv.decode<Hour>(text, ',', csv.RecordOptions { trim_cells: true })
   if not is_whole_year(hours.size) { fail NotAYear { hours: hours.size } }
   Weather { hours }
 }
+
+// Only its position says which hour a row is, and decoding skips a blank one, which would move
+// every later hour. Blank rows before the header or after the last hour move nothing.
+fn check_rows(text: Str) {
+  var rows = csv.reader_with_blank_lines(text.trim_prefix("\u{feff}"), ',')
+  while rows.next() and is_blank(rows.row) {}
+
+  var first_blank: Int? = none
+  while rows.next() {
+    if is_blank(rows.row) {
+      first_blank = first_blank else rows.line
+    } else if first_blank is some(line) {
+      fail BlankRow { line }
+    }
+  }
+}
+
+fn is_blank(row: [Text]) -> Bool { row.all(cell => cell.is_blank()) }
 
 pub fn Weather.day_count(self) -> Int { @hours.size / hours_per_day }
 

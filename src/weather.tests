@@ -27,6 +27,12 @@ test "a leap year with two half days of blank rows isn't taken for an ordinary y
   expect refusal(text).contains("line 242")
 }
 
+test "blank rows may come before the header and after the last hour" {
+  before = each("", "\n\r\n", "\u{feff}", "\u{feff}\n")
+  text = before + `"sun",air` + "\n" + rows(8760, "0,10") + each("\n\n", ",\r\n,\r\n")
+  expect Weather.parse(text).day_count() == 365
+}
+
 // The ways in which a file may say that an hour has no reading.
 const non_readings = [",", "", `"",""`, " , ", ",,", "0,", ",10", "-,-", "# offline", "sun,air"]
 
@@ -34,7 +40,7 @@ fn numbered_hour(index: Int) -> Hour { Hour { sun: F64(index % 1000), air: F64(i
 
 // Losing 24 hours of a leap year leaves as many as an ordinary year has, so the count can't tell.
 test "no hour is ever read as another, whichever rows have no reading" (start: u16, step: u8) {
-  lost = Set.of(List.filled_by(24, i => (start + i * (step + 1)) % 8784))
+  lost = Set.of(List.filled_by(24, i => (start + i * (Int(step) + 1)) % 8784))
   filler = non_readings[each(0..non_readings.size)]
   lines = List.filled_by(8784, index => {
     if lost.has(index) { filler } else { "{numbered_hour(index).sun},{numbered_hour(index).air}" }
