@@ -80,6 +80,14 @@ test "with no sun, every shower is lukewarm unless the timer comes on before it"
   expect Tally.total(simulate(year, Heater(small_system(), setting))).lukewarm_showers == expected
 }
 
+test "when every day is alike, January has no more lukewarm showers than December" {
+  var system = small_system()
+  system.tank.litres = 500
+  days = simulate(steady_year(365, 260.0, [19]), Heater(system, timer.off))
+  expect Tally.total(days.last_items(31)).lukewarm_showers == 0
+  expect Tally.total(days.first_items(31)).lukewarm_showers == 0
+}
+
 test "an unused system overheats, and the relief valve stops it boiling" {
   heater = Heater(System { ..small_system(), panel_count: 2 }, timer.off)
   total = Tally.total(simulate(steady_year(10, 900.0, []), heater))
