@@ -158,3 +158,15 @@ test "a real system's year has the reference's figures" (seed: u64, pick: u8, se
 test "any system's year has the reference's figures" (seed: u64, system: System, setting: Timer) {
   expect_reference_figures(seed, system, setting)
 }
+
+// The same weather follows every year, so a start that's wrong in any way shows as heat gained or
+// lost by the end. Each layer may be half a degree off.
+test "a real system ends the year with the heat that it began with" (
+  seed: u64,
+  pick: u8,
+  setting: Timer,
+) {
+  heater = Heater(example_systems()[pick % 24], each(timer.off, setting))
+  total = Tally.total(simulate(Year(any_weather(seed), any_family(seed)), heater))
+  expect total.stored_kwh.abs() < 0.5 * 8.0 * heater.kwh_per_degree
+}
