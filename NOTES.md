@@ -30,7 +30,8 @@
 - An hour is overheated if the top of the tank is above 85 °C. The relief valve holds it to 95 °C.
   Overheating is shown, but doesn't rule a system out.
 - Showers happen at the start of their hour, in the order listed, before that hour's sun and backup.
-- The year begins on a Monday, with the heat that its own last seven days would leave in the tank.
+- The year begins on a Monday, with the heat that its own last 28 days would leave in a tank that
+  started them cold.
 - Mains water is at the mean air temperature of the last 30 days, kept between 4 and 30 °C.
 - A household may have up to 100 showers in a day. A tank holds 40 to 5,000 litres, and has up to 20
   panels, all of one kind.

@@ -45,7 +45,7 @@ pub spec fn lukewarm_showers(year: Year, heater: Heater) -> Int {
 }
 
 pub spec fn new_year(year: Year, rates: Rates) -> Layers {
-  warm_up = year.days[max(year.days.size - 7, 0)..]
+  warm_up = year.days[max(year.days.size - 28, 0)..]
   after_days(year, rates, [warm_up[0].mains; layer_count], warm_up, warm_up.size).layers
 }
 

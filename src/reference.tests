@@ -21,8 +21,8 @@ type Bench { system: System, layers: [F64; 8], figures: Figures = Figures {} }
 
 pub fn simulate(climate: Weather, family: Household, system: System, setting: Timer) -> Figures {
   day_count = climate.hours.size / 24
-  var bench = Bench { system, layers: [mains_c(climate, day_count - 7); 8] }
-  for count in -7..day_count {
+  var bench = Bench { system, layers: [mains_c(climate, day_count - 28); 8] }
+  for count in -28..day_count {
     if count == 0 { bench.figures = Figures {} }
     day = (count + day_count) % day_count
     mains = mains_c(climate, day)

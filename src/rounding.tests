@@ -56,12 +56,12 @@ test "a shower's heat is the tank's fall, but only as far as rounding explains t
   expect used_degrees(50.0, each(0.0, 49.9, 50.1), 10).is_near(50.0, 0.001)
 }
 
-// Each of 8,928 hours may be off by 96 units, and each of 7,440 sips by 16. Two tanks can be off in
+// Each of 9,432 hours may be off by 96 units, and each of 7,860 sips by 16. Two tanks can be off in
 // opposite ways, so that's doubled, and the electricity adds twice that again for the heat held.
 test "the allowance covers every hour and every sip, with the warm-up" {
   var system = small_system()
   system.tank.loss_w_per_k = 0.0
   allowance = Allowance(Rounding(steady_year(365, 0.0, [7, 19])), Heater(system, timer.off))
-  expect allowance.warmer_c.is_near(7.4473, 0.0001)
-  expect allowance.backup_degrees.is_near(22.3418, 0.0001)
+  expect allowance.warmer_c.is_near(7.8677, 0.0001)
+  expect allowance.backup_degrees.is_near(23.6030, 0.0001)
 }

@@ -7,8 +7,9 @@ import ./weather { Weather, hours_per_day }
 pub const max_sip_litres = 5.0
 
 // A simulation first runs the year's last days without counting them, so that 1 January starts
-// with what December left in the tank.
-const warm_up_day_count = 7
+// with what December left in the tank. It starts them cold, and a tank that only the sun heats
+// takes weeks to forget that.
+const warm_up_day_count = 28
 
 pub data Shower { sip_count: Int, sip_litres: F32 }
 
