@@ -10,6 +10,11 @@ test "columns are found by name, and others are ignored" {
   expect weather.day_count() == 365 and weather.hours[0] == Hour { sun: 800.0, air: 21.5 }
 }
 
+test "a weather station's flag after each reading is ignored" {
+  weather = Weather.parse("sun,flag,air,flag\n" + rows(8760, "800,A,21.5,B"))
+  expect weather.hours[0] == Hour { sun: 800.0, air: 21.5 }
+}
+
 test "only a whole year is accepted" {
   expect Weather.parse("sun,air\n" + rows(8784, "0,10")).day_count() == 366
   count = each(0, 24, 8759, 8761)
