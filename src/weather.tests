@@ -15,6 +15,28 @@ test "a weather station's flag after each reading is ignored" {
   expect weather.hours[0] == Hour { sun: 800.0, air: 21.5 }
 }
 
+const headings = ["sun", "air", " sun ", "flag", "time", ""]
+
+test "a header will do just when it has one sun and one air" (extras: List<(u8, u8)>) {
+  var names: List<Str> = ["sun", "air"]
+  for (pick, place) in extras.first_items(4) {
+    names.insert(place % (names.size + 1), headings[pick % headings.size])
+  }
+
+  cells = names.map(name => match name.trim() {
+    "sun" => "800"
+    "air" => "21.5"
+    else => "?"
+  })
+
+  text = rows(1, names.join(",")) + rows(8760, cells.join(","))
+  if cells.count(cell => cell != "?") == 2 {
+    expect Weather.parse(text).hours.all(hour => hour == Hour { sun: 800.0, air: 21.5 })
+  } else {
+    expect Weather.parse(text) fails _
+  }
+}
+
 test "only a whole year is accepted" {
   expect Weather.parse("sun,air\n" + rows(8784, "0,10")).day_count() == 366
   count = each(0, 24, 8759, 8761)
