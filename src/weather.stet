@@ -33,19 +33,32 @@ pub BlankRow is Shown {
   }
 }
 
+pub data RepeatedColumn { name: Text }
+
+pub RepeatedColumn is Shown {
+  fn text(self) -> LogLine { "more than one column is called {@name}" }
+}
+
 pub fn Weather.parse(text: Str) -> Weather {
-  check_rows(text)
-  hours = csv.decode<Hour>(text, ',', csv.RecordOptions { trim_cells: true })
+  check_layout(text)
+  options = csv.Options { header_rules: csv.HeaderRules { duplicate_names: :first } }
+  hours = csv.decode_with<Hour>(text, options, records: csv.RecordOptions { trim_cells: true })
   if not is_whole_year(hours.size) { fail NotAYear { hours: hours.size } }
   Weather { hours }
 }
 
-// Only its position says which hour a row is, and decoding skips a blank one, which would move
-// every later hour. Blank rows before the header or after the last hour move nothing.
-fn check_rows(text: Str) {
+// Refuses what decoding would pass over in silence.
+fn check_layout(text: Str) {
   var rows = csv.reader_with_blank_lines(text.trim_prefix("\u{feff}"), ',')
   while rows.next() and is_blank(rows.row) {}
 
+  // Only the columns that are ignored may share a name.
+  for name in csv.column_names<Hour>() {
+    if rows.row.count(heading => heading.trim() == name) > 1 { fail RepeatedColumn { name } }
+  }
+
+  // Only its position says which hour a row is, so skipping a blank one would move every later
+  // hour.
   var first_blank: Int? = none
   while rows.next() {
     if is_blank(rows.row) {
