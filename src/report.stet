@@ -1,6 +1,6 @@
 // Writes a quote as text for the family.
 import unicode { Align }
-import ./choice { can_carry, fits_roof, is_comfortable, would_do }
+import ./choice { can_carry, cents, fits_roof, is_comfortable, would_do }
 import ./heater { overheated_c }
 import ./quote { Quote, Recommendation }
 import ./search { Trial }
@@ -38,6 +38,7 @@ fn summary(quote: Quote, trial: Trial) -> Text {
     cells.size == 7
       and cells[0] == ["Recommended", trial.system.name()]
       and cells[1] == ["Price", "{trial.system.price()} EUR"]
+      and trial.system.price().units == cents(trial.system)
       and cells[3].size == 2
       and cells[3][1].starts_with("{trial.tally.lukewarm_showers} of ")
       and cells[5] == ["Backup timer", "{trial.timer}"]
