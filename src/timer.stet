@@ -78,3 +78,18 @@ expect not Timer { bits: 0b010101 }.neighbors().has(Timer { bits: 0b1010101 })
 test "periods are counted by where they start" (setting: Timer) {
   expect setting.period_count() == setting.starts().size
 }
+
+// The family sets the timer from this text, and no claim says what's in it.
+test "the periods that are printed cover just the hours that are on" (setting: Timer) {
+  if setting == off or setting == always_on { return }
+
+  clock_times = List.filled_by(24, hour => "{hour.zero_pad(2)}:00")
+  var bits: u32 = 0
+  for period in "{setting}".split_text(", ") {
+    ends = period.split('-').map(end => clock_times.find(end) else panic("not a whole hour"))
+    expect ends.size == 2 and ends[0] != ends[1]
+    for later in 0..(ends[1] - ends[0] + 24) % 24 { bits += u32(1) << ((ends[0] + later) % 24) }
+  }
+
+  expect bits == setting.bits
+}
