@@ -6,6 +6,15 @@
   its backup. The quote lists every system's electricity, so the family can see what more money saves.
 - **What is the comfort target?** The most lukewarm showers that the family accepts in a year.
 - **What are the "best" timer hours?** Those that meet the comfort target with the least electricity.
+- **Is a nearly best timer good enough?** The search can miss the best by a few kWh a year. Trying all
+  291,000 settings would take about 2 s for each system.
+- **Should input that's allowed but unlikely be refused?** `"days": []` means never, an absence whose
+  dates are swapped runs over New Year, and sun in kW/m² is read as almost none. Each gives a quote
+  for the wrong year, with no warning.
+- **Should the backup heat while the family showers?** An hour's showers are taken at once, with no
+  heating between them, so a small tank may be called too cool when it would just do.
+- **Are tanks of more than about 800 litres sold?** Four weeks of warm-up can leave those too cool in
+  January. A whole year's would make every quote take more than twice as long.
 
 ## Rules that must always hold
 1. Heat doesn't appear or vanish: what the sun and the backup put in is what was used, lost or is
@@ -32,6 +41,8 @@
 - Showers happen at the start of their hour, in the order listed, before that hour's sun and backup.
 - The year begins on a Monday, with the heat that its own last 28 days would leave in a tank that
   started them cold.
+- Blank rows after the weather's last hour are ignored, so a leap year whose last day is blank is read
+  as an ordinary year.
 - Mains water is at the mean air temperature of the last 30 days, kept between 4 and 30 °C.
 - A household may have up to 100 showers in a day. A tank holds 40 to 5,000 litres, and has up to 20
   panels, all of one kind.

@@ -65,11 +65,12 @@ a ninth of that simulation:
 | [race](src/race.stet) | Runs the rest a fortnight at a time, and drops each as soon as it can't win |
 | [lanes](src/lanes.stet) | Simulates 48 heaters side by side in SIMD lanes |
 
-On four cores with AVX-512, the example's 24 systems take 0.06 s. The 1,200 of
+On four cores with AVX-512, the example's 24 systems take 0.1 s. The 1,200 of
 [examples/large-catalog.sh](examples/large-catalog.sh), for
-[examples/large-family.json](examples/large-family.json), take 1.4 s and 15 MB, or 2.4 s with AVX2
+[examples/large-family.json](examples/large-family.json), take 1.9 s and 15 MB, or 3 s with AVX2
 alone. It takes two or three times as long if winter is in the middle of the year, or if most timers
-tie, as they do for tanks with no backup. Ties can also double the memory.
+tie, as they do for tanks with no backup. Ties can also double the memory. With 30 showers a day it
+takes about ten times as long.
 
 ## What's proved, checked and tested
 ### Proved
@@ -114,9 +115,10 @@ quote.
 - **The physics,** against figures worked out by hand, and over whole years against a reference that
   shares no code with the program. That also covers how fast the panels and the tank's walls pass heat.
 - **The calendar:** which showers fall in which hour of which day, and the mains temperature.
+- **That the year starts with what December left,** to half a degree, for tanks of up to 300 litres.
 - **The timer search,** which is thorough but doesn't try every setting. That its shortcuts never
   change a timer is argued in src/rounding.stet, and tested against the plain search. So is the
   electricity that it ranks timers by. No proof or check would notice a timer that's second best, or a
   system that's comfortable with fewer hours only because of a rounding.
-- **Reading the files,** the quote's layout and its other figures, and the choice among systems at one
-  price.
+- **Reading the files,** writing a timer out as hours, the quote's layout and its other figures, and
+  the choice among systems at one price.
