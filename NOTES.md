@@ -1,24 +1,12 @@
 # Notes
 
 ## Open questions about the spec
-- **Does "cheapest" mean the price, or the price with years of electricity?** The spec gives no
-  tariff, so it's the price. The recommendation therefore tends to be a small system that leans on
-  its backup. The quote lists every system's electricity, so the family can see what more money saves.
-- **What is the comfort target?** The most lukewarm showers that the family accepts in a year.
-- **What are the "best" timer hours?** Those that meet the comfort target with the least electricity.
-- **Is a nearly best timer good enough?** The search can miss the best by a few kWh a year. Trying all
-  291,000 settings would take about 2 s for each system.
-- **Should input that's allowed but unlikely be refused?** `"days": []` means never, an absence whose
-  dates are swapped runs over New Year, and sun in kW/m² is read as almost none. Each gives a quote
-  for the wrong year, with no warning.
-- **Should the backup heat while the family showers?** An hour's showers are taken at once, with no
-  heating between them, so a small tank may be called too cool when it would just do.
-- **Are tanks of more than about 800 litres sold?** Four weeks of warm-up can leave those too cool in
-  January. A whole year's would make every quote take more than twice as long.
+None.
 
 ## Rules that must always hold
 1. Heat doesn't appear or vanish: what the sun and the backup put in is what was used, lost or is
-   still in the tank, within tolerance. That holds for any input that's accepted.
+   still in the tank, within tolerance. That holds for any input that's accepted. A shower's heat may
+   be taken as the tank's own fall, within the rounding that README.md gives.
 2. The count of lukewarm showers is exactly the one that a plain simulation gives.
 3. A family is never recommended a system that, full of water, is too heavy for their roof.
 4. A family is never recommended a system with more lukewarm showers than they accept.
@@ -30,6 +18,9 @@
 8. A system is only called too cool if it is with the backup always on.
 
 ## Other rules
+- "Cheapest" is the purchase price, and leaves out the electricity.
+- The comfort target is the most lukewarm showers that the family accepts in a year.
+- The best timer hours are those that meet the comfort target with the least electricity.
 - Of systems at one price, the one with the least electricity is recommended, and then the first listed.
 - A timer has whole hours and at most three periods, and is the same all year.
 - The search tries the backup off, always on, every single period, and every two hours, and then adds,
@@ -39,6 +30,7 @@
 - An hour is overheated if the top of the tank is above 85 °C. The relief valve holds it to 95 °C.
   Overheating is shown, but doesn't rule a system out.
 - Showers happen at the start of their hour, in the order listed, before that hour's sun and backup.
+  The backup doesn't heat during them, so a small tank may be called too cool when it would just do.
 - The year begins on a Monday, with the heat that its own last 28 days would leave in a tank that
   started them cold.
 - Blank rows after the weather's last hour are ignored, so a leap year whose last day is blank is read

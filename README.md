@@ -47,14 +47,18 @@ leaks to the air and between the layers. [src/plain.stet](src/plain.stet) is the
 leaves out pipe losses, the sun's angle on the glass, scale and frost, and it hasn't been compared
 with a real heater.
 
+The year starts after four weeks of warm-up from a cold tank. That isn't always enough for tanks of
+about 800 litres or more, so January can look too cool for them.
+
 A change to the physics is made in plain.stet, in [src/model.stet](src/model.stet), which says the same
 for the proofs, in the [lanes](src/lanes.stet) and in [src/reference.tests](src/reference.tests). The
 proofs and tests fail until all four agree.
 
 ## The timer search
-Each system is tried with about 1,500 timer settings. [src/plain_search.tests](src/plain_search.tests)
-runs them all through the year, and defines the answer. The program finds the same timers with about
-a ninth of that simulation:
+Each system is tried with about 1,500 of the 291,000 timer settings, so the timer that's quoted can be
+a few kWh a year worse than the best. [src/plain_search.tests](src/plain_search.tests) runs all 1,500
+through the year, and defines the answer. The program finds the same timers with about a ninth of that
+simulation:
 
 | Module | What it does |
 |-|-|
