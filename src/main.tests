@@ -36,3 +36,94 @@ test "a missing file or option is named" with scenarios {
     expect incomplete.exit_code == 2 and incomplete.stderr.contains("--catalog")
   })
 }
+
+const one_system = `
+  {"panels": [{"name": "Flat", "price": 190, "filled_kg": 30, "area_m2": 1.5, "efficiency": 0.72,
+               "loss_w_per_m2_k": 6.5}],
+   "tanks": [{"name": "Tank 160", "price": 510, "empty_kg": 68, "litres": 160, "loss_w_per_k": 1.8,
+              "backup_kw": 3}]}
+  `
+
+// A day with the air at 18 °C, and this sun in hours 9 to 14.
+fn day_of(sun: Str) -> Text {
+  "0,18\n".repeat(9) + "{sun},18\n".repeat(6) + "0,18\n".repeat(9)
+}
+
+fn year_of(sun: Str) -> Text { "sun,air\n" + day_of(sun).repeat(365) }
+
+const two_showers = `{"hour": 19, "litres": 50, "count": 2}`
+
+fn family(showers: Str = two_showers, away: Str = "") -> Text {
+  """
+    \{"showers": [{showers}], "away": [{away}], "max_lukewarm_showers": 0, "roof_limit_kg": 400}
+    """
+}
+
+fn expect_result(weather_csv: Str, family_json: Str, expected: CommandResult) {
+  files = [("w", weather_csv.bytes), ("h", family_json.bytes), ("c", one_system.bytes)]
+  scenarios.run(main, autostart: false, files: files, () => {
+    expect run_command("--weather w --household h --catalog c") == expected
+  })
+}
+
+fn refused(message: Str) -> CommandResult {
+  CommandResult { exit_code: 2, stderr: "solar-sizing: {message}\n" }
+}
+
+test "an absence of more than 183 days gets no quote" with scenarios {
+  (away, index) = each(
+    (`{"from": "08-21", "to": "08-08"}`, 0),
+    (`{"from": "01-08", "to": "10-08"}`, 0),
+    (`{"from": "08-08", "to": "08-21"}, {"from": "12-01", "to": "06-01"}`, 1),
+  )
+  expect_result(
+    year_of("700"),
+    family(away: away),
+    refused(
+      "h: \"away[{index}]\": can't be more than 183 days. Dates are month then day, and a longer "
+        + "absence can be written as two"
+    ),
+  )
+}
+
+test "absences of up to 183 days each get a quote, whatever their total" with scenarios {
+  away = `{"from": "12-01", "to": "05-31"}, {"from": "06-01", "to": "06-30"}, `
+    + `{"from": "08-15", "to": "08-15"}`
+  stdout = """
+    Recommended         1 x Flat + Tank 160
+    Price               700.00 EUR
+    Weight when full    258.0 kg (the roof takes 400.0 kg)
+    Lukewarm showers    0 of 304 a year (the target is at most 0)
+    Backup electricity  0 kWh a year
+    Backup timer        off
+    Overheating         0 hours a year above 85 °C (the peak is 67 °C)
+
+    Month  Sun kWh  Backup kWh  Lukewarm  Overheated h  Peak °C
+    Jan         60           0         0             0       67
+    Feb         54           0         0             0       67
+    Mar         60           0         0             0       67
+    Apr         58           0         0             0       67
+    May         60           0         0             0       67
+    Jun         58           0         0             0       67
+    Jul        100           0         0             0       67
+    Aug        102           0         0             0       59
+    Sep        100           0         0             0       54
+    Oct        103           0         0             0       54
+    Nov        100           0         0             0       54
+    Dec         63           0         0             0       67
+
+    Heat over the year          kWh
+    Gained from the sun       913.5
+    Gained from the backup      0.0
+    Used in showers           388.8
+    Lost to the air           524.7
+    Lost by the relief valve    0.0
+    Stored in the tank          0.0
+    Unaccounted for             0.0
+
+    System                  EUR     kg  Lukewarm  Backup kWh  Overheated h  Verdict      Backup timer
+    1 x Flat + Tank 160  700.00  258.0         0           0             0  RECOMMENDED  off
+
+    """
+  expect_result(year_of("700"), family(away: away), CommandResult { stdout })
+}
