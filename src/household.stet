@@ -43,6 +43,15 @@ fn Absence.covers(self, day: MonthDay) -> Bool {
   if @from <= @to { @from <= day <= @to } else { day >= @from or day <= @to }
 }
 
+// No absence lasts over half a year: none covers both of two dates that are that far apart.
+claim every absence: Absence, first: time.Date, second: time.Date {
+  if first.year == 2024
+      and second.year == 2024
+      and second.day_of_year() == first.day_of_year() + 183 {
+    not (absence.covers(MonthDay.of(first)) and absence.covers(MonthDay.of(second)))
+  }
+}
+
 type Habits = List<Habit> where suit_a_household(it), "needs one or more, and at most 100 in a day"
 
 fn suit_a_household(habits: [Habit]) -> Bool {

@@ -46,3 +46,25 @@ test "a target that's too large to count is refused" {
   expect refusal(example.replace("\": 10", "\": {Int.max_value()}"))
     .contains("max_lukewarm_showers")
 }
+
+// This tries every pair of dates.
+test "an absence is accepted just when it covers at most 183 days of a leap year" {
+  dates = time.Date { year: 2024, month: 1, day: 1 }.through(time.Date {
+    year: 2024,
+    month: 12,
+    day: 31,
+  }).map(date => MonthDay.of(date))
+
+  for start, from in dates {
+    for length in 1..=366 {
+      to = dates[(start + length - 1) % 366]
+      text = example.replace(`"08-08", "to": "08-21"`, "\"{from}\", \"to\": \"{to}\"")
+      if length <= 183 {
+        absence = Household.parse(text).away[0]
+        expect dates.count(date => absence.covers(date)) == length
+      } else {
+        expect refusal(text).starts_with(`"away[0]": can't be more than 183 days`)
+      }
+    }
+  }
+}
