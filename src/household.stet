@@ -19,8 +19,12 @@ pub data Habit is Json {
 
 fn Habit.is_kept_on(self, weekday: Weekday) -> Bool { @days is not some(days) or days.has(weekday) }
 
+// Dates are read and counted as if they were in this year, so that there's always a 29 February.
+const leap_year = 2024
+
 // A date in any year, such as 08-15.
 pub data MonthDay { month: Int, day: Int }
+  where 1 <= month <= 12 and 1 <= day <= time.days_in_month(leap_year, month)
 
 MonthDay is Ordered
 
@@ -31,13 +35,24 @@ pub MonthDay is Shown {
 pub MonthDay is FromText {
   misfit = "must be a month and a day, such as 08-15"
 
-  fn read(text: Str) -> MonthDay? { MonthDay.of(try time.Date.read("2024-{text}")) }
+  fn read(text: Str) -> MonthDay? { MonthDay.of(try time.Date.read("{leap_year}-{text}")) }
 }
 
 fn MonthDay.of(date: time.Date) -> MonthDay { MonthDay { month: date.month, day: date.day } }
 
-// Days when nobody is home, including both ends. It may run over New Year.
+fn MonthDay.day_of_year(self) -> Int {
+  time.Date { year: leap_year, month: @month, day: @day }.day_of_year()
+}
+
+// Days when nobody is home, including both ends. It may run over New Year, so only its length can
+// show that its dates are the wrong way round.
 pub data Absence is Json { from: MonthDay, to: MonthDay }
+  where days_spanned(from, to) <= 183,
+    "can't be more than 183 days. Dates are month then day, and a longer absence can be written as two"
+
+fn days_spanned(from: MonthDay, to: MonthDay) -> Int {
+  (to.day_of_year() - from.day_of_year()).floor_mod(366) + 1
+}
 
 fn Absence.covers(self, day: MonthDay) -> Bool {
   if @from <= @to { @from <= day <= @to } else { day >= @from or day <= @to }

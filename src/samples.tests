@@ -1,7 +1,9 @@
 // Systems and years for the tests to share.
 import random
+import time
 import ./catalog { Catalog, Panel, System, Tank }
-import ./household { Absence, Habit, Household, MonthDay, Weekday }
+import ./household { Absence, Habit, Household, Weekday }
+import ./reference { date_of }
 import ./weather { Weather }
 import ./year { Day, Hour, Shower, Year }
 
@@ -119,10 +121,7 @@ pub fn any_family(seed: u64) -> Household {
 
   Household {
     showers,
-    away: List.filled_by(rng.below(3), _ => Absence {
-      from: any_date(edit rng),
-      to: any_date(edit rng),
-    }),
+    away: List.filled_by(rng.below(3), _ => any_time_away(edit rng)).flat_map(absences => absences),
     shower_c: 38.0 + 12.0 * rng.float(),
     lukewarm_below_c: 31.0 + 7.0 * rng.float(),
     max_lukewarm_showers: rng.below(20),
@@ -130,9 +129,20 @@ pub fn any_family(seed: u64) -> Household {
   }
 }
 
-fn any_date(edit rng: random.Rng) -> MonthDay {
-  MonthDay {
-    month: [2, 12, 1 + rng.below(12)][rng.below(3)],
-    day: [1, 29, 1 + rng.below(29)][rng.below(3)],
-  }
+// From any date to any other, written as two absences if it's too long for one.
+fn any_time_away(edit rng: random.Rng) -> List<Absence> {
+  (first, last) = (any_day(edit rng), any_day(edit rng))
+  if (last - first).floor_mod(366) < 183 { return [absence(first, last)] }
+  [absence(first, first + 182), absence(first + 183, last)]
+}
+
+fn absence(first: Int, last: Int) -> Absence {
+  Absence { from: date_of(first % 366, 366), to: date_of(last % 366, 366) }
+}
+
+// Returns a day of a leap year, counting from 0.
+fn any_day(edit rng: random.Rng) -> Int {
+  month = [2, 12, 1 + rng.below(12)][rng.below(3)]
+  day = [1, 29, 1 + rng.below(29)][rng.below(3)]
+  time.Date { year: 2024, month, day }.day_of_year() - 1
 }
