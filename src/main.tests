@@ -127,3 +127,12 @@ test "absences of up to 183 days each get a quote, whatever their total" with sc
     """
   expect_result(year_of("700"), family(away: away), CommandResult { stdout })
 }
+
+test "a shower on no days gets no quote" with scenarios {
+  showers = `{"hour": 7, "litres": 45}, {"hour": 19, "litres": 50, "count": 2, "days": []}`
+  expect_result(
+    year_of("700"),
+    family(showers),
+    refused(`h: "showers[1].days": can't be empty. Leave it out for every day`),
+  )
+}
