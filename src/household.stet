@@ -19,6 +19,11 @@ pub data Habit is Json {
 
 fn Habit.is_kept_on(self, weekday: Weekday) -> Bool { @days is not some(days) or days.has(weekday) }
 
+// No shower that's listed is dropped: each is taken on some day of the week.
+claim every habit: Habit {
+  any weekday: Weekday { habit.is_kept_on(weekday) }
+}
+
 // Dates are read and counted as if they were in this year, so that there's always a 29 February.
 const leap_year = 2024
 

@@ -68,3 +68,22 @@ test "an absence is accepted just when it covers at most 183 days of a leap year
     }
   }
 }
+
+test "a shower may be on any set of days but the empty one" {
+  days = Weekday.all.filter(_ => each(false, true))
+  names = days.map(day => json.quote(day.name)).join(", ")
+  text = example.replace(`"count": 3`, `"count": 3, "days": ` + "[{names}]")
+  if days.is_empty() {
+    expect refusal(text).starts_with(`"showers[2].days": can't be empty`)
+  } else {
+    household = Household.parse(text)
+    for index, weekday in Weekday.all {
+      expect shower_hours(household, "2018-01-0{index + 1}").has(19) == days.has(weekday)
+    }
+  }
+}
+
+test "days that are null are every day, as if they were left out" {
+  text = example.replace(`"count": 3`, `"count": 3, "days": null`)
+  expect Household.parse(text) == Household.parse(example)
+}
