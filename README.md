@@ -32,6 +32,8 @@ Other columns are ignored. A blank row among the hours is refused.
 | `max_lukewarm_showers` | The comfort target, for the whole year |
 | `roof_limit_kg` | The most that the panels, tank and water may weigh |
 
+An empty `days` is refused. Leave it out for every day.
+
 An absence of more than 183 days is refused, since its dates are probably the wrong way round. That
 counts both ends, and 29 February in any year, so 12-01 to 05-31 is accepted and 12-01 to 06-01 isn't.
 Write a longer one as two. Absences may run over New Year, adjoin and overlap, and their total has no

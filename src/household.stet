@@ -6,6 +6,8 @@ import ./catalog { Kilograms }
 // These are in the order of time.Date's weekdays.
 pub type Weekday = mon | tue | wed | thu | fri | sat | sun
 
+type Weekdays = List<Weekday> where not it.is_empty(), "can't be empty. Leave it out for every day"
+
 // No household takes more, and the search keeps a year's count of showers in a u16.
 const max_daily_showers = 100
 
@@ -14,7 +16,7 @@ pub data Habit is Json {
   hour: Int where 0 <= it <= 23,
   litres: F64 where 1.0 <= it <= 1000.0,  // Each shower's water, hot and cold together.
   count: Int where 1 <= it <= max_daily_showers = 1,
-  days: List<Weekday>? = none,  // Every day, if it's left out.
+  days: Weekdays? = none,  // Every day, if it's left out.
 }
 
 fn Habit.is_kept_on(self, weekday: Weekday) -> Bool { @days is not some(days) or days.has(weekday) }

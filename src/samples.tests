@@ -116,7 +116,7 @@ pub fn any_family(seed: u64) -> Household {
     hour: [0, 7, 23, rng.below(24)][rng.below(4)],
     litres: 1.0 + 80.0 * rng.float(),
     count: 1 + rng.below(3),
-    days: if rng.below(2) == 0 { none } else { Weekday.all.filter(_ => rng.below(2) == 0) },
+    days: if rng.below(2) == 0 { none } else { any_weekdays(edit rng) },
   })
 
   Household {
@@ -126,6 +126,13 @@ pub fn any_family(seed: u64) -> Household {
     lukewarm_below_c: 31.0 + 7.0 * rng.float(),
     max_lukewarm_showers: rng.below(20),
     roof_limit_kg: 400,
+  }
+}
+
+fn any_weekdays(edit rng: random.Rng) -> List<Weekday> {
+  loop {
+    days = Weekday.all.filter(_ => rng.below(2) == 0)
+    if not days.is_empty() { return days }
   }
 }
 
