@@ -1,3 +1,5 @@
+import ./samples { any_weather }
+
 fn rows(count: Int, row: Str) -> Text { "{row}\n".repeat(count) }
 
 fn refusal(text: Str) -> Text {
@@ -75,6 +77,28 @@ test "no hour is ever read as another, whichever rows have no reading" (start: u
 
   hours = Weather.parse("sun,air\n{lines.join("\n")}\n").hours catch _ { [] }
   expect every index, hour in hours { hour == numbered_hour(index) }
+}
+
+test "a year is accepted in W/m², and refused in kW/m² or MJ/m²" (seed: u64) {
+  hours = any_weather(seed).hours
+  unit_in_watts = each(1.0, 1000.0, 1000.0 / 3.6)
+  lines = hours.map(hour => "{hour.sun / unit_in_watts},{hour.air}")
+  text = "sun,air\n{lines.join("\n")}\n"
+  if unit_in_watts == 1.0 {
+    expect Weather.parse(text).hours == hours
+  } else {
+    expect refusal(text).contains("W/m²")
+  }
+}
+
+// The air and the ignored column are above 50, and mustn't count.
+test "a year is accepted just when its brightest hour reaches 50, wherever it is" (place: u16) {
+  count = each(8760, 8784)
+  before = each(0, place % count, count - 1)
+  (peak, is_enough) = each(("49.99", false), ("50", true), ("1500", true))
+  dim = "900,49.9,55"
+  text = "lux,sun,air\n" + rows(before, dim) + "900,{peak},55\n" + rows(count - before - 1, dim)
+  if is_enough { expect refusal(text) == "accepted" } else { expect refusal(text).contains("W/m²") }
 }
 
 test "the mains follow the last 30 days of air, around the end of the year" {
