@@ -16,7 +16,8 @@ None.
 7. The search's shortcuts never change a timer. They rely on a warmer tank staying warmer, so a change
    to the model has to keep to what src/rounding.stet says.
 8. A system is only called too cool if it is with the backup always on.
-9. No quote is given for an absence of more than 183 days, or a shower on no days.
+9. No quote is given for an absence of more than 183 days, a shower on no days, or a year whose sun
+   never reaches 50 W/m². These rules refuse nothing else, and each refusal says where the slip is.
 
 ## Other rules
 - "Cheapest" is the purchase price, and leaves out the electricity.

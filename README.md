@@ -21,6 +21,9 @@ A value that's out of range, or a misspelled field, is refused with a message th
 1 January by the family's clock. `sun` is in W/m² on the plane of the panels, and `air` is in °C.
 Other columns are ignored. A blank row among the hours is refused.
 
+A year in which no hour's sun reaches 50 is refused, even if it's all zero, since it's probably in
+kW/m² or MJ/m². One hour of 50 is enough, so a wrong unit that reaches 50 is still taken as W/m².
+
 **The household** is JSON, as in [examples/household.json](examples/household.json).
 
 | Field | Meaning |

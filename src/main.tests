@@ -6,7 +6,7 @@ const household_json: [u8] = embed "../examples/household.json"
 
 // Runs the tool on good files, apart from this one.
 fn expect_refusal(path: Str, contents: Str, message: Str) {
-  weather_csv = "sun,air\n" + "0,15\n".repeat(8760)
+  weather_csv = "sun,air\n" + "800,15\n".repeat(8760)
   files = [("w", weather_csv.bytes), ("h", household_json), ("c", catalog_json)]
   scenarios.run(main, autostart: false, files: files, () => {
     write_file(path, contents)

@@ -11,17 +11,30 @@ pub data Hour {
 Hour is csv.Csv
 
 // The first hour begins at midnight on 1 January.
-pub data Weather { hours: List<Hour> } where is_whole_year(hours.size)
+pub data Weather { hours: List<Hour> } where is_whole_year(hours.size) and has_daylight(hours)
 
 fn is_whole_year(hours: Int) -> Bool {
   hours == 365 * hours_per_day or hours == 366 * hours_per_day
 }
+
+// Any real year reaches this in W/m², and none does in kW/m² or MJ/m².
+const daylight_sun = 50.0
+
+fn has_daylight(hours: [Hour]) -> Bool { hours.any(hour => hour.sun >= daylight_sun) }
 
 pub data NotAYear { hours: Int }
 
 pub NotAYear is Shown {
   fn text(self) -> LogLine {
     "a year has 8760 hourly rows, or 8784 if it's a leap year, but this has {@hours}"
+  }
+}
+
+pub data NoDaylight {}
+
+pub NoDaylight is Shown {
+  fn text(self) -> LogLine {
+    "the sun column must be in W/m², but no hour reaches {daylight_sun}"
   }
 }
 
@@ -44,6 +57,7 @@ pub fn Weather.parse(text: Str) -> Weather {
   options = csv.Options { header_rules: csv.HeaderRules { duplicate_names: :first } }
   hours = csv.decode_with<Hour>(text, options, records: csv.RecordOptions { trim_cells: true })
   if not is_whole_year(hours.size) { fail NotAYear { hours: hours.size } }
+  if not has_daylight(hours) { fail NoDaylight {} }
   Weather { hours }
 }
 

@@ -40,7 +40,7 @@ test "a header will do just when it has one sun and one air" (extras: List<(u8, 
 }
 
 test "only a whole year is accepted" {
-  expect Weather.parse("sun,air\n" + rows(8784, "0,10")).day_count() == 366
+  expect Weather.parse("sun,air\n" + rows(8784, "800,10")).day_count() == 366
   count = each(0, 24, 8759, 8761)
   expect Weather.parse("sun,air\n" + rows(count, "0,10")) fails NotAYear { .. }
 }
@@ -58,7 +58,7 @@ test "a leap year with two half days of blank rows isn't taken for an ordinary y
 
 test "blank rows may come before the header and after the last hour" {
   before = each("", "\n\r\n", "\u{feff}", "\u{feff}\n")
-  text = before + `"sun",air` + "\n" + rows(8760, "0,10") + each("\n\n", ",\r\n,\r\n")
+  text = before + `"sun",air` + "\n" + rows(8760, "800,10") + each("\n\n", ",\r\n,\r\n")
   expect Weather.parse(text).day_count() == 365
 }
 
@@ -102,13 +102,13 @@ test "a year is accepted just when its brightest hour reaches 50, wherever it is
 }
 
 test "the mains follow the last 30 days of air, around the end of the year" {
-  weather = Weather.parse("sun,air\n" + rows(350 * 24, "0,20") + rows(15 * 24, "0,10"))
+  weather = Weather.parse("sun,air\n" + rows(350 * 24, "800,20") + rows(15 * 24, "0,10"))
   expect weather.mains_c(0) == 15.0
   expect weather.mains_c(30) == 20.0
   expect weather.mains_c(350) == 20.0
 }
 
 test "the mains neither freeze nor get hot enough to shower in" {
-  expect Weather.parse("sun,air\n" + rows(8760, "0,-20")).mains_c(9) == 4.0
-  expect Weather.parse("sun,air\n" + rows(8760, "0,45")).mains_c(9) == 30.0
+  expect Weather.parse("sun,air\n" + rows(8760, "800,-20")).mains_c(9) == 4.0
+  expect Weather.parse("sun,air\n" + rows(8760, "800,45")).mains_c(9) == 30.0
 }
