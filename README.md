@@ -108,6 +108,9 @@ These hold for every weather, household and catalog that's read, whenever there'
   its count and weight. Apart from `--help`, the exit code is 0 only if a recommendation was printed.
 - **The simulations start from the inputs.** Each hour has its own sun and air. A heater's size,
   backup, thermostat and the hottest that its panels get are the catalog's, to a part in a million.
+- **No absence lasts over half a year:** none covers both of two dates that are 183 days apart in a
+  leap year.
+- **Every shower that's listed is on some day of the week.**
 
 The proofs stop here:
 - They don't say that there is a quote: that the checks below pass, and that nothing panics.
@@ -135,5 +138,8 @@ quote.
   change a timer is argued in src/rounding.stet, and tested against the plain search. So is the
   electricity that it ranks timers by. No proof or check would notice a timer that's second best, or a
   system that's comfortable with fewer hours only because of a rounding.
+- **That a long absence, an empty `days` and a year without sun are refused** with a message that says
+  where, and that those rules refuse nothing else. The tests try every pair of dates, every set of
+  days, and generated years in W/m², kW/m² and MJ/m².
 - **Reading the files,** writing a timer out as hours, the quote's layout and its other figures, and
   the choice among systems at one price.
