@@ -11,24 +11,37 @@ None.
 3. A family is never recommended a system that, full of water, is too heavy for their roof.
 4. A family is never recommended a system with more lukewarm showers than they accept.
 5. Every combination in the catalog is tested. No cheaper one would have done, and if any would do,
-   one is recommended.
+   one is recommended. With a tariff, cheaper means a lower total.
 6. The figures that are quoted for a system are those of the timer hours that are quoted with it.
 7. The search's shortcuts never change a timer. They rely on a warmer tank staying warmer, so a change
    to the model has to keep to what src/rounding.stet says.
 8. A system is only called too cool if it is with the backup always on.
 9. No quote is given for an absence of more than 183 days, a shower on no days, or a year whose sun
    never reaches 50 W/m². These rules refuse nothing else, and each refusal says where the slip is.
+10. A system's bill is what its quoted timer uses at the family's prices, and its printed price, bill
+    and total add up exactly.
+11. A tariff never gives a system a timer that ranks below the one it gets without a tariff, and one
+    price all day gives it the same timer.
 
 ## Other rules
-- "Cheapest" is the purchase price, and leaves out the electricity.
+- Without a tariff, "cheapest" is the purchase price, and leaves out the electricity. With one, it's the
+  total: the price, plus the tariff's years times the bill.
+- The bill is each hour's backup electricity at that hour's price, without the warm-up, rounded once to
+  the nearest cent. Each month's is rounded to the nearest euro by itself, so they needn't add up.
 - The comfort target is the most lukewarm showers that the family accepts in a year.
-- The best timer hours are those that meet the comfort target with the least electricity.
-- Of systems at one price, the one with the least electricity is recommended, and then the first listed.
+- The best timer hours are those that meet the comfort target with the least electricity, or with a
+  tariff, the lowest bill.
+- Systems are recommended and listed by total if there's a tariff, then by price, then by electricity,
+  and then as the catalog lists them.
+- The cheapest to buy is the suitable system with the lowest price, and of several, the first in the
+  table. Payback is the recommended system's extra price over the difference in their printed bills,
+  rounded up to a tenth of a year. Neither is shown if the cheapest to buy is the one recommended.
 - A timer has whole hours and at most three periods, and is the same all year.
 - The search tries the backup off, always on, every single period, and every two hours, and then adds,
   drops or moves an hour while that helps.
 - A timer that misses the comfort target by less is better. Then comes less electricity in whole kWh,
-  then fewer lukewarm showers, then fewer hours.
+  then fewer lukewarm showers, then fewer hours. With a tariff, the bill takes the electricity's place,
+  counted in kWh at the day's dearest price. A main price that the rates leave no hour for doesn't count.
 - An hour is overheated if the top of the tank is above 85 °C. The relief valve holds it to 95 °C.
   Overheating is shown, but doesn't rule a system out.
 - Showers happen at the start of their hour, in the order listed, before that hour's sun and backup.
