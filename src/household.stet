@@ -2,6 +2,7 @@
 import json { Json }
 import time
 import ./catalog { Kilograms }
+import ./tariff { Tariff }
 
 // These are in the order of time.Date's weekdays.
 pub type Weekday = mon | tue | wed | thu | fri | sat | sun
@@ -92,6 +93,7 @@ pub data Household is Json {
   lukewarm_below_c: F64 where 31.0 <= it <= 50.0 = 35.0,
   max_lukewarm_showers: Size,
   roof_limit_kg: RoofLimit,
+  electricity: Tariff? = none,
 } where lukewarm_below_c <= shower_c, "lukewarm_below_c can't be above shower_c"
 
 pub fn Household.parse(text: Str) -> Household { json.decode_strict<Household>(text) }

@@ -187,3 +187,24 @@ test "one hour of 50 on the last day is enough for a quote" with scenarios {
     """
   expect_result(weather_csv, family(), CommandResult { stdout })
 }
+
+fn with_tariff(tariff: Str, roof_limit_kg: Int = 350, showers: Str = evening_showers) -> Text {
+  """
+    \{"showers": [{showers}], "max_lukewarm_showers": 0, "roof_limit_kg": {roof_limit_kg},
+     "electricity": {tariff}}
+    """
+}
+
+const evening_showers = `{"hour": 19, "litres": 45, "count": 2}`
+
+test "a mistake in the tariff gets no quote" with scenarios {
+  (tariff, message) = each(
+    (
+      `{"eur_per_kwh": 0.3, "years": 10, "rates": [{"from": 23, "to": 9, "eur_per_kwh": 0.18}, `
+        + `{"from": 8, "to": 12, "eur_per_kwh": 0.25}]}`,
+      `"electricity.rates": can't have two that share an hour`,
+    ),
+    (`{"eur_per_kwh": 30, "years": 10}`, `"electricity.eur_per_kwh": must be 0.01 to 2`),
+  )
+  expect_refusal("h", with_tariff(tariff), message)
+}

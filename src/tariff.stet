@@ -1,0 +1,31 @@
+// What the family pays for electricity in each hour of the day, and for how many years to count it.
+import json { Json }
+import ./weather { hours_per_day }
+
+pub type PricePerKwh = Decimal(4) where 0.01 <= it <= 2
+type ClockHour = Int where 0 <= it <= 23
+
+// A price that runs every day from `from`:00 until `to`:00, which may be after midnight.
+pub data Rate is Json { from: ClockHour, to: ClockHour, eur_per_kwh: PricePerKwh }
+  where from != to, "can't end where it starts"
+
+fn Rate.covers(self, hour: Int) -> Bool {
+  if @from < @to { @from <= hour < @to } else { hour >= @from or hour < @to }
+}
+
+type Rates = List<Rate> where are_apart(it), "can't have two that share an hour"
+
+fn are_apart(rates: [Rate]) -> Bool {
+  every hour in 0..hours_per_day { rates.count(rate => rate.covers(hour)) <= 1 }
+}
+
+pub data Tariff is Json {
+  eur_per_kwh: PricePerKwh,  // For the hours that no rate covers.
+  years: Int where 1 <= it <= 30,
+  rates: Rates = [],
+}
+
+// Returns the price from `hour`:00 until an hour later.
+pub fn Tariff.price_at(self, hour: ClockHour) -> PricePerKwh {
+  @rates.first_where(rate => rate.covers(hour))?.eur_per_kwh else @eur_per_kwh
+}

@@ -1,0 +1,68 @@
+fn parse(text: Str) -> Tariff { json.decode_strict<Tariff>(text) }
+
+fn refusal(text: Str) -> Text {
+  _ = parse(text) catch e { return "{e}" }
+  "accepted"
+}
+
+const night =
+  `{"eur_per_kwh": 0.30, "years": 10, "rates": [{"from": 23, "to": 9, "eur_per_kwh": 0.18}]}`
+
+test "a rate runs from its first hour until its last, and other hours have the main price" {
+  expect parse(night).price_at(each(23, 0, 8)) == 0.18
+  expect parse(night).price_at(each(9, 22)) == 0.30
+}
+
+test "a price is 0.01 to 2, with four decimals at most" {
+  (was, path) = each(("0.30", `"eur_per_kwh"`), ("0.18", `"rates[0].eur_per_kwh"`))
+  expect refusal(night.replace(was, each("0.01", "2", "0.1825"))) == "accepted"
+  for wrong in ["0.0099", "2.0001", "0", "-0.3", "0.18251", "1e30"] {
+    expect refusal(night.replace(was, wrong)).starts_with(path)
+  }
+}
+
+test "the years are whole, from 1 to 30" {
+  expect refusal(night.replace("10", each("1", "30"))) == "accepted"
+  expect refusal(night.replace("10", each("0", "31", "2.5"))).starts_with(`"years"`)
+}
+
+test "a rate's hours are 0 to 23" {
+  expect refusal(night.replace("23", "24")) == `"rates[0].from": must be 0 to 23`
+  expect refusal(night.replace("9", each("24", "-1"))) == `"rates[0].to": must be 0 to 23`
+}
+
+test "only the rates may be left out, and nothing may be misspelled" {
+  expect parse(`{"eur_per_kwh": 0.30, "years": 10}`).rates.is_empty()
+  expect refusal(`{"eur_per_kwh": 0.30}`).contains("years")
+  expect refusal(`{"years": 10}`).contains("eur_per_kwh")
+  expect refusal(night.replace(`, "eur_per_kwh": 0.18`, "")).contains("rates[0].eur_per_kwh")
+  expect refusal(night.replace("rates", "rate")).contains("rate")
+}
+
+fn with_rate(from: Int, to: Int) -> Text {
+  night.replace("}]", "}, \{\"from\": {from}, \"to\": {to}, \"eur_per_kwh\": 0.25}]")
+}
+
+// This tries every rate beside every other.
+test "two rates are accepted just when each has hours, and they share none" {
+  for start in 0..24 {
+    for length in 1..24 {
+      for gap in 0..24 {
+        for second_length in 0..24 {
+          text = with_rate((start + gap) % 24, (start + gap + second_length) % 24).replace(
+            `[{"from": 23, "to": 9`,
+            "[\{\"from\": {start}, \"to\": {(start + length) % 24}",
+          )
+          expect refusal(text)
+            == if second_length == 0 {
+              `"rates[1]": can't end where it starts`
+            } else if gap < length or gap + second_length > 24 {
+              `"rates": can't have two that share an hour`
+            } else {
+              "accepted"
+            }
+        }
+      }
+    }
+  }
+}
