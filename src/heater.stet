@@ -80,6 +80,7 @@ pub data Tally {
   peak_c: F32 = -F32.infinity(),
   solar_kwh: F64 = 0.0,
   backup_kwh: F64 = 0.0,
+  billed_kwh: F64 = 0.0,  // What the backup cost, in kWh at the day's dearest price.
   used_kwh: F64 = 0.0,
   lost_kwh: F64 = 0.0,    // To the air, through the tank's walls.
   vented_kwh: F64 = 0.0,  // By the relief valve.
@@ -92,6 +93,7 @@ pub fn Tally.add(edit self, other: Tally) {
   @peak_c = max(@peak_c, other.peak_c)
   @solar_kwh += other.solar_kwh
   @backup_kwh += other.backup_kwh
+  @billed_kwh += other.billed_kwh
   @used_kwh += other.used_kwh
   @lost_kwh += other.lost_kwh
   @vented_kwh += other.vented_kwh
@@ -125,12 +127,13 @@ pub fn Tally.is_balanced(self, heater: Heater) -> Bool {
 }
 
 // Says whether two simulations of one heater agree: exactly in their counts, and within tolerance
-// in their heat.
+// in their heat and its cost.
 pub fn Tally.agrees_with(self, other: Tally, heater: Heater) -> Bool {
   ours = @energies()
   theirs = other.energies()
   @lukewarm_showers == other.lukewarm_showers
     and @overheated_hours == other.overheated_hours
     and @peak_c == other.peak_c
+    and (@billed_kwh - other.billed_kwh).abs() <= @tolerance_kwh(heater)
     and every i in 0..ours.size { (ours[i] - theirs[i]).abs() <= @tolerance_kwh(heater) }
 }

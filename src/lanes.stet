@@ -63,6 +63,7 @@ type Totals<n> {
   lukewarm_showers: [u32; n] = [0; n],
   cold_showers: [u32; n] = [0; n],
   backup: [F64; n] = [0.0; n],
+  billed: [F64; n] = [0.0; n],
   overheated_hours: [F64; n] = [0.0; n],
   peak_c: Row<n> = [-F32.infinity(); n],
   sun_gaps: [F64; n] = [0.0; n],
@@ -114,6 +115,7 @@ fn simulate_batch(year: Year, heaters: [Heater]) -> List<Tally> {
       peak_c: totals.peak_c[k],
       solar_kwh: totals.sun_gaps[k] * F64(heater.sun_share) * heater.kwh_per_degree,
       backup_kwh: totals.backup[k] * heater.kwh_per_degree,
+      billed_kwh: totals.billed[k] * heater.kwh_per_degree,
       used_kwh: totals.used[k] * heater.kwh_per_degree,
       lost_kwh: -totals.air_gaps[k] * F64(heater.loss_share) * heater.kwh_per_degree,
       vented_kwh: totals.vented[k] * heater.kwh_per_degree,
@@ -132,6 +134,7 @@ pub data Lane {
   lukewarm_showers: u32 = 0,
   cold_showers: u32 = 0,
   backup_degrees: F64 = 0.0,
+  billed_degrees: F64 = 0.0,
 }
 
 pub spec fn Lane.has_run(self, start: Lane, year: Year, days: [Day]) -> Bool {
@@ -180,6 +183,7 @@ fn advance_batch<n>(year: Year, days: [Day], edit lanes: [Lane]) {
     batch.cold_below_c[k] = lane.cold_below_c
     for i in 0..layer_count { layers[i][k] = lane.layers[i] }
     totals.backup[k] = lane.backup_degrees
+    totals.billed[k] = lane.billed_degrees
   }
 
   race_days(year, days, batch, edit layers, edit totals)
@@ -196,6 +200,7 @@ fn advance_batch<n>(year: Year, days: [Day], edit lanes: [Lane]) {
     lane.lukewarm_showers += totals.lukewarm_showers[k]
     lane.cold_showers += totals.cold_showers[k]
     lane.backup_degrees = totals.backup[k]
+    lane.billed_degrees = totals.billed[k]
   }
 }
 
@@ -247,7 +252,7 @@ inline fn run_days<n>(
     spec dawn = layers
     spec dawn_totals = totals
     var sun_gaps = copy zeros, air_gaps = copy zeros, backup = copy zeros
-    var vented = copy zeros, overheated = copy zeros
+    var billed = copy zeros, vented = copy zeros, overheated = copy zeros
     for clock, hour in day.hours {
       invariant every k in 0..n {
         has_reached(
@@ -267,7 +272,7 @@ inline fn run_days<n>(
         collect_sun(edit layers, edit sun_gaps, edit vented, batch, hour, is_full)
       }
 
-      run_backup(edit layers, edit backup, batch, clock)
+      run_backup(edit layers, edit backup, edit billed, batch, clock, F32(year.price_shares[clock]))
       if is_full {
         for k in 0..n {
           overheated[k] += if layers[top][k] > overheated_c { 1.0 } else { 0.0 }
@@ -280,6 +285,7 @@ inline fn run_days<n>(
     }
 
     add_row(edit totals.backup, backup)
+    add_row(edit totals.billed, billed)
     if is_full {
       add_row(edit totals.sun_gaps, sun_gaps)
       add_row(edit totals.air_gaps, air_gaps)

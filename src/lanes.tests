@@ -1,7 +1,9 @@
 import ./catalog { Litres, Panel, System, Tank }
 import ./household { Habit }
 import ./plain
-import ./samples { example_systems, mild_year, small_system, steady_year, wild_year }
+import ./samples {
+  any_tariff, example_systems, mild_year, priced, small_system, steady_year, wild_year,
+}
 import ./timer { Timer }
 import ./weather
 
@@ -20,6 +22,21 @@ fn expect_plain_answers(year: Year, heaters: [Heater]) {
 test "any heaters get the plain answers" (trials: List<(System, Timer)>, seed: u64) {
   heaters = trials.map(((system, setting)) => Heater(system, setting))
   expect_plain_answers(wild_year(seed, 2), heaters)
+}
+
+// The ranks of timers rest on this being far closer than the tolerance, and exact at one price.
+test "a lane's bill is the plain one, and at one price is its electricity" (
+  system: System,
+  setting: Timer,
+  seed: u64,
+) {
+  (year, heater) = (wild_year(seed, 2), Heater(system, setting))
+  flat = simulate(year, [heater])[0]
+  expect flat.billed_kwh == flat.backup_kwh
+
+  with_rates = priced(year, any_tariff(seed))
+  expected = Tally.total(plain.simulate(with_rates, heater)).billed_kwh
+  expect simulate(with_rates, [heater])[0].billed_kwh.is_near(expected, 2e-6 * expected)
 }
 
 test "each heater keeps its place, whether or not the last batch is full" {
@@ -129,7 +146,7 @@ test "a year in two parts gives the figures of the whole" (
   seed: u64,
   cut: u8,
 ) {
-  year = wild_year(seed, 3)
+  year = priced(wild_year(seed, 3), any_tariff(seed))
   heaters = trials.map(((system, setting)) => Heater(system, setting))
   var running = heaters.map(heater => Lane { heater, layers: [year.days[0].mains; layer_count] })
   advance(year, year.warm_up_days(), edit running)
@@ -139,5 +156,6 @@ test "a year in two parts gives the figures of the whole" (
   for k, tally in simulate(year, heaters) {
     expect running[k].lukewarm_showers == tally.lukewarm_showers
     expect running[k].backup_degrees * heaters[k].kwh_per_degree == tally.backup_kwh
+    expect running[k].billed_degrees * heaters[k].kwh_per_degree == tally.billed_kwh
   }
 }

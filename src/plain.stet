@@ -47,7 +47,7 @@ fn Simulation.run_day(edit self, year: Year, day: Day) -> Tally {
 
     if not hour.showers.is_empty() { @run_showers(year, day.mains, hour.showers) }
     if hour.sun > 0.0 { @collect_sun(hour) }
-    if @heater.timer.is_on(clock) { @run_backup() }
+    if @heater.timer.is_on(clock) { @run_backup(year.price_shares[clock]) }
     if @layers[top] > overheated_c { @tally.overheated_hours += 1 }
     @tally.peak_c = max(@tally.peak_c, @layers[top])
     @cool(hour.air)
@@ -162,7 +162,7 @@ fn Simulation.vent(edit self) {
 // Heated water rises until it meets water as warm, so the coolest layers above the element end at
 // one level. That's the lowest that an hour's heat would give any run of layers that starts at the
 // element, unless the thermostat stops it first.
-fn Simulation.run_backup(edit self) {
+fn Simulation.run_backup(edit self, price_share: F64) {
   claim identical(@layers, model.after_backup(rates_of(@heater), old @layers))
 
   var level = @heater.thermostat_c, pooled = @heater.backup_degrees, wanted = F32(0)
@@ -173,7 +173,9 @@ fn Simulation.run_backup(edit self) {
     wanted += max(@heater.thermostat_c - @layers[i], 0.0)
   }
 
-  @tally.backup_kwh += @kwh(min(wanted, @heater.backup_degrees))
+  kwh = @kwh(min(wanted, @heater.backup_degrees))
+  @tally.backup_kwh += kwh
+  @tally.billed_kwh += kwh * price_share
   for i in element_layer..layer_count {
     if @layers[i] < level { @layers[i] = level }
   }

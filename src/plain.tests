@@ -58,12 +58,12 @@ test "weak sun warms the cold layers, and doesn't cool the hot ones" {
 test "the backup levels the water above it, until its hour or the thermostat stops it" {
   // 3 kWh warms a layer by 129 degrees.
   var cold = tank_at([10.0, 10.0, 10.0, 10.0, 10.0, 10.0, 10.0, 58.0])
-  cold.run_backup()
+  cold.run_backup(0.6)
   expect cold.is_at([10.0, 10.0, 10.0, 10.0, 53.0, 53.0, 53.0, 58.0])
-  expect cold.tally.backup_kwh.is_near(3.0, 0.0001)
+  expect cold.tally.backup_kwh.is_near(3.0, 0.0001) and cold.tally.billed_kwh.is_near(1.8, 0.0001)
 
   var warm = tank_at([10.0, 10.0, 10.0, 10.0, 40.0, 50.0, 60.0, 70.0])
-  warm.run_backup()
+  warm.run_backup(1.0)
   expect warm.is_at([10.0, 10.0, 10.0, 10.0, 60.0, 60.0, 60.0, 70.0])
   expect warm.tally.backup_kwh.is_near(0.6977, 0.0001)
 }
@@ -148,6 +148,14 @@ fn expect_reference_figures(seed: u64, system: System, setting: Timer) {
     (ours.vented_kwh, theirs.vented),
   ] {
     expect kwh.is_near(joules / 3_600_000.0, ours.tolerance_kwh(heater))
+  }
+
+  if family.electricity is some(tariff) {
+    prices = reference.prices(tariff)
+    dearest = prices.max() else panic("a day has hours")
+    expect ours.billed_kwh.is_near(theirs.euros(prices) / dearest, ours.tolerance_kwh(heater))
+  } else {
+    expect ours.billed_kwh == ours.backup_kwh
   }
 }
 

@@ -44,13 +44,14 @@ test "wrong figures are noticed even if they balance" {
   var trial = copy search.best_timers(year, [small_system()], 0)[0]
   slip = 1.5 * trial.tally.tolerance_kwh(Heater(trial.system, trial.timer))
   edit tally = trial.tally
-  match each(0..7) {
+  match each(0..8) {
     0 => tally.overheated_hours += 1
     1 => tally.peak_c += 0.001
     2 => (tally.solar_kwh, tally.backup_kwh) = (tally.solar_kwh + slip, tally.backup_kwh - slip)
     3 => (tally.used_kwh, tally.lost_kwh) = (tally.used_kwh + slip, tally.lost_kwh - slip)
     4 => (tally.vented_kwh, tally.stored_kwh) = (tally.vented_kwh + slip, tally.stored_kwh - slip)
     5 => (tally.backup_kwh, tally.stored_kwh) = (tally.backup_kwh + slip, tally.stored_kwh + slip)
+    6 => tally.billed_kwh += slip
     else => tally.peak_c = F32.nan()
   }
 

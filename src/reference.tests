@@ -3,6 +3,7 @@
 // in Heater.new or Year.new, or one that was made in both simulations and in their model.
 import ./catalog { System }
 import ./household { Household, MonthDay, Weekday }
+import ./tariff { Tariff }
 import ./timer { Timer }
 import ./weather { Hour, Weather }
 
@@ -12,6 +13,7 @@ pub data Figures {
   top_c: List<F64> = [],      // For each hour.
   solar: F64 = 0.0,
   backup: F64 = 0.0,
+  backup_by_hour: [F64; 24] = [0.0; 24],
   used: F64 = 0.0,
   lost: F64 = 0.0,
   vented: F64 = 0.0,
@@ -31,7 +33,7 @@ pub fn simulate(climate: Weather, family: Household, system: System, setting: Ti
       for litres in showers[clock] { bench.shower(litres, family.shower_c, mains) }
       hour = climate.hours[24 * day + clock]
       if hour.sun > 0.0 { bench.shine(hour) }
-      if (setting.bits >> clock) % 2 == 1 { bench.heat() }
+      if (setting.bits >> clock) % 2 == 1 { bench.heat(clock) }
       bench.figures.top_c.push(bench.layers[7])
       bench.leak(hour.air)
     }
@@ -69,6 +71,26 @@ pub fn showers_on(family: Household, day: Int, day_count: Int) -> List<List<F64>
     is_skipped = is_away or (habit.days is some(days) and not days.has(weekday))
     List.filled(if habit.hour == clock and not is_skipped { habit.count } else { 0 }, habit.litres)
   }))
+}
+
+// Returns each hour's price, in euros for a kWh.
+pub fn prices(tariff: Tariff) -> [F64; 24] {
+  var by_hour = [F64(tariff.eur_per_kwh.units) / 10_000.0; 24]
+  for rate in tariff.rates {
+    var clock: Int = rate.from
+    while clock != rate.to {
+      by_hour[clock] = F64(rate.eur_per_kwh.units) / 10_000.0
+      clock = (clock + 1) % 24
+    }
+  }
+
+  by_hour
+}
+
+pub fn Figures.euros(self, by_hour: [F64; 24]) -> F64 {
+  var total = 0.0
+  for clock, joules in @backup_by_hour { total += by_hour[clock] * joules / 3_600_000.0 }
+  total
 }
 
 fn date_number(date: MonthDay) -> Int { 100 * date.month + date.day }
@@ -117,7 +139,7 @@ fn Bench.shine(edit self, hour: Hour) {
 }
 
 // The element brings the coolest water in the upper half up to the next layer, and so on.
-fn Bench.heat(edit self) {
+fn Bench.heat(edit self, clock: Int) {
   thermostat = @system.tank.thermostat_c
   var left = 3_600_000.0 * @system.tank.backup_kw
   for last in 4..8 {
@@ -127,6 +149,7 @@ fn Bench.heat(edit self) {
     for i in 4..=last { @layers[i] += rise }
     left -= rise * per_degree
     @figures.backup += rise * per_degree
+    @figures.backup_by_hour[clock] += rise * per_degree
   }
 }
 

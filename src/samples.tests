@@ -4,6 +4,7 @@ import time
 import ./catalog { Catalog, Panel, System, Tank }
 import ./household { Absence, Habit, Household, Weekday }
 import ./reference { date_of }
+import ./tariff { PricePerKwh, Rate, Tariff }
 import ./weather { Weather }
 import ./year { Day, Hour, Shower, Year }
 
@@ -126,7 +127,36 @@ pub fn any_family(seed: u64) -> Household {
     lukewarm_below_c: 31.0 + 7.0 * rng.float(),
     max_lukewarm_showers: rng.below(20),
     roof_limit_kg: 400,
+    electricity: if rng.below(4) == 0 { none } else { any_tariff(rng.next()) },
   }
+}
+
+// Rates that may adjoin, cross midnight or fill the day. Prices are real ones, or far apart.
+pub fn any_tariff(seed: u64) -> Tariff {
+  var rng = random.new(seed), rates = List<Rate>(), covered = 0
+  start = rng.below(24)
+  while covered < 24 {
+    end = min(covered + 1 + rng.below(16), 24)
+    if rng.below(3) > 0 {
+      eur_per_kwh = any_price(edit rng)
+      rates.push(Rate { from: (start + covered) % 24, to: (start + end) % 24, eur_per_kwh })
+    }
+
+    covered = end
+  }
+
+  rng.shuffle(edit rates)
+  Tariff { eur_per_kwh: any_price(edit rng), years: 1 + rng.below(30), rates }
+}
+
+fn any_price(edit rng: random.Rng) -> PricePerKwh {
+  PricePerKwh.units(
+    if rng.below(6) == 0 { [100, 20_000][rng.below(2)] } else { 1000 + rng.below(3500) }
+  )
+}
+
+pub fn priced(take year: Year, tariff: Tariff) -> Year {
+  Year { ..year, price_shares: tariff.shares() }
 }
 
 fn any_weekdays(edit rng: random.Rng) -> List<Weekday> {

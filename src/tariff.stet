@@ -29,3 +29,25 @@ pub data Tariff is Json {
 pub fn Tariff.price_at(self, hour: ClockHour) -> PricePerKwh {
   @rates.first_where(rate => rate.covers(hour))?.eur_per_kwh else @eur_per_kwh
 }
+
+// Returns the day's dearest price. That's never a main price that the rates leave no hour for.
+pub fn Tariff.dearest(self) -> PricePerKwh {
+  var dearest = @price_at(0)
+  for hour in 1..hours_per_day { dearest = max(dearest, @price_at(hour)) }
+  dearest
+}
+
+// Each hour's price as a share of the day's dearest. The simulations weigh electricity by these,
+// and so count a bill in kWh at that price.
+pub type PriceShares = [F64; hours_per_day]
+
+pub const one_price: PriceShares = [1.0; hours_per_day]
+
+pub fn Tariff.shares(self) -> PriceShares {
+  var shares = one_price
+  for hour in 0..hours_per_day {
+    shares[hour] = F64(@price_at(hour).units) / F64(@dearest().units)
+  }
+
+  shares
+}

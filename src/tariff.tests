@@ -66,3 +66,20 @@ test "two rates are accepted just when each has hours, and they share none" {
     }
   }
 }
+
+test "an hour's share is of the dearest price that any hour has" {
+  expect parse(night).shares()[8] == 0.6 and parse(night).shares()[9] == 1.0
+  expect parse(night.replace("0.18", "0.60")).shares()[9] == 0.5
+
+  unused_main_price = parse(with_rate(9, 23))
+  expect unused_main_price.dearest() == 0.25 and unused_main_price.shares()[8] == 0.72
+}
+
+test "one price all day is a share of exactly 1" (price: PricePerKwh, main_price: PricePerKwh) {
+  rates: List<Rate> = [
+    Rate { from: 6, to: 18, eur_per_kwh: price },
+    Rate { from: 18, to: 6, eur_per_kwh: price },
+  ]
+  expect Tariff { eur_per_kwh: price, years: 1 }.shares() == one_price
+  expect Tariff { eur_per_kwh: main_price, years: 1, rates }.shares() == one_price
+}

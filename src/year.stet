@@ -1,6 +1,7 @@
 // The weather and the family's habits, laid out hour by hour. Every system faces the same year.
 import time
 import ./household { Habit, Household }
+import ./tariff { PriceShares, one_price }
 import ./weather { Weather, hours_per_day }
 
 // A shower draws its water in equal sips, none of which is more than a layer of the smallest tank.
@@ -27,7 +28,13 @@ pub fn Shower.new(litres: F64) -> Shower {
 // Temperatures are in °C, and the sun is in W/m².
 pub data Hour { sun: F32, air: F32, showers: List<Shower> = [] }
 pub data Day { month: Int, mains: F32, hours: List<Hour> } where hours.size == hours_per_day
-pub data Year { days: List<Day>, shower_c: F32, lukewarm_below_c: F32 } where days.size > 0
+
+pub data Year {
+  days: List<Day>,
+  shower_c: F32,
+  lukewarm_below_c: F32,
+  price_shares: PriceShares = one_price,
+} where days.size > 0
 
 pub fn Year.new(weather: Weather, household: Household) -> Year {
   // Both simulations run this year, so comparing them can't show a slip here.
@@ -61,6 +68,7 @@ pub fn Year.new(weather: Weather, household: Household) -> Year {
     days,
     shower_c: F32(household.shower_c),
     lukewarm_below_c: F32(household.lukewarm_below_c),
+    price_shares: household.electricity?.shares() else one_price,
   }
 }
 

@@ -36,7 +36,14 @@ inline fn collect_sun<n>(
   }
 }
 
-inline fn run_backup<n>(edit layers: Layers<n>, edit backup: Row<n>, batch: Batch<n>, clock: Int) {
+inline fn run_backup<n>(
+  edit layers: Layers<n>,
+  edit backup: Row<n>,
+  edit billed: Row<n>,
+  batch: Batch<n>,
+  clock: Int,
+  price_share: F32,
+) {
   proved require batch.is_sound() and 0 <= clock < 24
   claim every k in 0..n {
     identical(tank(layers, k), model.after_timer(batch.rates(k), tank(old layers, k), clock))
@@ -50,18 +57,15 @@ inline fn run_backup<n>(edit layers: Layers<n>, edit backup: Row<n>, batch: Batc
     for k in vector * vector_size..(vector + 1) * vector_size {
       invariant is_heated_up_to(k, layers, old layers, batch, clock)
 
-      heat_lane(edit layers, edit backup, batch, k, batch.timer_bits[k] & hour_bit != 0)
+      heat = heat_lane(edit layers, batch, k, batch.timer_bits[k] & hour_bit != 0)
+      backup[k] += heat
+      billed[k] = heat.mul_add(price_share, billed[k])
     }
   }
 }
 
-inline fn heat_lane<n>(
-  edit layers: Layers<n>,
-  edit backup: Row<n>,
-  batch: Batch<n>,
-  k: Int,
-  is_on: Bool,
-) {
+// Returns the heat that the element gave.
+inline fn heat_lane<n>(edit layers: Layers<n>, batch: Batch<n>, k: Int, is_on: Bool) -> F32 {
   proved require 0 <= k < n
   claim if is_on {
     identical(tank(layers, k), model.after_backup(batch.rates(k), tank(old layers, k)))
@@ -78,7 +82,6 @@ inline fn heat_lane<n>(
 
   var wanted = higher(setpoint - layers[element_layer][k], 0.0)
   for i in element_layer + 1..layer_count { wanted += higher(setpoint - layers[i][k], 0.0) }
-  backup[k] += lower(wanted, batch.backup_degrees[k])
   for i in element_layer..layer_count {
     invariant every j in 0..layer_count {
       every m in 0..n {
@@ -92,6 +95,8 @@ inline fn heat_lane<n>(
 
     layers[i][k] = higher(level, layers[i][k])
   }
+
+  lower(wanted, batch.backup_degrees[k])
 }
 
 inline fn backup_level<n>(layers: Layers<n>, batch: Batch<n>, k: Int, setpoint: F32) -> F32 {
