@@ -1,5 +1,5 @@
 // Chooses the system to recommend.
-import ./catalog { Kilograms, System }
+import ./catalog { Euros, Kilograms, System }
 import ./household { Household }
 import ./search { Trial }
 
@@ -9,6 +9,12 @@ pub fn is_comfortable(trial: Trial, household: Household) -> Bool {
 
 pub fn fits_roof(trial: Trial, household: Household) -> Bool {
   trial.system.full_weight() <= household.roof_limit_kg
+}
+
+// Returns what a system costs over the tariff's years. Without a tariff, that's just its price.
+pub fn total(trial: Trial, household: Household) -> Euros {
+  tariff = household.electricity else return trial.system.price()
+  trial.system.price() + trial.bill * tariff.years
 }
 
 // Returns the index of the cheapest trial that's comfortable and fits the roof. Among those at one

@@ -106,7 +106,10 @@ pub fn Quote.new(year: Year, household: Household, systems: [System]) -> Quote {
     every trial in result.trials { fault_in(year, trial) is none }
   }
 
-  trials = search.best_timers(year, systems, household.max_lukewarm_showers)
+  trials = parallel.map(
+    search.best_timers(year, systems, household.max_lukewarm_showers),
+    trial => with_bill(year, household, trial),
+  )
   faults = parallel.map(trials, trial => fault_in(year, trial))
   for i, fault in faults {
     if fault is some(found) {
@@ -119,6 +122,14 @@ pub fn Quote.new(year: Year, household: Household, systems: [System]) -> Quote {
   })
 
   Quote { household, shower_count: year.shower_count(), trials, recommendation }
+}
+
+// The bill comes from the plain simulation, since the lanes' sums in F32s could miss the nearest
+// cent.
+fn with_bill(year: Year, household: Household, trial: Trial) -> Trial {
+  tariff = household.electricity else return trial
+  days = plain.simulate(year, Heater(trial.system, trial.timer))
+  Trial { ..trial, bill: tariff.bill(Tally.total(days).billed_kwh) }
 }
 
 // Runs the year again with the plain simulation. That's one run, beside the search's thousand.

@@ -1,6 +1,8 @@
 import ./catalog
 import ./household { Habit }
-import ./samples { example_systems, small_system, steady_year }
+import ./reference
+import ./samples { any_family, any_tariff, any_weather, example_systems, small_system, steady_year }
+import ./timer { Timer }
 
 fn family(roof_limit_kg: Int) -> Household {
   showers: List<Habit> = [Habit { hour: 19, litres: 50.0 }]
@@ -56,4 +58,21 @@ test "wrong figures are noticed even if they balance" {
   }
 
   expect fault_in(year, trial) is some(:disagreement)
+}
+
+// The reference works in F64s, which over a year can differ from F32s by a hundredth of a kWh.
+test "a bill is what the reference pays for that timer, without the warm-up" (
+  seed: u64,
+  pick: u8,
+  setting: Timer,
+) {
+  (climate, tariff, system) = (any_weather(seed), any_tariff(seed), example_systems()[pick % 24])
+  household = Household { ..any_family(seed), electricity: tariff }
+  trial = Trial { system, timer: setting, tally: Tally {} }
+  bill = with_bill(Year(climate, household), household, trial).bill
+
+  prices = reference.prices(tariff)
+  expected = reference.simulate(climate, household, system, setting).euros(prices)
+  dearest = prices.max() else panic("a day has hours")
+  expect (F64(bill.units) / 100.0).is_near(expected, 0.005 + 0.01 * dearest)
 }

@@ -1,6 +1,6 @@
 // Writes a quote as text for the family.
 import unicode { Align }
-import ./choice { can_carry, cents, fits_roof, is_comfortable, would_do }
+import ./choice { can_carry, cents, fits_roof, is_comfortable, total, would_do }
 import ./heater { overheated_c }
 import ./quote { Quote, Recommendation }
 import ./search { Trial }
@@ -21,7 +21,7 @@ pub fn render(quote: Quote) -> Text {
 
   advice = if quote.recommendation is some(chosen) {
     trial = quote.trials[chosen.index]
-    "{summary(quote, trial)}\n{months(chosen)}\n{balance(trial)}"
+    "{summary(quote, trial)}\n{months(quote, chosen)}\n{balance(trial)}"
   } else {
     no_recommendation(quote)
   }
@@ -35,7 +35,7 @@ fn fixed(number: F64, places: Int) -> Text { (number.round_to(places) + 0.0).to_
 fn summary(quote: Quote, trial: Trial) -> Text {
   claim last unicode.format_table returned text and text == result
   claim before unicode.format_table(cells) {
-    cells.size == 7
+    cells.size == (if quote.household.electricity is none { 7 } else { 9 })
       and cells[0] == ["Recommended", trial.system.name()]
       and cells[1] == ["Price", "{trial.system.price()} EUR"]
       and trial.system.price().units == cents(trial.system)
@@ -44,10 +44,10 @@ fn summary(quote: Quote, trial: Trial) -> Text {
       and cells[5] == ["Backup timer", "{trial.timer}"]
   }
 
-  Trial { system, timer, tally } = trial
+  Trial { system, timer, tally, bill } = trial
   lukewarm = "{tally.lukewarm_showers} of {quote.shower_count} a year"
   overheated = "{tally.overheated_hours.with_noun("hour", "hours")} a year above {overheated_c} °C"
-  rows: List<List<Text>> = [
+  var rows: List<List<Text>> = [
     ["Recommended", system.name()],
     ["Price", "{system.price()} EUR"],
     ["Weight when full", "{system.full_weight()} kg ({roof_limit(quote)})"],
@@ -56,6 +56,12 @@ fn summary(quote: Quote, trial: Trial) -> Text {
     ["Backup timer", "{timer}"],
     ["Overheating", "{overheated} (the peak is {fixed(tally.peak_c, 0)} °C)"],
   ]
+  if quote.household.electricity is some(tariff) {
+    years = tariff.years.with_noun("year", "years")
+    rows.push(["Electricity bill", "{bill} EUR a year"])
+    rows.push(["Total cost", "{total(trial, quote.household)} EUR over {years}"])
+  }
+
   unicode.format_table(rows, [])
 }
 
@@ -77,23 +83,29 @@ fn no_recommendation(quote: Quote) -> Text {
   "No system can be recommended.\n{reason}\n"
 }
 
-fn months(chosen: Recommendation) -> Text {
-  var rows: List<List<Text>> = [
-    ["Month", "Sun kWh", "Backup kWh", "Lukewarm", "Overheated h", "Peak °C"],
-  ]
+fn months(quote: Quote, chosen: Recommendation) -> Text {
+  electricity = quote.household.electricity
+  var header: List<Text> = ["Month", "Sun kWh", "Backup kWh"]
+  if electricity is not none { header.push("Bill EUR") }
+  header += ["Lukewarm", "Overheated h", "Peak °C"]
+
+  var rows: List<List<Text>> = [header]
   for index, tally in chosen.months {
-    rows.push([
+    var cells: List<Text> = [
       month_names[index],
       fixed(tally.solar_kwh, 0),
       fixed(tally.backup_kwh, 0),
-      "{tally.lukewarm_showers}",
-      "{tally.overheated_hours}",
-      fixed(tally.peak_c, 0),
-    ])
+    ]
+    if electricity is some(tariff) { cells.push(fixed(tariff.euros(tally.billed_kwh), 0)) }
+    cells += ["{tally.lukewarm_showers}", "{tally.overheated_hours}", fixed(tally.peak_c, 0)]
+    rows.push(cells)
   }
 
-  unicode.format_table(rows, [Align.left, :right, :right, :right, :right, :right])
+  unicode.format_table(rows, name_and_figures(header.size - 1))
 }
+
+// Aligns a table whose first column is followed by this many of figures.
+fn name_and_figures(count: Int) -> List<Align> { [Align.left] + List.filled(count, Align.right) }
 
 fn balance(trial: Trial) -> Text {
   tally = trial.tally
@@ -110,9 +122,11 @@ fn balance(trial: Trial) -> Text {
   unicode.format_table(rows, [Align.left, :right])
 }
 
-const headings: List<Text> = [
-  "System", "EUR", "kg", "Lukewarm", "Backup kWh", "Overheated h", "Verdict", "Backup timer",
-]
+fn headings(quote: Quote) -> List<Text> {
+  var cells: List<Text> = ["System", "EUR", "kg", "Lukewarm", "Backup kWh"]
+  if quote.household.electricity is not none { cells += ["Bill EUR", "Total EUR"] }
+  cells + ["Overheated h", "Verdict", "Backup timer"]
+}
 
 fn all_systems(quote: Quote) -> Text {
   // Each system has its row, and there are no others below the headings.
@@ -126,31 +140,33 @@ fn all_systems(quote: Quote) -> Text {
     (quote.trials[index].system.price(), quote.trials[index].tally.backup_kwh)
   })
 
-  rows = [headings] + order.map(index => row(quote, index))
-  unicode.format_table(rows, [Align.left, :right, :right, :right, :right, :right])
+  rows = [headings(quote)] + order.map(index => row(quote, index))
+  unicode.format_table(rows, name_and_figures(rows[0].size - 3))
 }
 
 fn row(quote: Quote, index: Int) -> List<Text> {
   require 0 <= index < quote.trials.size
 
   // Its name, its count, its verdict and its timer are all one trial's.
-  claim result.size == 8
+  claim result.size == (if quote.household.electricity is none { 8 } else { 10 })
     and result[0] == quote.trials[index].system.name()
     and result[3] == "{quote.trials[index].tally.lukewarm_showers}"
-    and result[6] == verdict(quote, index)
-    and result[7] == "{quote.trials[index].timer}"
+    and result[result.size - 2] == verdict(quote, index)
+    and result[result.size - 1] == "{quote.trials[index].timer}"
 
   trial = quote.trials[index]
-  [
+  var cells: List<Text> = [
     trial.system.name(),
     "{trial.system.price()}",
     "{trial.system.full_weight()}",
     "{trial.tally.lukewarm_showers}",
     fixed(trial.tally.backup_kwh, 0),
-    "{trial.tally.overheated_hours}",
-    verdict(quote, index),
-    "{trial.timer}",
   ]
+  if quote.household.electricity is not none {
+    cells += ["{trial.bill}", "{total(trial, quote.household)}"]
+  }
+
+  cells + ["{trial.tally.overheated_hours}", verdict(quote, index), "{trial.timer}"]
 }
 
 fn verdict(quote: Quote, index: Int) -> Str {

@@ -4,7 +4,7 @@
 // back.
 import cores
 import parallel
-import ./catalog { System }
+import ./catalog { Euros, System }
 import ./climb { Climber }
 import ./heater { Heater, Tally }
 import ./lanes
@@ -15,7 +15,12 @@ import ./timer { Timer }
 import ./year { Year }
 
 // A system, and how its year went with this timer.
-pub data Trial { system: System, timer: Timer, tally: Tally }
+pub data Trial {
+  system: System,
+  timer: Timer,
+  tally: Tally,
+  bill: Euros = 0,  // For the year. The quote works it out, if there's a tariff.
+}
 
 // Most runs are dropped early in the year, so it takes many systems to keep the lanes full.
 const team_size = 64

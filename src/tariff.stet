@@ -1,5 +1,6 @@
 // What the family pays for electricity in each hour of the day, and for how many years to count it.
 import json { Json }
+import ./catalog { Euros }
 import ./weather { hours_per_day }
 
 pub type PricePerKwh = Decimal(4) where 0.01 <= it <= 2
@@ -50,4 +51,11 @@ pub fn Tariff.shares(self) -> PriceShares {
   }
 
   shares
+}
+
+// Returns the cost of some kWh at the day's dearest price, unrounded.
+pub fn Tariff.euros(self, billed_kwh: F64) -> F64 { billed_kwh * F64(@dearest().units) / 10_000.0 }
+
+pub fn Tariff.bill(self, billed_kwh: F64) -> Euros {
+  Euros.from_float(@euros(billed_kwh), :half_up) else panic("the backup's power is limited")
 }

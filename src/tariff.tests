@@ -83,3 +83,9 @@ test "one price all day is a share of exactly 1" (price: PricePerKwh, main_price
   expect Tariff { eur_per_kwh: price, years: 1 }.shares() == one_price
   expect Tariff { eur_per_kwh: main_price, years: 1, rates }.shares() == one_price
 }
+
+test "a bill is rounded to the nearest cent" {
+  expect parse(night).bill(0.0) == 0
+  expect parse(night).bill(100.016) == 30.00 and parse(night).bill(100.017) == 30.01
+  expect parse(night.replace("0.18", "2")).bill(30.0 * 8784.0) == 527_040
+}
