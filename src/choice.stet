@@ -17,8 +17,12 @@ pub fn total(trial: Trial, household: Household) -> Euros {
   trial.system.price() + trial.bill * tariff.years
 }
 
-// Returns the index of the cheapest trial that's comfortable and fits the roof. Among those at one
-// price, it's the first with the least electricity.
+// Systems are recommended and listed in this order, and those that tie stay in the catalog's.
+pub fn preference(trial: Trial, household: Household) -> (Euros, Euros, F64) {
+  (total(trial, household), trial.system.price(), trial.tally.backup_kwh)
+}
+
+// Returns the index of the first trial by preference that's comfortable and fits the roof.
 pub fn recommend(trials: [Trial], household: Household) -> Int? {
   // If any system would do, one is recommended.
   claim (result is not none) == any trial in trials { would_do(trial, household) }
@@ -32,23 +36,21 @@ pub fn recommend(trials: [Trial], household: Household) -> Int? {
   // The family could not have paid less.
   claim if result is some(chosen) {
     every trial in trials {
-      if would_do(trial, household) { cents(trials[chosen].system) <= cents(trial.system) }
+      if would_do(trial, household) { is_no_dearer(trials[chosen], trial, household) }
     }
   }
 
   var best: Int? = none
   for index, trial in trials {
     if not is_comfortable(trial, household) or not fits_roof(trial, household) { continue }
-    if best is not some(so_far) or is_better_buy(trial, trials[so_far]) { best = index }
+    if best is not some(so_far) or is_better_buy(trial, trials[so_far], household) { best = index }
   }
 
   best
 }
 
-fn is_better_buy(trial: Trial, other: Trial) -> Bool {
-  price = trial.system.price()
-  other_price = other.system.price()
-  price < other_price or (price == other_price and trial.tally.backup_kwh < other.tally.backup_kwh)
+fn is_better_buy(trial: Trial, other: Trial, household: Household) -> Bool {
+  preference(trial, household) < preference(other, household)
 }
 
 // The claims' terms go back to the catalog's own figures, so that they also check the sums that the
@@ -70,4 +72,17 @@ spec fn grams_on_roof(system: System) -> Int {
 
 pub spec fn cents(system: System) -> Int {
   system.panel.price.units * system.panel_count + system.tank.price.units
+}
+
+pub spec fn total_cents(trial: Trial, household: Household) -> Int {
+  cents(trial.system) + match household.electricity {
+    some(tariff) => tariff.years * trial.bill.units
+    none => 0
+  }
+}
+
+// Its total is lower, or it's the same and its price is no higher.
+pub spec fn is_no_dearer(trial: Trial, other: Trial, household: Household) -> Bool {
+  (ours, theirs) = (total_cents(trial, household), total_cents(other, household))
+  ours < theirs or (ours == theirs and cents(trial.system) <= cents(other.system))
 }

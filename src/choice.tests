@@ -2,6 +2,7 @@ import ./catalog { Euros, System, Tank }
 import ./heater { Tally }
 import ./household { Habit }
 import ./samples { small_system }
+import ./tariff { Tariff }
 import ./timer
 
 // Apart from its tank, the system costs 300 and weighs 200 kg with its water.
@@ -15,10 +16,12 @@ fn trial(tank_price: Int, tank_kg: Kilograms, lukewarm_showers: Size, backup_kwh
   }
 }
 
-fn choose(trials: [Trial]) -> Int? {
+fn family(electricity: Tariff? = none) -> Household {
   showers: List<Habit> = [Habit { hour: 7, litres: 50.0 }]
-  recommend(trials, Household { showers, max_lukewarm_showers: 5, roof_limit_kg: 260 })
+  Household { showers, max_lukewarm_showers: 5, roof_limit_kg: 260, electricity }
 }
+
+fn choose(trials: [Trial]) -> Int? { recommend(trials, family()) }
 
 test "a system that's just at both limits will do, and one just past either won't" {
   expect choose([trial(500, 60, 5, 0.0)]) == 0
@@ -39,4 +42,28 @@ test "the cheapest that will do is chosen, wherever it's listed" {
 
 test "a tie goes to less electricity, and then to the first" {
   expect choose([trial(500, 50, 0, 9.0), trial(500, 50, 0, 8.0), trial(500, 50, 0, 8.0)]) == 1
+}
+
+fn billed(tank_price: Int, bill: Euros, backup_kwh: F64 = 0.0) -> Trial {
+  Trial { ..trial(tank_price, 50, 0, backup_kwh), bill }
+}
+
+const ten_years = family(Tariff { eur_per_kwh: 0.3, years: 10 })
+
+test "with a tariff, the lowest total that will do is chosen" {
+  too_heavy = trial(100, 90, 0, 0.0)
+  too_cool = trial(100, 50, 9, 0.0)
+  trials = [too_heavy, billed(500, 100), billed(900, 59.99), too_cool, billed(1400, 20)]
+  expect recommend(trials, ten_years) == 2
+  expect recommend(trials, family(Tariff { eur_per_kwh: 0.3, years: 1 })) == 1
+}
+
+test "equal totals go to the lower price, then to less electricity, and then to the first" {
+  trials = [
+    billed(900, 60, 1.0),
+    billed(500, 100, 9.0),
+    billed(500, 100, 8.0),
+    billed(500, 100, 8.0),
+  ]
+  expect recommend(trials, ten_years) == 2
 }

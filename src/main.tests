@@ -267,3 +267,63 @@ test "a tariff adds the bill and the total to the quote" with scenarios {
     """
   expect_priced(with_tariff(`{"eur_per_kwh": 0.3, "years": 1}`), CommandResult { stdout })
 }
+
+test "of two systems with one total, the lower price is recommended" with scenarios {
+  stdout = """
+    Recommended         1 x Flat + Tank 200
+    Price               769.52 EUR
+    Weight when full    312.0 kg (the roof takes 350.0 kg)
+    Lukewarm showers    0 of 730 a year (the target is at most 0)
+    Backup electricity  628 kWh a year
+    Backup timer        14:00-15:00
+    Overheating         0 hours a year above 85 °C (the peak is 60 °C)
+    Electricity bill    188.35 EUR a year
+    Total cost          1146.22 EUR over 2 years
+
+    Month  Sun kWh  Backup kWh  Bill EUR  Lukewarm  Overheated h  Peak °C
+    Jan         11          82        25         0             0       60
+    Feb         11          75        22         0             0       60
+    Mar         55          48        14         0             0       60
+    Apr         53          46        14         0             0       60
+    May         55          48        14         0             0       60
+    Jun         53          46        14         0             0       60
+    Jul         55          48        14         0             0       60
+    Aug         55          48        14         0             0       60
+    Sep         53          46        14         0             0       60
+    Oct         55          48        14         0             0       60
+    Nov         53          46        14         0             0       60
+    Dec         55          48        14         0             0       60
+
+    Heat over the year          kWh
+    Gained from the sun       564.9
+    Gained from the backup    627.8
+    Used in showers           840.3
+    Lost to the air           352.4
+    Lost by the relief valve    0.0
+    Stored in the tank          0.0
+    Unaccounted for             0.0
+
+    System                   EUR     kg  Lukewarm  Backup kWh  Bill EUR  Total EUR  Overheated h  Verdict      Backup timer
+    1 x Flat + Tank 200   769.52  312.0         0         628    188.35    1146.22             0  RECOMMENDED  14:00-15:00
+    2 x Flat + Tank 200   919.04  342.0         0         379    113.59    1146.22             0  suitable     14:00-15:00
+    3 x Flat + Tank 200  1068.56  372.0         0         226     67.86    1204.28             0  too heavy    14:00-15:00
+
+    """
+  expect_priced(with_tariff(`{"eur_per_kwh": 0.3, "years": 2}`), CommandResult { stdout }, "149.52")
+}
+
+const ten_years = `{"eur_per_kwh": 0.3, "years": 10}`
+
+test "the systems are listed by total, even if none is recommended" with scenarios {
+  stdout = """
+    No system can be recommended.
+    All of them are too heavy when they're full (the roof takes 300.0 kg).
+
+    System                   EUR     kg  Lukewarm  Backup kWh  Bill EUR  Total EUR  Overheated h  Verdict    Backup timer
+    3 x Flat + Tank 200  1190.00  372.0         0         226     67.86    1868.60             0  too heavy  14:00-15:00
+    2 x Flat + Tank 200  1000.00  342.0         0         379    113.59    2135.90             0  too heavy  14:00-15:00
+    1 x Flat + Tank 200   810.00  312.0         0         628    188.35    2693.50             0  too heavy  14:00-15:00
+
+    """
+  expect_priced(with_tariff(ten_years, roof_limit_kg: 300), CommandResult { exit_code: 1, stdout })
+}

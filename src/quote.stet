@@ -1,7 +1,7 @@
 // Works out a quote, and checks its figures before anyone sees them.
 import parallel
 import ./catalog { Catalog, System }
-import ./choice { can_carry, cents, would_do }
+import ./choice { can_carry, cents, is_no_dearer, would_do }
 import ./heater { Heater, Tally }
 import ./household { Household }
 import ./plain
@@ -46,14 +46,15 @@ pub fn Request.quote(self) -> Quote {
   claim if succeeds { result.is_right(year, @household) }
 
   // Whatever the search did: if a system on sale would suit the family with its backup always on,
-  // they're recommended one that costs no more.
+  // they're recommended one. Without a tariff, its price is no higher.
   claim if succeeds {
     every system: System {
       if @catalog.offers(system)
           and can_carry(@household, system)
           and lukewarm_if_always_on(year, system) <= @household.max_lukewarm_showers {
         result.recommendation is some(chosen)
-          and cents(result.trials[chosen.index].system) <= cents(system)
+          and (@household.electricity is not none
+            or cents(result.trials[chosen.index].system) <= cents(system))
       }
     }
   }
@@ -81,7 +82,7 @@ spec fn is_sound(trial: Trial, year: Year, household: Household) -> Bool {
 
 spec fn is_best_buy(index: Int, trials: [Trial], household: Household) -> Bool {
   0 <= index < trials.size and would_do(trials[index], household) and every trial in trials {
-    if would_do(trial, household) { cents(trials[index].system) <= cents(trial.system) }
+    if would_do(trial, household) { is_no_dearer(trials[index], trial, household) }
   }
 }
 

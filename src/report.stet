@@ -1,6 +1,6 @@
 // Writes a quote as text for the family.
 import unicode { Align }
-import ./choice { can_carry, cents, fits_roof, is_comfortable, total, would_do }
+import ./choice { can_carry, cents, fits_roof, is_comfortable, preference, total, would_do }
 import ./heater { overheated_c }
 import ./quote { Quote, Recommendation }
 import ./search { Trial }
@@ -136,9 +136,9 @@ fn all_systems(quote: Quote) -> Text {
       and every index in 0..quote.trials.size { cells[1..].has(row(quote, index)) }
   }
 
-  order = List.filled_by(quote.trials.size, index => index).sorted_by(index => {
-    (quote.trials[index].system.price(), quote.trials[index].tally.backup_kwh)
-  })
+  order = List
+    .filled_by(quote.trials.size, index => index)
+    .sorted_by(index => { preference(quote.trials[index], quote.household) })
 
   rows = [headings(quote)] + order.map(index => row(quote, index))
   unicode.format_table(rows, name_and_figures(rows[0].size - 3))
