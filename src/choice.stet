@@ -11,6 +11,10 @@ pub fn fits_roof(trial: Trial, household: Household) -> Bool {
   trial.system.full_weight() <= household.roof_limit_kg
 }
 
+fn is_suitable(trial: Trial, household: Household) -> Bool {
+  is_comfortable(trial, household) and fits_roof(trial, household)
+}
+
 // Returns what a system costs over the tariff's years. Without a tariff, that's just its price.
 pub fn total(trial: Trial, household: Household) -> Euros {
   tariff = household.electricity else return trial.system.price()
@@ -42,7 +46,7 @@ pub fn recommend(trials: [Trial], household: Household) -> Int? {
 
   var best: Int? = none
   for index, trial in trials {
-    if not is_comfortable(trial, household) or not fits_roof(trial, household) { continue }
+    if not is_suitable(trial, household) { continue }
     if best is not some(so_far) or is_better_buy(trial, trials[so_far], household) { best = index }
   }
 
@@ -51,6 +55,33 @@ pub fn recommend(trials: [Trial], household: Household) -> Int? {
 
 fn is_better_buy(trial: Trial, other: Trial, household: Household) -> Bool {
   preference(trial, household) < preference(other, household)
+}
+
+pub type Years = Decimal(1)
+
+// How long the recommended system takes to save what it costs beyond the trial at this index.
+pub data Payback { cheapest: Int, years: Years }
+
+// Compares the recommended trial with the cheapest to buy, or returns none if it is that one.
+pub fn payback(trials: [Trial], chosen: Int, household: Household) -> Payback? {
+  var cheapest = chosen
+  for index, trial in trials {
+    if is_suitable(trial, household) and is_cheaper_to_buy(trial, trials[cheapest], household) {
+      cheapest = index
+    }
+  }
+
+  if cheapest == chosen { return none }
+  extra = trials[chosen].system.price() - trials[cheapest].system.price()
+  saving = trials[cheapest].bill - trials[chosen].bill
+  years = Years.from_ratio(extra.units, saving.units, :ceiling)
+    else panic("a dearer system is only recommended for a lower bill")
+  Payback { cheapest, years }
+}
+
+fn is_cheaper_to_buy(trial: Trial, other: Trial, household: Household) -> Bool {
+  (price, other_price) = (trial.system.price(), other.system.price())
+  price < other_price or (price == other_price and is_better_buy(trial, other, household))
 }
 
 // The claims' terms go back to the catalog's own figures, so that they also check the sums that the

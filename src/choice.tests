@@ -67,3 +67,32 @@ test "equal totals go to the lower price, then to less electricity, and then to 
   ]
   expect recommend(trials, ten_years) == 2
 }
+
+test "payback is rounded up to a tenth of a year" {
+  (bill, years) = each((Euros(50), Years(2)), (50.01, 2.1), (49.99, 2.0), (0, 1.0), (89.99, 10.0))
+  trials = [billed(500, 100), billed(600, bill)]
+  expect payback(trials, 1, ten_years) == Payback { cheapest: 0, years }
+}
+
+// There are so few prices, bills and amounts of electricity here that they often tie.
+test "the recommended and the cheapest to buy are the first of their kind in the table" (
+  picks: List<(u8, u8, u8, Bool)>,
+) {
+  trials = picks.map(((price, bill, kwh, is_cool)) => Trial {
+    ..trial(100 * Int(price % 3), 50, if is_cool { 6 } else { 5 }, F64(kwh % 2)),
+    bill: Euros(5 * Int(bill % 5)),
+  })
+
+  listed = List
+    .filled_by(trials.size, i => i)
+    .filter(i => trials[i].tally.lukewarm_showers == 5)
+    .sorted_by(i => trials[i].tally.backup_kwh)
+    .sorted_by(i => trials[i].system.tank.price)
+    .sorted_by(i => trials[i].system.tank.price + trials[i].bill * 10)
+  expect recommend(trials, ten_years) == listed.first()
+
+  chosen = listed.first() else return
+  cheapest = listed.sorted_by(i => trials[i].system.tank.price)[0]
+  expect payback(trials, chosen, ten_years)?.cheapest
+    == if cheapest == chosen { none } else { cheapest }
+}

@@ -1,7 +1,7 @@
 // Works out a quote, and checks its figures before anyone sees them.
 import parallel
 import ./catalog { Catalog, System }
-import ./choice { can_carry, cents, is_no_dearer, would_do }
+import ./choice { Payback, can_carry, cents, is_no_dearer, would_do }
 import ./heater { Heater, Tally }
 import ./household { Household }
 import ./plain
@@ -13,7 +13,7 @@ import ./year { Year }
 pub data Request { weather: Weather, household: Household, catalog: Catalog }
 
 // The index is that of a trial, and the months are in order from January.
-pub data Recommendation { index: Int, months: List<Tally> }
+pub data Recommendation { index: Int, months: List<Tally>, payback: Payback? = none }
 
 pub data Quote {
   household: Household,
@@ -119,7 +119,8 @@ pub fn Quote.new(year: Year, household: Household, systems: [System]) -> Quote {
   }
 
   recommendation = choice.recommend(trials, household).map(index => {
-    Recommendation { index, months: by_month(year, trials[index]) }
+    payback = choice.payback(trials, index, household)
+    Recommendation { index, months: by_month(year, trials[index]), payback }
   })
 
   Quote { household, shower_count: year.shower_count(), trials, recommendation }

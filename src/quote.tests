@@ -15,7 +15,8 @@ test "a quote has every system, and the months of the one that it recommends" {
   quote = Quote(year, family(400), example_systems()[..4])
   expect quote.trials.size == 4 and quote.shower_count == 9
 
-  Recommendation { index, months } = quote.recommendation else panic("none was recommended")
+  Recommendation { index, months, payback: _ } =
+    quote.recommendation else panic("none was recommended")
   trial = quote.trials[index]
   expect trial.system.name() == "1 x Flat 1.5 + Tank 200"
   expect months.map(month => month.used_kwh.round())

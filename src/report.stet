@@ -35,7 +35,10 @@ fn fixed(number: F64, places: Int) -> Text { (number.round_to(places) + 0.0).to_
 fn summary(quote: Quote, trial: Trial) -> Text {
   claim last unicode.format_table returned text and text == result
   claim before unicode.format_table(cells) {
-    cells.size == (if quote.household.electricity is none { 7 } else { 9 })
+    cells.size
+        == 7
+          + 2 * Int(quote.household.electricity is not none)
+          + 2 * Int(quote.recommendation?.payback is not none)
       and cells[0] == ["Recommended", trial.system.name()]
       and cells[1] == ["Price", "{trial.system.price()} EUR"]
       and trial.system.price().units == cents(trial.system)
@@ -60,6 +63,12 @@ fn summary(quote: Quote, trial: Trial) -> Text {
     years = tariff.years.with_noun("year", "years")
     rows.push(["Electricity bill", "{bill} EUR a year"])
     rows.push(["Total cost", "{total(trial, quote.household)} EUR over {years}"])
+  }
+
+  if quote.recommendation?.payback is some(payback) {
+    cheapest = quote.trials[payback.cheapest].system
+    rows.push(["Cheapest to buy", "{cheapest.name()} at {cheapest.price()} EUR"])
+    rows.push(["Payback", "{payback.years} years"])
   }
 
   unicode.format_table(rows, [])
