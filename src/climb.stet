@@ -11,6 +11,7 @@ import ./heater { Heater }
 import ./race { Run }
 import ./rank { Candidate, Rank }
 import ./rounding { Allowance, Rounding }
+import ./tariff { PriceShares }
 import ./timer { Timer }
 import ./weather { hours_per_day }
 
@@ -33,8 +34,13 @@ pub type Climber {
   from_hours: Leader? = none,  // The first climb's result, once that has ended.
 }
 
-pub fn Climber.new(heater: Heater, max_lukewarm: Size, rounding: Rounding) -> Climber {
-  evidence = Evidence(Allowance(rounding, heater))
+pub fn Climber.new(
+  heater: Heater,
+  max_lukewarm: Size,
+  rounding: Rounding,
+  shares: PriceShares,
+) -> Climber {
+  evidence = Evidence(Allowance(rounding, heater), shares)
   Climber { heater, max_lukewarm, evidence, untried: short_settings }
 }
 
@@ -120,6 +126,7 @@ fn Climber.new_run(self, owner: Int, candidate: Candidate) -> Run {
     candidate,
     heater: Heater { ..@heater, timer: candidate.timer },
     allowance: @evidence.allowance,
+    cheapest_share: @evidence.cheapest_share(candidate.timer),
     logbook: Logbook { timer: candidate.timer },
   }
 }
@@ -131,8 +138,8 @@ pub fn Climber.learn(edit self, run: Run) {
 
 fn Climber.consider(edit self, candidate: Candidate, finished: Logbook) {
   if candidate.is_probe { return }
-  backup_kwh = finished.backup_degrees * @heater.kwh_per_degree
-  rank = Rank(candidate, finished.lukewarm_showers, backup_kwh, @max_lukewarm)
+  billed_kwh = finished.billed_degrees * @heater.kwh_per_degree
+  rank = Rank(candidate, finished.lukewarm_showers, billed_kwh, @max_lukewarm)
   if @would_lead(rank) { @leader = Leader { timer: candidate.timer, rank } }
 }
 

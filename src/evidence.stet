@@ -3,9 +3,13 @@
 // A timer has at least the lukewarm showers of one that includes its hours, and uses at least the
 // electricity of one whose hours it includes. rounding.stet says why, and what to allow for. A
 // shower is *cold* if it's lukewarm by more than that allowance, and only cold showers carry over.
+//
+// More hours can mean a lower bill, if they're cheap ones. So bills don't carry over. A timer's is
+// bounded by its electricity, as if that were all bought in the cheapest of its hours.
 import ./heater { Heater, layer_count }
 import ./rank { Candidate, Rank }
 import ./rounding { Allowance }
+import ./tariff { PriceShares }
 import ./timer { Timer }
 
 // The year is run in legs of a fortnight. Checkpoint n is where leg n starts.
@@ -14,17 +18,20 @@ pub const leg_count = 26
 // The checkpoint in early November, from which the end of the year is previewed (see race.stet).
 pub const autumn = 22
 
-// Lower bounds on a timer's figures for the year. Electricity is in degrees.
+// Lower bounds on a timer's figures for the year. Electricity is in degrees, and the bill in
+// degrees at the dearest price.
 pub data Floor {
   lukewarm_showers: Int = 0,
   cold_showers: Int = 0,  // This one also holds for every timer with only some of its hours.
   backup_degrees: F64 = 0.0,
+  billed_degrees: F64 = 0.0,
 }
 
 pub fn Floor.raise(edit self, other: Floor) {
   @lukewarm_showers = max(@lukewarm_showers, other.lukewarm_showers)
   @cold_showers = max(@cold_showers, other.cold_showers)
   if other.backup_degrees > @backup_degrees { @backup_degrees = other.backup_degrees }
+  if other.billed_degrees > @billed_degrees { @billed_degrees = other.billed_degrees }
 }
 
 // Returns the best rank that a candidate could have, or for a probe, that any part of it could.
@@ -33,7 +40,7 @@ pub fn Floor.rank(self, candidate: Candidate, heater: Heater, max_lukewarm: Size
     return Rank(Candidate { timer: timer.off }, @cold_showers, 0.0, max_lukewarm)
   }
 
-  Rank(candidate, @lukewarm_showers, @backup_degrees * heater.kwh_per_degree, max_lukewarm)
+  Rank(candidate, @lukewarm_showers, @billed_degrees * heater.kwh_per_degree, max_lukewarm)
 }
 
 // How a run stood at each checkpoint.
@@ -45,6 +52,7 @@ pub data Logbook {
   backup_by_autumn: F64 = 0.0,
   lukewarm_showers: Int = 0,
   backup_degrees: F64 = 0.0,
+  billed_degrees: F64 = 0.0,
 }
 
 pub fn Logbook.cold_between(self, from: Int, to: Int) -> Int {
@@ -61,18 +69,31 @@ data Block {
   timer_bits: [u32; block_size] = [0; block_size],
   lukewarm_showers: [u16; block_size] = [0; block_size],
   cold_showers: [u16; block_size] = [0; block_size],
-  backup_degrees: [i32; block_size] = [0; block_size],
+  billed_degrees: [i32; block_size] = [0; block_size],
   backup_with_more_hours: [i32; block_size] = [0; block_size],
 }
 
 pub type Evidence {
   pub readonly allowance: Allowance,
+  price_shares: PriceShares,
   run_count: Size = 0,
   blocks: List<Box<Block>> = [],         // Boxed, so that the list's spare room costs little.
   finished: List<Frozen<Logbook>> = [],  // The first is always on.
 }
 
-pub fn Evidence.new(allowance: Allowance) -> Evidence { Evidence { allowance } }
+pub fn Evidence.new(allowance: Allowance, price_shares: PriceShares) -> Evidence {
+  Evidence { allowance, price_shares }
+}
+
+// Returns the lowest price share of the hours that are on.
+pub fn Evidence.cheapest_share(self, setting: Timer) -> F64 {
+  var cheapest = 1.0
+  for hour, share in @price_shares {
+    if share < cheapest and setting.is_on(hour) { cheapest = share }
+  }
+
+  cheapest
+}
 
 pub fn Evidence.is_empty(self) -> Bool { @finished.is_empty() }
 
@@ -88,7 +109,7 @@ pub fn Evidence.add(edit self, logbook: Logbook, floor: Floor, is_finished: Bool
   block.timer_bits[k] = logbook.timer.bits
   block.lukewarm_showers[k] = u16(floor.lukewarm_showers)
   block.cold_showers[k] = u16(floor.cold_showers)
-  block.backup_degrees[k] = whole(floor.backup_degrees)
+  block.billed_degrees[k] = whole(floor.billed_degrees)
   block.backup_with_more_hours[k] = whole(@allowance.discounted(floor.backup_degrees - head_start))
   @run_count += 1
 }
@@ -99,7 +120,8 @@ fn whole(degrees: F64) -> i32 {
 
 // Returns what's known about a timer before it's run.
 pub simd fn Evidence.floor(self, setting: Timer) -> Floor {
-  var lukewarm = [u16(0); block_size], cold = [u16(0); block_size], backup = [i32(0); block_size]
+  var lukewarm = [u16(0); block_size], cold = [u16(0); block_size]
+  var backup = [i32(0); block_size], billed = [i32(0); block_size]
   for block in @blocks {
     for k in 0..block_size {
       bits = block.timer_bits[k]
@@ -108,22 +130,24 @@ pub simd fn Evidence.floor(self, setting: Timer) -> Floor {
       if shared == bits { backup[k] = max(backup[k], block.backup_with_more_hours[k]) }
       if bits == setting.bits {
         lukewarm[k] = max(lukewarm[k], block.lukewarm_showers[k])
-        backup[k] = max(backup[k], block.backup_degrees[k])
+        billed[k] = max(billed[k], block.billed_degrees[k])
       }
     }
   }
 
-  var most_lukewarm: u16 = 0, most_cold: u16 = 0, most_backup: i32 = 0
+  var most_lukewarm: u16 = 0, most_cold: u16 = 0, most_backup: i32 = 0, most_billed: i32 = 0
   for k in 0..block_size {
     most_lukewarm = max(most_lukewarm, lukewarm[k])
     most_cold = max(most_cold, cold[k])
     most_backup = max(most_backup, backup[k])
+    most_billed = max(most_billed, billed[k])
   }
 
   Floor {
     lukewarm_showers: max(most_lukewarm, most_cold),
     cold_showers: most_cold,
     backup_degrees: F64(most_backup),
+    billed_degrees: max(F64(most_billed), @cheapest_share(setting) * F64(most_backup)),
   }
 }
 

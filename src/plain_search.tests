@@ -4,30 +4,34 @@ import ./catalog { System }
 import ./heater { Heater, Tally }
 import ./lanes
 import ./search { Trial }
+import ./tariff { one_price }
 import ./timer { Timer }
 import ./weather { hours_per_day }
 import ./year { Year }
 
-// How good a timer is. Lower is better, and the first field that differs decides.
-data Rank {
+// How good a timer is. Lower is better, and the first field that differs decides. The bill is in
+// kWh at the day's dearest price.
+pub data Rank {
   excess_showers: Int,  // Lukewarm showers beyond the comfort target.
-  backup_kwh: Int,      // Whole kWh, so that a trifle isn't worth a cool shower or an extra hour.
+  billed_kwh: Int,      // Whole kWh, so that a trifle isn't worth a cool shower or an extra hour.
   lukewarm_showers: Int,
   hour_count: Int,
-  backup_wh: Int,
+  billed_wh: Int,
 }
 
-Rank is Ordered
+pub Rank is Ordered
 
-fn rank(trial: Trial, max_lukewarm: Size) -> Rank { Rank(trial.timer, trial.tally, max_lukewarm) }
+pub fn rank(trial: Trial, max_lukewarm: Size) -> Rank {
+  Rank(trial.timer, trial.tally, max_lukewarm)
+}
 
 fn Rank.new(setting: Timer, tally: Tally, max_lukewarm: Size) -> Rank {
   Rank {
     excess_showers: max(tally.lukewarm_showers - max_lukewarm, 0),
-    backup_kwh: rounded(tally.backup_kwh),
+    billed_kwh: rounded(tally.billed_kwh),
     lukewarm_showers: tally.lukewarm_showers,
     hour_count: setting.hour_count(),
-    backup_wh: rounded(1000.0 * tally.backup_kwh),
+    billed_wh: rounded(1000.0 * tally.billed_kwh),
   }
 }
 
@@ -35,8 +39,22 @@ fn rounded(energy: F64) -> Int {
   energy.round().to_int() else panic("the backup's power is limited")
 }
 
-// Returns a trial for each system, in order, with the best timer that was found for it.
+// Returns a trial for each system, in order, with the best timer that was found for it. That's the
+// one that it gets without a tariff, unless a search at the tariff's prices finds a better one.
 pub fn best_timers(year: Year, systems: [System], max_lukewarm: Size) -> List<Trial> {
+  var best = searched(Year { ..year, price_shares: one_price }, systems, max_lukewarm)
+  if year.price_shares == one_price { return best }
+
+  tallies = lanes.simulate(year, best.map(trial => Heater(trial.system, trial.timer)))
+  for i, priced in searched(year, systems, max_lukewarm) {
+    best[i].tally = tallies[i]
+    if rank(priced, max_lukewarm) < rank(best[i], max_lukewarm) { best[i] = priced }
+  }
+
+  best
+}
+
+fn searched(year: Year, systems: [System], max_lukewarm: Size) -> List<Trial> {
   from_hours = climb(year, systems, one_or_two_hours(), max_lukewarm)
   from_period = climb(year, systems, single_periods(), max_lukewarm)
   List.filled_by(systems.size, i => {

@@ -15,7 +15,7 @@ import ./year { Day, Year }
 const spring = 7
 
 // Lower bounds on a run's figures from autumn on.
-data Preview { cold_showers: Int, backup_degrees: F64 }
+data Preview { cold_showers: Int, backup_degrees: F64, billed_degrees: F64 }
 
 // One candidate's year with one system. It's dropped if it can't beat its rival.
 pub data Run {
@@ -23,6 +23,7 @@ pub data Run {
   candidate: Candidate,
   heater: Heater,
   allowance: Allowance,
+  cheapest_share: F64,  // No hour of its timer has a lower price share.
   rival: Rank? = none,
   guides: Guides? = none,
   floor: Floor = Floor {},
@@ -152,6 +153,7 @@ fn preview(year: Year, indexes: [Int], edit runs: [Run]) {
     runs[previewed[k]].preview = Preview {
       cold_showers: lane.cold_showers,
       backup_degrees: lane.backup_degrees,
+      billed_degrees: lane.billed_degrees,
     }
   }
 }
@@ -196,6 +198,7 @@ fn Run.log(edit self, checkpoint: Int, lane: Lane) {
   @logbook.spent_degrees[checkpoint] = F32(spent)
   @logbook.lukewarm_showers = lane.lukewarm_showers
   @logbook.backup_degrees = lane.backup_degrees
+  @logbook.billed_degrees = lane.billed_degrees
   @is_finished = checkpoint == leg_count
   if checkpoint == autumn {
     @logbook.autumn_layers = lane.layers
@@ -205,7 +208,8 @@ fn Run.log(edit self, checkpoint: Int, lane: Lane) {
 
 // Adds what it must still do to what it has done by this checkpoint, the last that it logged.
 fn Run.floor_at(self, checkpoint: Int) -> Floor {
-  var cold_ahead = 0, backup_degrees = @logbook.backup_degrees
+  var cold_ahead = 0
+  var backup_degrees = @logbook.backup_degrees, billed_degrees = @logbook.billed_degrees
   if @guides is some(guides) {
     cold_ahead = guides.more_hours.cold_between(checkpoint, leg_count)
     var by_autumn = @logbook.backup_degrees
@@ -213,7 +217,9 @@ fn Run.floor_at(self, checkpoint: Int) -> Floor {
     // It needs as much as this guide did from here on, less any extra heat that its tank holds.
     if guides.fewer_hours is some(guide) {
       extra = F64(@logbook.spent_degrees[checkpoint]) - F64(guide.spent_degrees[checkpoint])
-      backup_degrees = max(backup_degrees, @allowance.discounted(extra + guide.backup_degrees))
+      by_end = extra + guide.backup_degrees
+      backup_degrees = max(backup_degrees, @allowance.discounted(by_end))
+      billed_degrees = max(billed_degrees, @allowance.discounted(@least_bill(by_end)))
       by_autumn = max(by_autumn, extra + guide.backup_by_autumn)
     }
 
@@ -221,6 +227,8 @@ fn Run.floor_at(self, checkpoint: Int) -> Floor {
       cold_by_autumn = guides.more_hours.cold_between(checkpoint, autumn)
       cold_ahead = max(cold_ahead, cold_by_autumn + later.cold_showers)
       backup_degrees = max(backup_degrees, @allowance.discounted(by_autumn + later.backup_degrees))
+      previewed_bill = @least_bill(by_autumn) + later.billed_degrees
+      billed_degrees = max(billed_degrees, @allowance.discounted(previewed_bill))
     }
   }
 
@@ -228,7 +236,13 @@ fn Run.floor_at(self, checkpoint: Int) -> Floor {
     lukewarm_showers: @logbook.lukewarm_showers + cold_ahead,
     cold_showers: @logbook.cold_showers[checkpoint] + cold_ahead,
     backup_degrees,
+    billed_degrees,
   }
+}
+
+// Returns the least that its bill can be once its electricity has reached this much.
+fn Run.least_bill(self, backup_degrees: F64) -> F64 {
+  @logbook.billed_degrees + @cheapest_share * (backup_degrees - @logbook.backup_degrees)
 }
 
 fn Run.can_win(self, max_lukewarm: Size) -> Bool {

@@ -3,16 +3,19 @@ import ./evidence { Evidence }
 import ./heater { Tally }
 import ./plain
 import ./rounding { Rounding }
-import ./samples { mild_year, small_system, steady_year, wild_year }
+import ./samples { any_tariff, mild_year, priced, small_system, steady_year, wild_year }
+import ./tariff { Rate, Tariff, one_price }
 import ./timer { Timer }
 
 fn new_run(year: Year, system: System, setting: Timer) -> Run {
   heater = Heater(system, setting)
+  allowance = Allowance(Rounding(year), heater)
   Run {
     owner: 0,
     candidate: Candidate { timer: setting, place: 0 },
     heater,
-    allowance: Allowance(Rounding(year), heater),
+    allowance,
+    cheapest_share: Evidence(allowance, year.price_shares).cheapest_share(setting),
     logbook: Logbook { timer: setting },
   }
 }
@@ -26,7 +29,7 @@ fn raced(year: Year, run: Run) -> Run {
 fn evidence_of(year: Year, system: System, settings: [Timer]) -> Evidence {
   var runs = settings.map(setting => new_run(year, system, setting))
   race(year, 0, edit runs)
-  var known = Evidence(runs[0].allowance)
+  var known = Evidence(runs[0].allowance, year.price_shares)
   for run in runs { known.add(run.logbook, run.floor, run.is_finished) }
   known
 }
@@ -48,7 +51,8 @@ test "no bound is ever above a timer's true figures" (
   seed: u64,
   is_wild: Bool,
 ) {
-  year = if is_wild { wild_year(seed, 30) } else { mild_year(seed, 30) }
+  var year = if is_wild { wild_year(seed, 30) } else { mild_year(seed, 30) }
+  year.price_shares = each(one_price, any_tariff(seed).shares())
   known = evidence_of(year, system, [
     timer.always_on,
     setting.switched(hours[0]),
@@ -59,6 +63,19 @@ test "no bound is ever above a timer's true figures" (
   expect run.is_finished
   expect run.floor.lukewarm_showers == tally.lukewarm_showers
   expect run.floor.backup_degrees * run.heater.kwh_per_degree == tally.backup_kwh
+  expect run.floor.billed_degrees * run.heater.kwh_per_degree == tally.billed_kwh
+}
+
+test "a cheap hour can lower the bill, so the floor prices electricity at a timer's cheapest" {
+  rates: List<Rate> = [Rate { from: 17, to: 18, eur_per_kwh: 0.1 }]
+  year = priced(steady_year(26, 0.0, [19]), Tariff { eur_per_kwh: 0.4, years: 1, rates })
+  known = evidence_of(year, small_system(), [timer.always_on, Timer.period(18, 1)])
+  (earlier, later) = (known.floor(Timer.period(17, 2)), known.floor(Timer.period(18, 2)))
+  expect later.billed_degrees == later.backup_degrees and later.backup_degrees > 1000.0
+  expect earlier.billed_degrees == 0.25 * later.billed_degrees
+
+  run = raced(year, guided_run(year, small_system(), Timer.period(17, 2), known))
+  expect run.logbook.billed_degrees < 0.3 * later.billed_degrees
 }
 
 test "a timer's floor comes from timers with more hours and with fewer, and from no others" {
@@ -71,6 +88,7 @@ test "a timer's floor comes from timers with more hours and with fewer, and from
     ..known.floor(timer.always_on),
     lukewarm_showers: known.floor(timer.always_on).cold_showers,
     backup_degrees: 0.0,
+    billed_degrees: 0.0,
   }
 }
 
@@ -115,7 +133,7 @@ fn generous_run(year: Year, setting: Timer) -> Run {
 }
 
 fn evidence_from(run: Run) -> Evidence {
-  var known = Evidence(generous)
+  var known = Evidence(generous, one_price)
   known.add(run.logbook, run.floor, run.is_finished)
   known
 }

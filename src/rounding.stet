@@ -9,6 +9,10 @@
 // leaks to the air shrinks it. The backup and the mains' inlet take the layers to be in order, as
 // they are but for rounding.
 //
+// A bill weighs each hour's electricity by a share of at most 1. In any hour that both timers have,
+// the warmer tank takes no more than the cooler, except by what that hour removes from those
+// excesses. So the allowance for electricity is enough for a bill too.
+//
 // None of this is proved. If you change the model, check that it all still holds.
 import ./heater { Heater }
 import ./weather { hours_per_day }

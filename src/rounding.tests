@@ -1,7 +1,7 @@
 import ./catalog { System }
 import ./heater { layer_count }
 import ./lanes { Lane }
-import ./samples { mild_year, small_system, steady_year, wild_year }
+import ./samples { any_tariff, mild_year, priced, small_system, steady_year, wild_year }
 import ./timer { Timer }
 
 // Runs two tanks from the same start, and returns the most by which the one with fewer hours was
@@ -64,4 +64,24 @@ test "the allowance covers every hour and every sip, with the warm-up" {
   allowance = Allowance(Rounding(steady_year(365, 0.0, [7, 19])), Heater(system, timer.off))
   expect allowance.warmer_c.is_near(7.8677, 0.0001)
   expect allowance.backup_degrees.is_near(23.6030, 0.0001)
+}
+
+// The race's preview of autumn relies on this.
+test "with one timer, a tank that starts warmer never has a higher bill, beyond rounding" (
+  system: System,
+  setting: Timer,
+  seed: u64,
+  is_wild: Bool,
+) {
+  year = priced(if is_wild { wild_year(seed, 20) } else { mild_year(seed, 20) }, any_tariff(seed))
+  var pair = [setting, timer.always_on].map(at_first => Lane {
+    heater: Heater(system, at_first),
+    layers: [year.days[0].mains; layer_count],
+  })
+
+  lanes.advance(year, year.days[..10], edit pair)
+  pair = pair.map(lane => Lane { heater: Heater(system, setting), layers: lane.layers })
+  lanes.advance(year, year.days[10..], edit pair)
+  allowance = Allowance(Rounding(year), pair[0].heater)
+  expect pair[0].billed_degrees >= allowance.discounted(pair[1].billed_degrees)
 }

@@ -10,7 +10,9 @@ import ./heater { Heater, Tally }
 import ./lanes
 import ./model
 import ./race { Run, race }
+import ./rank { Candidate, Rank }
 import ./rounding { Rounding }
+import ./tariff { one_price }
 import ./timer { Timer }
 import ./year { Year }
 
@@ -61,7 +63,26 @@ pub fn best_timers(year: Year, systems: [System], max_lukewarm: Size) -> List<Tr
       or lukewarm_if_always_on(year, trial.system) > max_lukewarm
   }
 
-  timers = found_timers(year, systems, max_lukewarm)
+  usual = usual_trials(year, systems, max_lukewarm)
+  if year.price_shares == one_price { return usual }
+
+  // Neither search tries every timer, so the one that ignores the prices may still have done
+  // better.
+  priced = tried(year, systems, found_timers(year, systems, max_lukewarm))
+  List.filled_by(systems.size, i => better(usual[i], priced[i], max_lukewarm))
+}
+
+fn better(first: Trial, second: Trial, max_lukewarm: Size) -> Trial {
+  if second.rank(max_lukewarm) < first.rank(max_lukewarm) { second } else { first }
+}
+
+fn Trial.rank(self, max_lukewarm: Size) -> Rank {
+  Rank(Candidate { timer: @timer }, @tally.lukewarm_showers, @tally.billed_kwh, max_lukewarm)
+}
+
+// Tries each system at this year's prices, with the timer that it gets without a tariff.
+fn usual_trials(year: Year, systems: [System], max_lukewarm: Size) -> List<Trial> {
+  timers = found_timers(Year { ..year, price_shares: one_price }, systems, max_lukewarm)
   var trials = tried(year, systems, timers)
   fall_back(year, max_lukewarm, edit trials)
   trials
@@ -124,7 +145,7 @@ fn found_timers(year: Year, systems: [System], max_lukewarm: Size) -> List<Timer
     agenda,
     at_once: core_count,
     next: (edit plan) => plan.take_team(core_count, index => {
-      Climber(Heater(systems[index], timer.off), max_lukewarm, rounding)
+      Climber(Heater(systems[index], timer.off), max_lukewarm, rounding, year.price_shares)
     }),
     run: (take team) => after_race(year, max_lukewarm, team),
     finish: (edit plan, take team) => plan.put_back(team),

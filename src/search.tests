@@ -1,6 +1,8 @@
 import ./plain
 import ./plain_search
-import ./samples { example_systems, mild_year, small_system, steady_year, wild_year }
+import ./samples {
+  any_tariff, example_systems, mild_year, priced, small_system, steady_year, wild_year,
+}
 
 fn best_for(year: Year, max_lukewarm: Size) -> Trial {
   best_timers(year, [small_system()], max_lukewarm)[0]
@@ -80,6 +82,37 @@ test "a year with days in every leg gets the plain search's timer" (
 ) {
   set_time_limit(120s)
   expect_plain_answers(mild_year(seed, 30), [example_systems()[pick % 24]], target % 16)
+}
+
+test "at any prices, any system gets the plain search's timer" (
+  system: System,
+  seed: u64,
+  target: u8,
+) {
+  set_time_limit(120s)
+  expect_plain_answers(priced(wild_year(seed, 1), any_tariff(seed)), [system], target % 8)
+}
+
+test "at any prices, a real system gets the plain search's timer, which is no worse than its usual one" (
+  pick: u8,
+  seed: u64,
+  target: u8,
+) {
+  set_time_limit(120s)
+  (unpriced, system) = (mild_year(seed, 4), example_systems()[pick % 24])
+  year = priced(unpriced, any_tariff(seed))
+  best = best_timers(year, [system], target % 4)
+  expect best == plain_search.best_timers(year, [system], target % 4)
+
+  usual = tried(year, [system], [best_timers(unpriced, [system], target % 4)[0].timer])
+  expect plain_search.rank(best[0], target % 4) <= plain_search.rank(usual[0], target % 4)
+}
+
+test "at any prices, a year with days in every leg gets the plain search's timer" {
+  set_time_limit(120s)
+  seed = u64(each(0..8))
+  year = priced(mild_year(seed, 30), any_tariff(seed))
+  expect_plain_answers(year, [example_systems()[seed * 7 % 24]], Int(seed % 3))
 }
 
 test "with no backup every timer ties, and the plain search's is still chosen" {
