@@ -38,7 +38,8 @@ None.
   rounded up to a tenth of a year. Neither is shown if the cheapest to buy is the one recommended.
 - A timer has whole hours and at most three periods, and is the same all year.
 - The search tries the backup off, always on, every single period, and every two hours, and then adds,
-  drops or moves an hour while that helps.
+  drops or moves an hour while that helps. If prices differ, it also starts from all the cheapest hours
+  with any one period more.
 - A timer that misses the comfort target by less is better. Then comes less electricity in whole kWh,
   then fewer lukewarm showers, then fewer hours. With a tariff, the bill takes the electricity's place,
   counted in kWh at the day's dearest price. A main price that the rates leave no hour for doesn't count.

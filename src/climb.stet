@@ -2,6 +2,8 @@
 //
 // There are too many settings to try them all. So it takes the best setting of up to two hours, and
 // the best single period of any length, improves each an hour at a time, and keeps the better one.
+// If prices differ, it does the same from the best setting that's all the cheapest hours and one
+// period more.
 //
 // Each round finds the best of a list of candidates. The order in which they're tried changes only
 // how long that takes.
@@ -11,7 +13,7 @@ import ./heater { Heater }
 import ./race { Run }
 import ./rank { Candidate, Rank }
 import ./rounding { Allowance, Rounding }
-import ./tariff { PriceShares }
+import ./tariff { PriceShares, one_price }
 import ./timer { Timer }
 import ./weather { hours_per_day }
 
@@ -24,6 +26,18 @@ const incumbent_place = -1
 // More at once would take more memory, and make the race no faster.
 const max_runs = 12
 
+// The candidates in the first round of each climb. Of two climbs that end in a tie, the later wins.
+pub type Openings = Frozen<List<List<Candidate>>>
+
+pub fn openings(shares: PriceShares) -> Openings {
+  var rounds: List<List<Candidate>> = [short_settings, period_settings]
+  if shares != one_price {
+    rounds.insert(1, shuffled(cheapest_hours_and_a_period(shares)))
+  }
+
+  Frozen.of(rounds)
+}
+
 pub type Climber {
   heater: Heater,
   max_lukewarm: Size,
@@ -31,7 +45,8 @@ pub type Climber {
   untried: List<Candidate>,  // What's left of this round. The last is tried first.
   tried_count: Size = 0,     // How many runs this round has had.
   leader: Leader? = none,
-  from_hours: Leader? = none,  // The first climb's result, once that has ended.
+  openings: Openings,
+  results: List<Leader> = [],  // One for each climb that has ended.
 }
 
 pub fn Climber.new(
@@ -39,9 +54,10 @@ pub fn Climber.new(
   max_lukewarm: Size,
   rounding: Rounding,
   shares: PriceShares,
+  openings: Openings,
 ) -> Climber {
   evidence = Evidence(Allowance(rounding, heater), shares)
-  Climber { heater, max_lukewarm, evidence, untried: short_settings }
+  Climber { heater, max_lukewarm, evidence, openings, untried: openings[0] }
 }
 
 const short_settings: List<Candidate> = with_probes(shuffled(one_or_two_hours()))
@@ -82,6 +98,18 @@ fn single_periods() -> List<Timer> {
   }
 
   settings
+}
+
+// It can pay to keep the tank hot all through the cheapest hours. The other climbs often can't get
+// there, since no one of those hours helps by itself.
+fn cheapest_hours_and_a_period(shares: PriceShares) -> List<Timer> {
+  var cheapest_hours = timer.off
+  for hour, share in shares {
+    if share == shares.min() { cheapest_hours = cheapest_hours.switched(hour) }
+  }
+
+  settings = single_periods().map(period => Timer { bits: period.bits | cheapest_hours.bits })
+  Set.of(settings).keys().filter(setting => setting.period_count() <= timer.max_periods)
 }
 
 // In a random order, a nearly best candidate turns up early, and the rest are dropped sooner.
@@ -167,12 +195,11 @@ pub fn Climber.move_on(edit self) -> Timer? {
   if leader.rank.place != incumbent_place {
     @leader = Leader { ..leader, rank: Rank { ..leader.rank, place: incumbent_place } }
     @untried = @neighbors(leader)
-  } else if @from_hours is some(other) {
-    return if other.rank < leader.rank { other.timer } else { leader.timer }
-  } else {
-    @from_hours = @leader.take()
-    @untried = period_settings
+    return none
   }
 
+  @results.push(leader)
+  if @results.size == @openings.size { return @results.reversed().min_by(best => best.rank)?.timer }
+  (@leader, @untried) = (none, @openings[@results.size])
   none
 }

@@ -55,12 +55,32 @@ pub fn best_timers(year: Year, systems: [System], max_lukewarm: Size) -> List<Tr
 }
 
 fn searched(year: Year, systems: [System], max_lukewarm: Size) -> List<Trial> {
-  from_hours = climb(year, systems, one_or_two_hours(), max_lukewarm)
-  from_period = climb(year, systems, single_periods(), max_lukewarm)
+  var climbs: List<List<Trial>> = [
+    climb(year, systems, [timer.off] + single_periods(), max_lukewarm),
+  ]
+  if year.price_shares != one_price {
+    climbs.push(climb(year, systems, with_cheapest_hours(year), max_lukewarm))
+  }
+
+  climbs.push(climb(year, systems, [timer.off] + one_or_two_hours(), max_lukewarm))
   List.filled_by(systems.size, i => {
-    (first, second) = (from_period[i], from_hours[i])
-    if rank(second, max_lukewarm) < rank(first, max_lukewarm) { second } else { first }
+    climbs.map(trials => trials[i]).sorted_by(trial => rank(trial, max_lukewarm))[0]
   })
+}
+
+fn with_cheapest_hours(year: Year) -> List<Timer> {
+  var settings = List<Timer>()
+  for period in [timer.off] + single_periods() {
+    var setting = period
+    for hour in 0..hours_per_day {
+      is_cheapest = year.price_shares.all(share => year.price_shares[hour] <= share)
+      if is_cheapest and not setting.is_on(hour) { setting = setting.switched(hour) }
+    }
+
+    if setting.period_count() <= 3 { settings.push(setting) }
+  }
+
+  settings
 }
 
 fn one_or_two_hours() -> List<Timer> {
@@ -86,15 +106,15 @@ fn single_periods() -> List<Timer> {
 // A timer to try on the system at this index.
 data Proposal { index: Int, timer: Timer }
 
-// Tries each system with the backup off and with these settings, and then with the neighbors of its
-// best until none is better.
+// Tries each system with these settings, and then with the neighbors of its best until none is
+// better.
 fn climb(year: Year, systems: [System], settings: [Timer], max_lukewarm: Size) -> List<Trial> {
-  unaided = lanes.simulate(year, systems.map(system => Heater(system, timer.off)))
+  tallies = lanes.simulate(year, systems.map(system => Heater(system, settings[0])))
   var best = List.filled_by(systems.size, i => {
-    Trial { system: systems[i], timer: timer.off, tally: unaided[i] }
+    Trial { system: systems[i], timer: settings[0], tally: tallies[i] }
   })
 
-  var proposals = settings.flat_map(setting => {
+  var proposals = settings[1..].flat_map(setting => {
     List.filled_by(systems.size, index => Proposal { index, timer: setting })
   })
 

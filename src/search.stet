@@ -140,12 +140,19 @@ fn found_timers(year: Year, systems: [System], max_lukewarm: Size) -> List<Timer
   }
 
   rounding = Rounding(year)
+  openings = climb.openings(year.price_shares)
   core_count = cores.count()
   parallel.work_through(
     agenda,
     at_once: core_count,
     next: (edit plan) => plan.take_team(core_count, index => {
-      Climber(Heater(systems[index], timer.off), max_lukewarm, rounding, year.price_shares)
+      Climber(
+        Heater(systems[index], timer.off),
+        max_lukewarm,
+        rounding,
+        year.price_shares,
+        openings,
+      )
     }),
     run: (take team) => after_race(year, max_lukewarm, team),
     finish: (edit plan, take team) => plan.put_back(team),

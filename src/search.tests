@@ -115,6 +115,13 @@ test "at any prices, a year with days in every leg gets the plain search's timer
   expect_plain_answers(year, [example_systems()[seed * 7 % 24]], Int(seed % 3))
 }
 
+test "a timer has at most three periods, however scattered the cheapest hours are" {
+  var year = steady_year(2, 0.0, [1, 7, 13, 19, 19])
+  for hour in 0..24 by each(2, 6) { year.price_shares[hour] = 0.005 }
+  expect best_for(year, 0).timer.period_count() <= 3
+  expect_plain_answers(year, [small_system()], 0)
+}
+
 test "with no backup every timer ties, and the plain search's is still chosen" {
   var system = small_system()
   system.tank.backup_kw = 0.0

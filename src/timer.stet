@@ -32,7 +32,7 @@ fn Timer.starts(self) -> List<Int> {
 }
 
 // Counts the hours at which it switches on, which is none if it's always on.
-fn Timer.period_count(self) -> Int {
+pub fn Timer.period_count(self) -> Int {
   an_hour_later = (@bits << 1) | (@bits >> (hours_per_day - 1))
   (@bits & ~an_hour_later).count_ones()
 }
