@@ -114,15 +114,18 @@ fn climb(year: Year, systems: [System], settings: [Timer], max_lukewarm: Size) -
     Trial { system: systems[i], timer: settings[0], tally: tallies[i] }
   })
 
-  var proposals = settings[1..].flat_map(setting => {
+  openers = settings[1..].flat_map(setting => {
     List.filled_by(systems.size, index => Proposal { index, timer: setting })
   })
 
-  while not proposals.is_empty() {
-    improved = keep_better(year, edit best, proposals, max_lukewarm)
-    proposals = improved.keys().flat_map(index => {
+  _ = keep_better(year, edit best, openers, max_lukewarm)
+  var climbing = List.filled_by(systems.size, index => index)
+  while not climbing.is_empty() {
+    proposals = climbing.flat_map(index => {
       best[index].timer.neighbors().map(setting => Proposal { index, timer: setting })
     })
+
+    climbing = keep_better(year, edit best, proposals, max_lukewarm).keys()
   }
 
   best
