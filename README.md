@@ -80,6 +80,16 @@ simulation:
 | [race](src/race.stet) | Runs the rest a fortnight at a time, and drops each as soon as it can't win |
 | [lanes](src/lanes.stet) | Simulates 48 heaters side by side in SIMD lanes |
 
+With a tariff whose prices differ, that search is run as if they didn't, and then again by the bill,
+with up to 550 more settings to start from. Each system keeps the better of its two timers.
+
+**How far from the best that can be** is measured, and isn't a guarantee.
+[slow/timers.sh](slow/timers.sh) tries all 291,000 settings on the example's systems, for two families
+and five tariffs. Of the 150 cases that meet the comfort target, 140 were within 1 kWh a year of the
+best, at the dearest price. The worst was 3.7% above the best bill, and the largest gap was 41 kWh, or
+12 EUR a year. Another household may do worse, so totals within a few percent of each other's
+electricity could be the other way round with the best timers.
+
 On four cores with AVX-512, the example's 24 systems take 0.1 s. The 1,200 of
 [examples/large-catalog.sh](examples/large-catalog.sh), for
 [examples/large-family.json](examples/large-family.json), take 1.9 s and 15 MB, or 3 s with AVX2
