@@ -11,6 +11,7 @@ import ./heater {
 }
 import ./model { Rates, State, rates_of }
 import ./rounding { used_degrees }
+import ./tariff { one_price }
 import ./year { Day, Hour, Shower, Year }
 
 // Each sip waits on a division in the one before, and it takes three vectors side by side to fill
@@ -214,7 +215,12 @@ simd fn race_days<n>(
   proved require batch.is_sound()
   claim has_run(year, days, days.size, batch, layers, old layers, totals, old totals)
 
-  run_days(year, days, batch, edit layers, edit totals, is_full: false)
+  // At one price the bill is the electricity, and not adding it up twice saves 2% of the search.
+  if year.price_shares == one_price {
+    run_days(year, days, batch, edit layers, edit totals, is_full: false, is_priced: false)
+  } else {
+    run_days(year, days, batch, edit layers, edit totals, is_full: false, is_priced: true)
+  }
 }
 
 simd fn tally_days<n>(
@@ -227,7 +233,7 @@ simd fn tally_days<n>(
   proved require batch.is_sound()
   claim has_run(year, days, days.size, batch, layers, old layers, totals, old totals)
 
-  run_days(year, days, batch, edit layers, edit totals, is_full: true)
+  run_days(year, days, batch, edit layers, edit totals, is_full: true, is_priced: true)
 }
 
 // Unless `is_full`, it adds up only what a Lane holds. Here and below, such a flag is a literal in
@@ -239,6 +245,7 @@ inline fn run_days<n>(
   edit state: Layers<n>,
   edit totals: Totals<n>,
   is_full: Bool,
+  is_priced: Bool,
 ) {
   proved require batch.is_sound()
   claim has_run(year, days, days.size, batch, state, old state, totals, old totals)
@@ -272,7 +279,15 @@ inline fn run_days<n>(
         collect_sun(edit layers, edit sun_gaps, edit vented, batch, hour, is_full)
       }
 
-      run_backup(edit layers, edit backup, edit billed, batch, clock, F32(year.price_shares[clock]))
+      run_backup(
+        edit layers,
+        edit backup,
+        edit billed,
+        batch,
+        clock,
+        F32(year.price_shares[clock]),
+        is_priced,
+      )
       if is_full {
         for k in 0..n {
           overheated[k] += if layers[top][k] > overheated_c { 1.0 } else { 0.0 }
@@ -285,7 +300,12 @@ inline fn run_days<n>(
     }
 
     add_row(edit totals.backup, backup)
-    add_row(edit totals.billed, billed)
+    if is_priced {
+      add_row(edit totals.billed, billed)
+    } else {
+      add_row(edit totals.billed, backup)
+    }
+
     if is_full {
       add_row(edit totals.sun_gaps, sun_gaps)
       add_row(edit totals.air_gaps, air_gaps)

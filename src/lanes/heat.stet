@@ -43,6 +43,7 @@ inline fn run_backup<n>(
   batch: Batch<n>,
   clock: Int,
   price_share: F32,
+  is_priced: Bool,
 ) {
   proved require batch.is_sound() and 0 <= clock < 24
   claim every k in 0..n {
@@ -59,7 +60,7 @@ inline fn run_backup<n>(
 
       heat = heat_lane(edit layers, batch, k, batch.timer_bits[k] & hour_bit != 0)
       backup[k] += heat
-      billed[k] = heat.mul_add(price_share, billed[k])
+      if is_priced { billed[k] = heat.mul_add(price_share, billed[k]) }
     }
   }
 }
