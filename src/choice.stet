@@ -17,6 +17,8 @@ fn is_suitable(trial: Trial, household: Household) -> Bool {
 
 // Returns what a system costs over the tariff's years. Without a tariff, that's just its price.
 pub fn total(trial: Trial, household: Household) -> Euros {
+  claim result.units == total_cents(trial, household)
+
   tariff = household.electricity else return trial.system.price()
   trial.system.price() + trial.bill * tariff.years
 }
@@ -64,6 +66,9 @@ pub data Payback { cheapest: Int, years: Years }
 
 // Compares the recommended trial with the cheapest to buy, or returns none if it is that one.
 pub fn payback(trials: [Trial], chosen: Int, household: Household) -> Payback? {
+  proved require is_best_buy(chosen, trials, household)
+  claim is_fair(result, chosen, trials, household)
+
   var cheapest = chosen
   for index, trial in trials {
     if is_suitable(trial, household) and is_cheaper_to_buy(trial, trials[cheapest], household) {
@@ -71,12 +76,22 @@ pub fn payback(trials: [Trial], chosen: Int, household: Household) -> Payback? {
     }
   }
 
-  if cheapest == chosen { return none }
-  extra = trials[chosen].system.price() - trials[cheapest].system.price()
-  saving = trials[cheapest].bill - trials[chosen].bill
-  years = Years.from_ratio(extra.units, saving.units, :ceiling)
-    else panic("a dearer system is only recommended for a lower bill")
-  Payback { cheapest, years }
+  // The recommended one is the first in the table at its own price.
+  if trials[chosen].system.price() == trials[cheapest].system.price() { return none }
+  Payback { cheapest, years: years_to_pay_back(trials[chosen], trials[cheapest], household) }
+}
+
+fn years_to_pay_back(dearer: Trial, cheaper: Trial, household: Household) -> Years {
+  proved require cents(dearer.system) > cents(cheaper.system)
+  proved require is_no_dearer(dearer, cheaper, household)
+  claim pays_back(dearer, cheaper, result, household)
+
+  extra = dearer.system.price() - cheaper.system.price()
+  saving = cheaper.bill - dearer.bill
+  prove household.electricity is some(tariff) and 0 < extra.units < tariff.years * saving.units
+  prove saving > 0
+  Years.from_ratio(extra.units, saving.units, :ceiling)
+    else panic("a dearer system saves something")
 }
 
 fn is_cheaper_to_buy(trial: Trial, other: Trial, household: Household) -> Bool {
@@ -116,4 +131,35 @@ pub spec fn total_cents(trial: Trial, household: Household) -> Int {
 pub spec fn is_no_dearer(trial: Trial, other: Trial, household: Household) -> Bool {
   (ours, theirs) = (total_cents(trial, household), total_cents(other, household))
   ours < theirs or (ours == theirs and cents(trial.system) <= cents(other.system))
+}
+
+pub spec fn is_best_buy(index: Int, trials: [Trial], household: Household) -> Bool {
+  0 <= index < trials.size and would_do(trials[index], household) and every trial in trials {
+    if would_do(trial, household) { is_no_dearer(trials[index], trial, household) }
+  }
+}
+
+// The family is told of a lower price just when there is one, and that's the lowest that would do.
+pub spec fn is_fair(shown: Payback?, chosen: Int, trials: [Trial], household: Household) -> Bool {
+  require 0 <= chosen < trials.size
+
+  cheapest = shown?.cheapest else chosen
+  0 <= cheapest < trials.size
+    and would_do(trials[cheapest], household)
+    and (every trial in trials {
+      if would_do(trial, household) { cents(trials[cheapest].system) <= cents(trial.system) }
+    })
+    and (shown is not some(comparison)
+      or pays_back(trials[chosen], trials[cheapest], comparison.years, household))
+}
+
+// The savings cover the extra price after these years, and not a tenth of a year sooner. That's
+// within the tariff's years, so the family is never told to spend more than they'll get back.
+spec fn pays_back(dearer: Trial, cheaper: Trial, years: Years, household: Household) -> Bool {
+  extra = cents(dearer.system) - cents(cheaper.system)
+  saving = cheaper.bill.units - dearer.bill.units
+  extra > 0
+    and (years.units - 1) * saving < 10 * extra <= years.units * saving
+    and household.electricity is some(tariff)
+    and years.units <= 10 * tariff.years
 }

@@ -1,11 +1,13 @@
 // Works out a quote, and checks its figures before anyone sees them.
 import parallel
-import ./catalog { Catalog, System }
-import ./choice { Payback, can_carry, cents, is_no_dearer, would_do }
+import ./catalog { Catalog, Euros, System }
+import ./choice { Payback, can_carry, cents, is_best_buy, is_fair, would_do }
 import ./heater { Heater, Tally }
 import ./household { Household }
 import ./plain
 import ./search { Trial, lukewarm_if_always_on }
+import ./tariff { Tariff }
+import ./timer { Timer }
 import ./weather { Weather }
 import ./year { Year }
 
@@ -67,6 +69,7 @@ pub spec fn Quote.is_right(self, year: Year, household: Household) -> Bool {
     and (every trial in @trials { is_sound(trial, year, household) })
     and match @recommendation {
       some(chosen) => is_best_buy(chosen.index, @trials, household)
+        and is_fair(chosen.payback, chosen.index, @trials, household)
         and chosen.months.sum(month => month.lukewarm_showers)
           == @trials[chosen.index].tally.lukewarm_showers
       none => every trial in @trials { not would_do(trial, household) }
@@ -78,12 +81,6 @@ spec fn is_sound(trial: Trial, year: Year, household: Household) -> Bool {
   trial.is_true_to(year)
     and (trial.tally.lukewarm_showers <= target
       or lukewarm_if_always_on(year, trial.system) > target)
-}
-
-spec fn is_best_buy(index: Int, trials: [Trial], household: Household) -> Bool {
-  0 <= index < trials.size and would_do(trials[index], household) and every trial in trials {
-    if would_do(trial, household) { is_no_dearer(trials[index], trial, household) }
-  }
 }
 
 pub fn Quote.new(year: Year, household: Household, systems: [System]) -> Quote {
@@ -99,6 +96,20 @@ pub fn Quote.new(year: Year, household: Household, systems: [System]) -> Quote {
       if plain.simulate(year, Heater(trial.system, trial.timer)) returns days {
         trial.tally.lukewarm_showers == days.sum(day => day.lukewarm_showers)
       }
+    }
+  }
+
+  // The timers that are quoted are the search's.
+  claim if succeeds {
+    last search.best_timers returned found
+      and found.size == result.trials.size
+      and every i, trial in result.trials { trial.timer == found[i].timer }
+  }
+
+  // Each bill is for what the plain simulation uses with that system's quoted timer.
+  claim if succeeds and household.electricity is some(tariff) {
+    every trial in result.trials {
+      trial.bill == yearly_bill(year, tariff, trial.system, trial.timer)
     }
   }
 
@@ -128,10 +139,13 @@ pub fn Quote.new(year: Year, household: Household, systems: [System]) -> Quote {
 
 // The bill comes from the plain simulation, since the lanes' sums in F32s could miss the nearest
 // cent.
+fn yearly_bill(year: Year, tariff: Tariff, system: System, setting: Timer) -> Euros {
+  tariff.bill(Tally.total(plain.simulate(year, Heater(system, setting))).billed_kwh)
+}
+
 fn with_bill(year: Year, household: Household, trial: Trial) -> Trial {
   tariff = household.electricity else return trial
-  days = plain.simulate(year, Heater(trial.system, trial.timer))
-  Trial { ..trial, bill: tariff.bill(Tally.total(days).billed_kwh) }
+  Trial { ..trial, bill: yearly_bill(year, tariff, trial.system, trial.timer) }
 }
 
 // Runs the year again with the plain simulation. That's one run, beside the search's thousand.

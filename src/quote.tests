@@ -2,7 +2,6 @@ import ./catalog
 import ./household { Habit }
 import ./reference
 import ./samples { any_family, any_tariff, any_weather, example_systems, small_system, steady_year }
-import ./timer { Timer }
 
 fn family(roof_limit_kg: Int) -> Household {
   showers: List<Habit> = [Habit { hour: 19, litres: 50.0 }]

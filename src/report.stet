@@ -47,6 +47,16 @@ fn summary(quote: Quote, trial: Trial) -> Text {
       and cells[5] == ["Backup timer", "{trial.timer}"]
   }
 
+  // The price, the bill and the total add up.
+  claim before unicode.format_table(cells) {
+    if quote.household.electricity is some(tariff) {
+      years = tariff.years.with_noun("year", "years")
+      cells.size >= 9
+        and cells[7] == ["Electricity bill", "{trial.bill} EUR a year"]
+        and cells[8] == ["Total cost", "{total(trial, quote.household)} EUR over {years}"]
+    }
+  }
+
   Trial { system, timer, tally, bill } = trial
   lukewarm = "{tally.lukewarm_showers} of {quote.shower_count} a year"
   overheated = "{tally.overheated_hours.with_noun("hour", "hours")} a year above {overheated_c} °C"
@@ -162,6 +172,13 @@ fn row(quote: Quote, index: Int) -> List<Text> {
     and result[3] == "{quote.trials[index].tally.lukewarm_showers}"
     and result[result.size - 2] == verdict(quote, index)
     and result[result.size - 1] == "{quote.trials[index].timer}"
+
+  // So are its price, its bill and its total.
+  claim result[1] == "{quote.trials[index].system.price()}"
+  claim if quote.household.electricity is not none {
+    result[5] == "{quote.trials[index].bill}"
+      and result[6] == "{total(quote.trials[index], quote.household)}"
+  }
 
   trial = quote.trials[index]
   var cells: List<Text> = [

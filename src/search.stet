@@ -63,6 +63,15 @@ pub fn best_timers(year: Year, systems: [System], max_lukewarm: Size) -> List<Tr
       or lukewarm_if_always_on(year, trial.system) > max_lukewarm
   }
 
+  // No timer ranks below the one that its system gets without a tariff, and at one price it is
+  // that.
+  claim last usual_trials returned unpriced
+    and unpriced.size == result.size
+    and every i, trial in result {
+      ranks_no_lower(trial, unpriced[i], max_lukewarm)
+        and (year.price_shares != one_price or trial.timer == unpriced[i].timer)
+    }
+
   usual = usual_trials(year, systems, max_lukewarm)
   if year.price_shares == one_price { return usual }
 
@@ -70,6 +79,10 @@ pub fn best_timers(year: Year, systems: [System], max_lukewarm: Size) -> List<Tr
   // better.
   priced = tried(year, systems, found_timers(year, systems, max_lukewarm))
   List.filled_by(systems.size, i => better(usual[i], priced[i], max_lukewarm))
+}
+
+spec fn ranks_no_lower(trial: Trial, other: Trial, max_lukewarm: Size) -> Bool {
+  identical(trial, other) or trial.rank(max_lukewarm) < other.rank(max_lukewarm)
 }
 
 fn better(first: Trial, second: Trial, max_lukewarm: Size) -> Trial {

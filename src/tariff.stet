@@ -28,11 +28,25 @@ pub data Tariff is Json {
 
 // Returns the price from `hour`:00 until an hour later.
 pub fn Tariff.price_at(self, hour: ClockHour) -> PricePerKwh {
+  // An hour that's in a rate has that rate's price, and any other has the main one.
+  claim every rate in @rates {
+    if runs_during(rate, hour) { result == rate.eur_per_kwh }
+  }
+
+  claim result == @eur_per_kwh or any rate in @rates { runs_during(rate, hour) }
+
   @rates.first_where(rate => rate.covers(hour))?.eur_per_kwh else @eur_per_kwh
+}
+
+spec fn runs_during(rate: Rate, hour: Int) -> Bool {
+  (hour - rate.from).floor_mod(24) < (rate.to - rate.from).floor_mod(24)
 }
 
 // Returns the day's dearest price. That's never a main price that the rates leave no hour for.
 pub fn Tariff.dearest(self) -> PricePerKwh {
+  claim every hour in 0..24 { @price_at(hour) <= result }
+  claim any hour in 0..24 { @price_at(hour) == result }
+
   var dearest = @price_at(0)
   for hour in 1..hours_per_day { dearest = max(dearest, @price_at(hour)) }
   dearest

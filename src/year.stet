@@ -40,6 +40,7 @@ pub fn Year.new(weather: Weather, household: Household) -> Year {
   // Both simulations run this year, so comparing them can't show a slip here.
   claim identical(result.shower_c, F32(household.shower_c))
   claim identical(result.lukewarm_below_c, F32(household.lukewarm_below_c))
+  claim identical(result.price_shares, household.electricity?.shares() else one_price)
 
   // Every hour of the weather is there, in its place.
   claim 24 * result.days.size == weather.hours.size

@@ -44,3 +44,11 @@ test "each day has the reference's month, mains and showers, in their order" (se
         .map(sizes => sizes.map(litres => Shower(litres)))
   }
 }
+
+// The search relies on this to find the timer that a system gets without a tariff.
+test "a tariff changes nothing in the year but its prices" {
+  (climate, family) = (any_weather(1), Household.parse(example))
+  with_tariff =
+    Year(climate, Household { ..family, electricity: samples.any_tariff(each(1, 2, 3)) })
+  expect Year { ..with_tariff, price_shares: one_price } == Year(climate, family)
+}

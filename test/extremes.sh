@@ -40,3 +40,14 @@ END
 "$PROGRAM" --weather weather.csv --household household.json --catalog catalog.json > out
 test "$(grep -c '^[0-9]* x P' out)" = $((27 * 8))
 test "$(grep -c RECOMMENDED out)" = 1
+
+# The same, with the dearest and the cheapest electricity for the longest time. Every row's price,
+# bill and total have to add up, and the totals have to be in order.
+tariff='{"eur_per_kwh": 2, "years": 30, "rates": [{"from": 23, "to": 0, "eur_per_kwh": 0.01}]}'
+sed "s/\"roof_limit_kg\"/\"electricity\": $tariff, &/" household.json > priced.json
+"$PROGRAM" --weather weather.csv --household priced.json --catalog catalog.json > out
+test "$(grep -c RECOMMENDED out)" = 1
+tr -d . < out | awk -F '  +' '/^[0-9]+ x P/ {
+  if ($2 + 30 * $6 != $7 || $7 + 0 < last) { print; exit 1 }
+  last = $7 + 0; rows++
+} END { if (rows != 27 * 8) exit 1 }'
