@@ -3,7 +3,8 @@
 Simulates a year of one family's showers with every panel and tank combination that a fitter sells,
 and recommends the cheapest that meets their comfort target and their roof's weight limit. The quote
 shows lukewarm showers, backup electricity, overheating by month, and the best hours for the backup
-timer.
+timer. Given their electricity tariff, it also shows the bill, and recommends what costs least over
+the years.
 
     stet build
     examples/weather.sh > tmp/weather.csv
@@ -34,6 +35,7 @@ kW/m² or MJ/m². One hour of 50 is enough, so a wrong unit that reaches 50 is s
 | `lukewarm_below_c` | A shower is lukewarm if any of its water is cooler than this (35) |
 | `max_lukewarm_showers` | The comfort target, for the whole year |
 | `roof_limit_kg` | The most that the panels, tank and water may weigh |
+| `electricity` | An optional [tariff](#the-tariff) |
 
 An empty `days` is refused. Leave it out for every day.
 
@@ -50,6 +52,21 @@ Put the frame and fitting in the tank's price and weight.
 |-|-|
 | `panels` | `name`, `price`, `filled_kg`, `area_m2`, `efficiency` (a data sheet's η₀), `loss_w_per_m2_k` (about a₁ + 50 a₂), and `max_count` (1), the most of them to try on one tank |
 | `tanks` | `name`, `price`, `empty_kg`, `litres`, `loss_w_per_k`, `backup_kw`, and `thermostat_c` (60) |
+
+## The tariff
+    "electricity": {"eur_per_kwh": 0.30, "years": 10,
+      "rates": [{"from": 23, "to": 9, "eur_per_kwh": 0.18}]}
+
+Each price is 0.01 to 2, with four decimals at most, and `years` is whole, from 1 to 30. Only `rates`
+is optional. A rate runs every day from `from`:00 until `to`:00, both 0 to 23, and may cross midnight.
+Other hours have the main price. Two rates that share an hour are refused, and so is one that ends
+where it starts.
+
+A system's **bill** is the year's backup electricity, each hour at its own price, to the nearest cent.
+Its **total** is its price plus `years` times that bill, with no interest or change in prices. Timers
+are chosen for the lowest bill, after comfort. The suitable system with the lowest total is recommended,
+and the table is in that order. If another suitable one is cheaper to buy, the quote names it, with the
+**payback**: the years that the lower bill takes to cover the extra price, rounded up to a tenth.
 
 ## The model
 The tank is eight layers of water. Each hour, showers draw from the top through a mixing tap, the
@@ -87,15 +104,15 @@ with up to 550 more settings to start from. Each system keeps the better of its 
 [slow/timers.sh](slow/timers.sh) tries all 291,000 settings on the example's systems, for two families
 and five tariffs. Of the 150 cases that meet the comfort target, 140 were within 1 kWh a year of the
 best, at the dearest price. The worst was 3.7% above the best bill, and the largest gap was 41 kWh, or
-12 EUR a year. Another household may do worse, so totals within a few percent of each other's
-electricity could be the other way round with the best timers.
+12 EUR a year. Another household may do worse, and with the best timers, two systems whose
+totals are close could change places.
 
 On four cores with AVX-512, the example's 24 systems take 0.1 s. The 1,200 of
 [examples/large-catalog.sh](examples/large-catalog.sh), for
-[examples/large-family.json](examples/large-family.json), take 1.9 s and 15 MB, or 3 s with AVX2
-alone. It takes two or three times as long if winter is in the middle of the year, or if most timers
-tie, as they do for tanks with no backup. Ties can also double the memory. With 30 showers a day it
-takes about ten times as long.
+[examples/large-family.json](examples/large-family.json), take 1.9 s and 15 MB, or 3 s with AVX2 alone.
+With rates they take 5 to 6 s and 20 MB. It takes two or three times as long if winter is in the middle
+of the year, or if most timers tie, as they do for tanks with no backup. Ties can also double the
+memory. With 30 showers a day it takes about ten times as long.
 
 ## What's proved, checked and tested
 ### Proved
@@ -111,11 +128,22 @@ These hold for every weather, household and catalog that's read, whenever there'
   Each system that the search leaves too cool is run again with the backup always on, and is quoted
   with that setting if it will do.
 - **The recommended system meets the comfort target,** and with its water it's within the roof's limit.
-- **No quoted system that meets both is cheaper,** and if any meets both, one is recommended. Nor is
-  any system on sale cheaper that would meet both with its backup always on.
+- **No quoted system that meets both has a lower total,** or the same total and a lower price. Without
+  a tariff, the total is the price. If any meets both, or would with its backup always on, one is
+  recommended. Without a tariff, none that would with its backup always on is cheaper.
+- **Each bill is worked out from the plain simulation** of that system, with the timer that's quoted.
+  **Its total is exactly** the catalog's price plus the years times that bill.
+- **An hour's price** is that of the rate that it's in, or else the main one. The dearest price is one
+  that some hour has, and no hour has more.
+- **The cheapest to buy** meets both limits, and none that does has a lower price. It's worked out just
+  when the recommended system has a higher one. The savings cover the difference after the payback
+  time and not a tenth of a year sooner, and that's within the tariff's years.
+- **No timer ranks below the one that the search finds with the prices left out,** by the ranking that
+  the search uses. That ranking is only tested.
 - **What's printed is that quote.** It begins with the recommended system's name, price, count and
   timer. Each system has a row with its own name, count, timer and verdict, and the verdict is true of
-  its count and weight. Apart from `--help`, the exit code is 0 only if a recommendation was printed.
+  its count and weight. The top and each row have that system's own price, bill and total. Apart from
+  `--help`, the exit code is 0 only if a recommendation was printed.
 - **The simulations start from the inputs.** Each hour has its own sun and air. A heater's size,
   backup, thermostat and the hottest that its panels get are the catalog's, to a part in a million.
 - **No absence lasts over half a year:** none covers both of two dates that are 183 days apart in a
@@ -126,7 +154,8 @@ The proofs stop here:
 - They don't say that there is a quote: that the checks below pass, and that nothing panics.
 - They start from the values that were read, and end at the cells that are given to the table formatter.
 - The two simulations agree with each other. That their physics is right is only tested.
-- They say nothing about electricity or any other heat, overheating, or whether a timer is the best.
+- They say nothing about the amount of electricity or any other heat, the sum that makes a bill of it,
+  overheating, or whether a timer is the best.
 
 ### Checked on every run
 It's proved that every system goes through these, with its quoted timer. If either fails, there's no
@@ -136,20 +165,26 @@ quote.
   rounding (0.00006 °C in one layer for each sip of up to 5 litres) of the water that it drew. Any more
   counts against the balance.
 - The overheated hours and the peak temperature are exactly the plain simulation's, and the amounts of
-  heat are within that tolerance of its.
+  heat, and the bill that timers are ranked by, are within that tolerance of its.
 
 ### Only tested
 - **That the checks pass,** on generated years and systems, and at the ends of every range.
 - **The physics,** against figures worked out by hand, and over whole years against a reference that
   shares no code with the program. That also covers how fast the panels and the tank's walls pass heat.
+- **That a bill has each hour at its own price, leaves out the warm-up and is rounded to the cent,**
+  against the reference, on generated years and tariffs.
+- **That the search with the prices left out gives the timers of a household with no tariff,** and
+  that one price all day does too.
 - **The calendar:** which showers fall in which hour of which day, and the mains temperature.
 - **That the year starts with what December left,** to half a degree, for tanks of up to 300 litres.
 - **The timer search,** which is thorough but doesn't try every setting. That its shortcuts never
   change a timer is argued in src/rounding.stet, and tested against the plain search. So is the
-  electricity that it ranks timers by. No proof or check would notice a timer that's second best, or a
-  system that's comfortable with fewer hours only because of a rounding.
+  electricity or bill that it ranks timers by. No proof or check would notice a timer that's second
+  best, or a system that's comfortable with fewer hours only because of a rounding.
 - **That a long absence, an empty `days` and a year without sun are refused** with a message that says
   where, and that those rules refuse nothing else. The tests try every pair of dates, every set of
   days, and generated years in W/m², kW/m² and MJ/m².
-- **Reading the files,** writing a timer out as hours, the quote's layout and its other figures, and
-  the choice among systems at one price.
+- **Reading the files,** and refusing a bad tariff. The tests try every pair of rates.
+- **Writing a timer out as hours,** the quote's layout and its other figures, the lines on payback, the
+  order of the table, and the choice among systems that tie in both total and price, or as the cheapest
+  to buy.
