@@ -11,7 +11,8 @@ None.
 3. A family is never recommended a system that, full of water, is too heavy for their roof.
 4. A family is never recommended a system with more lukewarm showers than they accept.
 5. Every combination in the catalog is tested. No cheaper one would have done, and if any would do,
-   one is recommended. With a tariff, cheaper means a lower total.
+   one is recommended. With a tariff, cheaper means a lower total. With an overheating limit, a system
+   that's over it won't do, and is only recommended as rule 12 says.
 6. The figures that are quoted for a system are those of the timer hours that are quoted with it.
 7. The search's shortcuts never change a timer. They rely on a warmer tank staying warmer, so a change
    to the model has to keep to what src/rounding.stet says.
@@ -22,6 +23,9 @@ None.
     and total add up exactly.
 11. A tariff never gives a system a timer that ranks below the one it gets without a tariff, and one
     price all day gives it the same timer.
+12. A system that's over the overheating limit is recommended only when no suitable one is left, and
+    the quote then says NOT MET.
+13. The overheating limit changes no system's timer, figures or place in the table.
 
 ## Other rules
 - Without a tariff, "cheapest" is the purchase price, and leaves out the electricity. With one, it's the
@@ -31,8 +35,8 @@ None.
 - The comfort target is the most lukewarm showers that the family accepts in a year.
 - The best timer hours are those that meet the comfort target with the least electricity, or with a
   tariff, the lowest bill.
-- Systems are recommended and listed by total if there's a tariff, then by price, then by electricity,
-  and then as the catalog lists them.
+- Systems are listed by total if there's a tariff, then by price, then by electricity, and then as the
+  catalog lists them. The first that's suitable is recommended.
 - The cheapest to buy is the suitable system with the lowest price, and of several, the first in the
   table. Payback is the recommended system's extra price over the difference in their printed bills,
   rounded up to a tenth of a year. Neither is shown if the cheapest to buy is the one recommended.
@@ -44,7 +48,13 @@ None.
   then fewer lukewarm showers, then fewer hours. With a tariff, the bill takes the electricity's place,
   counted in kWh at the day's dearest price. A main price that the rates leave no hour for doesn't count.
 - An hour is overheated if the top of the tank is above 85 °C. The relief valve holds it to 95 °C.
-  Overheating is shown, but doesn't rule a system out.
+- A system is suitable if it meets the comfort target and the roof's limit, and has no more overheated
+  hours than the household's limit, if there is one. It's too hot if it misses only the last.
+- If none is suitable, the too hot system that overheats least is recommended, and of several, the first
+  in the table. No cheapest to buy or payback is shown. One that's too cool or too heavy is never
+  recommended, however little it overheats (rules 3 and 4).
+- Timers aren't chosen to reduce overheating, so a system may be too hot though another timer would
+  keep it within the limit.
 - Showers happen at the start of their hour, in the order listed, before that hour's sun and backup.
   The backup doesn't heat during them, so a small tank may be called too cool when it would just do.
 - The year begins on a Monday, with the heat that its own last 28 days would leave in a tank that
