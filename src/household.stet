@@ -85,6 +85,7 @@ fn suit_a_household(habits: [Habit]) -> Bool {
 }
 
 type RoofLimit = Kilograms where it >= 0
+pub type HoursPerYear = Int where 0 <= it <= 8784  // A leap year has that many.
 
 pub data Household is Json {
   showers: Habits,
@@ -93,6 +94,7 @@ pub data Household is Json {
   lukewarm_below_c: F64 where 31.0 <= it <= 50.0 = 35.0,
   max_lukewarm_showers: Size,
   roof_limit_kg: RoofLimit,
+  max_overheated_hours: HoursPerYear? = none,
   electricity: Tariff? = none,
 } where lukewarm_below_c <= shower_c, "lukewarm_below_c can't be above shower_c"
 

@@ -87,3 +87,20 @@ test "days that are null are every day, as if they were left out" {
   text = example.replace(`"count": 3`, `"count": 3, "days": null`)
   expect Household.parse(text) == Household.parse(example)
 }
+
+fn with_limit(hours: Str) -> Text {
+  example.replace(`"roof_limit_kg"`, "\"max_overheated_hours\": {hours}, \"roof_limit_kg\"")
+}
+
+test "an overheating limit is a whole number from 0 to 8784" {
+  hours = each(0, 2000, 8784)
+  expect Household.parse(with_limit("{hours}")).max_overheated_hours == hours
+
+  mistake = each("-1", "8785", "2000.5", "-0.5", "1e30", "18446744073709551616", `"2000"`)
+  expect refusal(with_limit(mistake)).starts_with(`"max_overheated_hours": `)
+}
+
+test "an overheating limit that's null is no limit, as if it were left out" {
+  expect Household.parse(with_limit("null")) == Household.parse(example)
+  expect Household.parse(example).max_overheated_hours is none
+}

@@ -472,3 +472,14 @@ test "a rate may be dearer than the main price, and adjoin another" with scenari
     """
   expect_priced(with_tariff(tariff, 400, showers), CommandResult { stdout })
 }
+
+fn with_limit(hours: Int, tariff: Str = "null") -> Text {
+  """
+    \{"showers": [{evening_showers}], "max_lukewarm_showers": 0, "roof_limit_kg": 350,
+     "max_overheated_hours": {hours}, "electricity": {tariff}}
+    """
+}
+
+test "an overheating limit that's out of range gets no quote" with scenarios {
+  expect_refusal("h", with_limit(each(-1, 8785)), `"max_overheated_hours": must be 0 to 8784`)
+}
