@@ -11,6 +11,16 @@ pub fn fits_roof(trial: Trial, household: Household) -> Bool {
   trial.system.full_weight() <= household.roof_limit_kg
 }
 
+// Returns how many of a system's overheated hours are beyond the family's limit, if they have one.
+fn hours_over_limit(trial: Trial, household: Household) -> Int {
+  limit = household.max_overheated_hours else return 0
+  max(trial.tally.overheated_hours - limit, 0)
+}
+
+pub fn is_too_hot(trial: Trial, household: Household) -> Bool {
+  hours_over_limit(trial, household) > 0
+}
+
 fn is_suitable(trial: Trial, household: Household) -> Bool {
   is_comfortable(trial, household) and fits_roof(trial, household)
 }

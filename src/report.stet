@@ -1,6 +1,8 @@
 // Writes a quote as text for the family.
 import unicode { Align }
-import ./choice { can_carry, cents, fits_roof, is_comfortable, preference, total, would_do }
+import ./choice {
+  can_carry, cents, fits_roof, is_comfortable, is_too_hot, preference, total, would_do,
+}
 import ./heater { overheated_c }
 import ./quote { Quote, Recommendation }
 import ./search { Trial }
@@ -32,6 +34,8 @@ pub fn render(quote: Quote) -> Text {
 // Adding 0 turns a -0 into a 0.
 fn fixed(number: F64, places: Int) -> Text { (number.round_to(places) + 0.0).to_fixed(places) }
 
+fn hours_a_year(hours: Int) -> Text { "{hours.with_noun("hour", "hours")} a year" }
+
 fn summary(quote: Quote, trial: Trial) -> Text {
   claim last unicode.format_table returned text and text == result
   claim before unicode.format_table(cells) {
@@ -59,7 +63,7 @@ fn summary(quote: Quote, trial: Trial) -> Text {
 
   Trial { system, timer, tally, bill } = trial
   lukewarm = "{tally.lukewarm_showers} of {quote.shower_count} a year"
-  overheated = "{tally.overheated_hours.with_noun("hour", "hours")} a year above {overheated_c} °C"
+  overheated = "{hours_a_year(tally.overheated_hours)} above {overheated_c} °C"
   var rows: List<List<Text>> = [
     ["Recommended", system.name()],
     ["Price", "{system.price()} EUR"],
@@ -69,6 +73,11 @@ fn summary(quote: Quote, trial: Trial) -> Text {
     ["Backup timer", "{timer}"],
     ["Overheating", "{overheated} (the peak is {fixed(tally.peak_c, 0)} °C)"],
   ]
+  if quote.household.max_overheated_hours is some(limit) {
+    outcome = if is_too_hot(trial, quote.household) { "NOT MET" } else { "met" }
+    rows.push(["Overheating limit", "{hours_a_year(limit)} ({outcome})"])
+  }
+
   if quote.household.electricity is some(tariff) {
     years = tariff.years.with_noun("year", "years")
     rows.push(["Electricity bill", "{bill} EUR a year"])

@@ -1,6 +1,6 @@
 import ./catalog { Euros, Kilograms, System, Tank }
 import ./heater { Tally }
-import ./household { Habit, Household }
+import ./household { Habit, Household, HoursPerYear }
 import ./samples { small_system }
 import ./timer { Timer }
 
@@ -12,10 +12,15 @@ fn trial(name: Str, tank_price: Int, tank_kg: Int, lukewarm_showers: Size) -> Tr
   Trial { system: System { ..base, tank }, timer: Timer.period(17, 2), tally }
 }
 
-fn report_on(trials: List<Trial>, chosen: Int? = none) -> Text {
+fn report_on(trials: List<Trial>, chosen: Int? = none, limit: HoursPerYear? = none) -> Text {
   showers: List<Habit> = [Habit { hour: 7, litres: 50.0 }]
   render(Quote {
-    household: Household { showers, max_lukewarm_showers: 5, roof_limit_kg: 260 },
+    household: Household {
+      showers,
+      max_lukewarm_showers: 5,
+      roof_limit_kg: 260,
+      max_overheated_hours: limit,
+    },
     shower_count: 365,
     trials,
     recommendation: chosen.map(index => Recommendation { index, months: [] }),
@@ -50,4 +55,16 @@ test "if no system will do, it says why" {
 test "it prints no negative zero, and no control character from a name" {
   text = report_on([trial("A\u{1b}[2J", 1, 60, 0)], 0)
   expect not text.contains("-0.0") and not text.contains("\u{1b}")
+}
+
+test "the line after Overheating says whether its limit is met" {
+  (limit, line) = each(
+    (2000, "Overheating limit   2,000 hours a year (met)"),
+    (7, "Overheating limit   7 hours a year (met)"),
+    (6, "Overheating limit   6 hours a year (NOT MET)"),
+    (1, "Overheating limit   1 hour a year (NOT MET)"),
+    (0, "Overheating limit   0 hours a year (NOT MET)"),
+  )
+  lines = report_on([trial("A", 1, 60, 0)], 0, limit).lines()
+  expect lines[6].starts_with("Overheating         7 hours a year ") and lines[7] == line
 }
