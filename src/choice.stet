@@ -21,8 +21,13 @@ pub fn is_too_hot(trial: Trial, household: Household) -> Bool {
   hours_over_limit(trial, household) > 0
 }
 
-fn is_suitable(trial: Trial, household: Household) -> Bool {
+// A system that's too hot can still be used, since its panels can be covered in summer.
+fn is_usable(trial: Trial, household: Household) -> Bool {
   is_comfortable(trial, household) and fits_roof(trial, household)
+}
+
+fn is_suitable(trial: Trial, household: Household) -> Bool {
+  is_usable(trial, household) and not is_too_hot(trial, household)
 }
 
 // Returns what a system costs over the tariff's years. Without a tariff, that's just its price.
@@ -33,12 +38,13 @@ pub fn total(trial: Trial, household: Household) -> Euros {
   trial.system.price() + trial.bill * tariff.years
 }
 
-// Systems are recommended and listed in this order, and those that tie stay in the catalog's.
+// Systems are listed in this order, and those that tie stay in the catalog's.
 pub fn preference(trial: Trial, household: Household) -> (Euros, Euros, F64) {
   (total(trial, household), trial.system.price(), trial.tally.backup_kwh)
 }
 
-// Returns the index of the first trial by preference that's comfortable and fits the roof.
+// Returns the index of the first suitable trial by preference. If the overheating limit leaves
+// none, it's the first of the usable ones that overheat least.
 pub fn recommend(trials: [Trial], household: Household) -> Int? {
   // If any system would do, one is recommended.
   claim (result is not none) == any trial in trials { would_do(trial, household) }
@@ -58,11 +64,18 @@ pub fn recommend(trials: [Trial], household: Household) -> Int? {
 
   var best: Int? = none
   for index, trial in trials {
-    if not is_suitable(trial, household) { continue }
-    if best is not some(so_far) or is_better_buy(trial, trials[so_far], household) { best = index }
+    if not is_usable(trial, household) { continue }
+    if best is not some(so_far) or is_better_choice(trial, trials[so_far], household) {
+      best = index
+    }
   }
 
   best
+}
+
+fn is_better_choice(trial: Trial, other: Trial, household: Household) -> Bool {
+  (ours, theirs) = (hours_over_limit(trial, household), hours_over_limit(other, household))
+  ours < theirs or (ours == theirs and is_better_buy(trial, other, household))
 }
 
 fn is_better_buy(trial: Trial, other: Trial, household: Household) -> Bool {
@@ -74,7 +87,8 @@ pub type Years = Decimal(1)
 // How long the recommended system takes to save what it costs beyond the trial at this index.
 pub data Payback { cheapest: Int, years: Years }
 
-// Compares the recommended trial with the cheapest to buy, or returns none if it is that one.
+// Compares the recommended trial with the cheapest suitable one to buy. Returns none if it is that
+// one, or if none is suitable.
 pub fn payback(trials: [Trial], chosen: Int, household: Household) -> Payback? {
   proved require is_best_buy(chosen, trials, household)
   claim is_fair(result, chosen, trials, household)

@@ -1,6 +1,6 @@
 import ./catalog { Euros, System, Tank }
 import ./heater { Tally }
-import ./household { Habit }
+import ./household { Habit, HoursPerYear }
 import ./samples { small_system }
 import ./tariff { Tariff }
 import ./timer
@@ -94,5 +94,58 @@ test "the recommended and the cheapest to buy are the first of their kind in the
   chosen = listed.first() else return
   cheapest = listed.sorted_by(i => trials[i].system.tank.price)[0]
   expect payback(trials, chosen, ten_years)?.cheapest
+    == if cheapest == chosen { none } else { cheapest }
+}
+
+fn overheating(hours: Size, take base: Trial) -> Trial {
+  Trial { ..base, tally: Tally { ..base.tally, overheated_hours: hours } }
+}
+
+fn limited(hours: HoursPerYear?) -> Household {
+  Household { ..ten_years, max_overheated_hours: hours }
+}
+
+test "a system that's just at the overheating limit will do, and one just past it won't" {
+  trials = [
+    overheating(101, billed(500, 0)),
+    overheating(100, billed(600, 0)),
+    overheating(0, billed(700, 0)),
+  ]
+  (limit, chosen) = each((8784, 0), (101, 0), (100, 1), (99, 2), (0, 2))
+  expect recommend(trials, limited(limit)) == chosen
+  expect recommend(trials, limited(none)) == 0
+}
+
+test "a system that's too cool or too heavy isn't recommended, however little it overheats" {
+  (too_heavy, too_cool) = (trial(100, 90, 0, 0.0), trial(100, 50, 9, 0.0))
+  expect recommend([too_heavy, too_cool, overheating(8784, billed(900, 0))], limited(0)) == 2
+  expect recommend([too_heavy, too_cool], limited(0)) is none
+}
+
+// As above, the few figures often tie.
+test "with a limit, it's the first suitable system in the table, or the first that overheats least" (
+  picks: List<(u8, u8, u8, u8)>,
+  limit_pick: u8,
+) {
+  trials = picks.map(((price, bill, hours, flaw)) => {
+    (tank_kg, lukewarm_showers) = [(60, 5), (60, 5), (61, 5), (60, 6)][flaw % 4]
+    base = trial(100 * Int(price % 3), Kilograms(tank_kg), lukewarm_showers, F64(flaw / 4 % 2))
+    overheating(Int(hours % 5), Trial { ..base, bill: Euros(5 * Int(bill % 5)) })
+  })
+
+  limit = Int(limit_pick % 4)
+  listed = List
+    .filled_by(trials.size, i => i)
+    .filter(i => picks[i].3 % 4 < 2)
+    .sorted_by(i => trials[i].tally.backup_kwh)
+    .sorted_by(i => trials[i].system.tank.price)
+    .sorted_by(i => trials[i].system.tank.price + trials[i].bill * 10)
+  suitable = listed.filter(i => trials[i].tally.overheated_hours <= limit)
+  expected = suitable.first() else listed.sorted_by(i => trials[i].tally.overheated_hours).first()
+  expect recommend(trials, limited(limit)) == expected
+
+  chosen = expected else return
+  cheapest = suitable.sorted_by(i => trials[i].system.tank.price).first() else chosen
+  expect payback(trials, chosen, limited(limit))?.cheapest
     == if cheapest == chosen { none } else { cheapest }
 }

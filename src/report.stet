@@ -217,7 +217,7 @@ fn verdict(quote: Quote, index: Int) -> Str {
   if quote.recommendation?.index == index { return "RECOMMENDED" }
   trial = quote.trials[index]
   match (is_comfortable(trial, quote.household), fits_roof(trial, quote.household)) {
-    (true, true) => "suitable"
+    (true, true) => if is_too_hot(trial, quote.household) { "too hot" } else { "suitable" }
     (true, false) => "too heavy"
     (false, true) => "too cool"
     (false, false) => "cool, heavy"

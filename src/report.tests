@@ -68,3 +68,28 @@ test "the line after Overheating says whether its limit is met" {
   lines = report_on([trial("A", 1, 60, 0)], 0, limit).lines()
   expect lines[6].starts_with("Overheating         7 hours a year ") and lines[7] == line
 }
+
+test "only a system that would otherwise be suitable is called too hot" {
+  trials: List<Trial> = [
+    trial("E", 500, 60, 0),
+    trial("D", 400, 60, 5),
+    trial("C", 300, 61, 5),
+    trial("B", 200, 60, 6),
+    trial("A", 100, 61, 6),
+  ]
+  expect report_on(trials, 1, limit: 6).lines().last_items(6).join("\n") == """
+    System        EUR     kg  Lukewarm  Backup kWh  Overheated h  Verdict      Backup timer
+    1 x P + A  400.00  261.0         6         121             7  cool, heavy  17:00-19:00
+    1 x P + B  500.00  260.0         6         121             7  too cool     17:00-19:00
+    1 x P + C  600.00  261.0         5         121             7  too heavy    17:00-19:00
+    1 x P + D  700.00  260.0         5         121             7  RECOMMENDED  17:00-19:00
+    1 x P + E  800.00  260.0         0         121             7  too hot      17:00-19:00
+    """
+  expect report_on(trials, 1, limit: 7).lines().last_items(6)
+    == report_on(trials, 1).lines().last_items(6)
+}
+
+test "a limit adds nothing to a quote that has no usable system" {
+  trials: List<Trial> = [trial("A", 1, 61, 0), trial("B", 1, 60, 9)]
+  expect report_on(trials, limit: each(0, 7)) == report_on(trials)
+}
