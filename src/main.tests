@@ -483,3 +483,276 @@ fn with_limit(hours: Int, tariff: Str = "null") -> Text {
 test "an overheating limit that's out of range gets no quote" with scenarios {
   expect_refusal("h", with_limit(each(-1, 8785)), `"max_overheated_hours": must be 0 to 8784`)
 }
+
+// Runs the tool in a year whose January and February are dim, and whose other months are bright.
+fn expect_limited(family_json: Str, on_sale: Str, stdout: Str) {
+  weather_csv = "sun,air\n" + day_of("150").repeat(59) + day_of("700").repeat(306)
+  files = [("w", weather_csv.bytes), ("h", family_json.bytes), ("c", on_sale.bytes)]
+  scenarios.run(main, autostart: false, files: files, () => {
+    expect run_command("--weather w --household h --catalog c") == CommandResult { stdout }
+  })
+}
+
+const three_tanks = `
+  {"panels": [{"name": "Selective", "price": 310, "filled_kg": 38, "area_m2": 2.0,
+               "efficiency": 0.78, "loss_w_per_m2_k": 4.4, "max_count": 2}],
+   "tanks": [{"name": "Tank 60", "price": 300, "empty_kg": 35, "litres": 60,
+              "loss_w_per_k": 1.0, "backup_kw": 2},
+             {"name": "Tank 120", "price": 420, "empty_kg": 55, "litres": 120,
+              "loss_w_per_k": 1.6, "backup_kw": 2},
+             {"name": "Tank 200", "price": 620, "empty_kg": 82, "litres": 200,
+              "loss_w_per_k": 2.1, "backup_kw": 3}]}
+  `
+
+test "a system that's too hot is passed over" with scenarios {
+  stdout = """
+    Recommended         1 x Selective + Tank 200
+    Price               930.00 EUR
+    Weight when full    320.0 kg (the roof takes 350.0 kg)
+    Lukewarm showers    0 of 730 a year (the target is at most 0)
+    Backup electricity  140 kWh a year
+    Backup timer        18:00-19:00
+    Overheating         0 hours a year above 85 °C (the peak is 79 °C)
+    Overheating limit   500 hours a year (met)
+
+    Month  Sun kWh  Backup kWh  Lukewarm  Overheated h  Peak °C
+    Jan         19          72         0             0       70
+    Feb         18          68         0             0       60
+    Mar        136           0         0             0       79
+    Apr        130           0         0             0       79
+    May        134           0         0             0       79
+    Jun        130           0         0             0       79
+    Jul        134           0         0             0       79
+    Aug        134           0         0             0       79
+    Sep        130           0         0             0       79
+    Oct        134           0         0             0       79
+    Nov        130           0         0             0       79
+    Dec        134           0         0             0       79
+
+    Heat over the year           kWh
+    Gained from the sun       1361.1
+    Gained from the backup     139.6
+    Used in showers            840.3
+    Lost to the air            660.3
+    Lost by the relief valve     0.0
+    Stored in the tank           0.0
+    Unaccounted for              0.0
+
+    System                        EUR     kg  Lukewarm  Backup kWh  Overheated h  Verdict      Backup timer
+    1 x Selective + Tank 60    610.00  133.0        59          57          3047  too cool     14:00-15:00
+    1 x Selective + Tank 120   730.00  213.0         0         106          1813  too hot      18:00-19:00
+    2 x Selective + Tank 60    920.00  171.0        59           0          3975  too cool     off
+    1 x Selective + Tank 200   930.00  320.0         0         140             0  RECOMMENDED  18:00-19:00
+    2 x Selective + Tank 120  1040.00  251.0         0          87          5493  too hot      14:00-15:00
+    2 x Selective + Tank 200  1240.00  358.0         0         123          6391  too heavy    14:00-15:00
+
+    """
+  expect_limited(with_limit(500), three_tanks, stdout)
+}
+
+test "a system that's exactly at the limit is recommended" with scenarios {
+  stdout = """
+    Recommended         1 x Selective + Tank 120
+    Price               730.00 EUR
+    Weight when full    213.0 kg (the roof takes 350.0 kg)
+    Lukewarm showers    0 of 730 a year (the target is at most 0)
+    Backup electricity  106 kWh a year
+    Backup timer        18:00-19:00
+    Overheating         1,813 hours a year above 85 °C (the peak is 89 °C)
+    Overheating limit   1,813 hours a year (met)
+
+    Month  Sun kWh  Backup kWh  Lukewarm  Overheated h  Peak °C
+    Jan         25          55         0             0       77
+    Feb         24          52         0             0       60
+    Mar        126           0         0           163       89
+    Apr        120           0         0           180       89
+    May        124           0         0           186       89
+    Jun        120           0         0           180       89
+    Jul        124           0         0           186       89
+    Aug        124           0         0           186       89
+    Sep        120           0         0           180       89
+    Oct        124           0         0           186       89
+    Nov        120           0         0           180       89
+    Dec        124           0         0           186       89
+
+    Heat over the year           kWh
+    Gained from the sun       1275.3
+    Gained from the backup     106.5
+    Used in showers            840.3
+    Lost to the air            541.4
+    Lost by the relief valve     0.0
+    Stored in the tank           0.0
+    Unaccounted for              0.0
+
+    System                        EUR     kg  Lukewarm  Backup kWh  Overheated h  Verdict      Backup timer
+    1 x Selective + Tank 60    610.00  133.0        59          57          3047  too cool     14:00-15:00
+    1 x Selective + Tank 120   730.00  213.0         0         106          1813  RECOMMENDED  18:00-19:00
+    2 x Selective + Tank 60    920.00  171.0        59           0          3975  too cool     off
+    1 x Selective + Tank 200   930.00  320.0         0         140             0  suitable     18:00-19:00
+    2 x Selective + Tank 120  1040.00  251.0         0          87          5493  too hot      14:00-15:00
+    2 x Selective + Tank 200  1240.00  358.0         0         123          6391  too heavy    14:00-15:00
+
+    """
+  expect_limited(with_limit(1813), three_tanks, stdout)
+}
+
+test "the cheapest to buy is never too hot" with scenarios {
+  on_sale = `
+    {"panels": [{"name": "Flat", "price": 190, "filled_kg": 30, "area_m2": 1.5,
+                 "efficiency": 0.72, "loss_w_per_m2_k": 6.5, "max_count": 2},
+                {"name": "Selective", "price": 170, "filled_kg": 38, "area_m2": 2.0,
+                 "efficiency": 0.78, "loss_w_per_m2_k": 4.4, "max_count": 1}],
+     "tanks": [{"name": "Tank 120", "price": 420, "empty_kg": 55, "litres": 120,
+                "loss_w_per_k": 1.5, "backup_kw": 2}]}
+    `
+  stdout = """
+    Recommended         2 x Flat + Tank 120
+    Price               800.00 EUR
+    Weight when full    235.0 kg (the roof takes 350.0 kg)
+    Lukewarm showers    0 of 730 a year (the target is at most 0)
+    Backup electricity  112 kWh a year
+    Backup timer        18:00-19:00
+    Overheating         0 hours a year above 85 °C (the peak is 80 °C)
+    Overheating limit   0 hours a year (met)
+    Electricity bill    33.74 EUR a year
+    Total cost          1812.20 EUR over 30 years
+    Cheapest to buy     1 x Flat + Tank 120 at 610.00 EUR
+    Payback             15.3 years
+
+    Month  Sun kWh  Backup kWh  Bill EUR  Lukewarm  Overheated h  Peak °C
+    Jan         22          58        17         0             0       71
+    Feb         21          54        16         0             0       60
+    Mar        119           0         0         0             0       80
+    Apr        113           0         0         0             0       80
+    May        117           0         0         0             0       80
+    Jun        113           0         0         0             0       80
+    Jul        117           0         0         0             0       80
+    Aug        117           0         0         0             0       80
+    Sep        113           0         0         0             0       80
+    Oct        117           0         0         0             0       80
+    Nov        113           0         0         0             0       80
+    Dec        117           0         0         0             0       80
+
+    Heat over the year           kWh
+    Gained from the sun       1196.9
+    Gained from the backup     112.5
+    Used in showers            840.3
+    Lost to the air            469.0
+    Lost by the relief valve     0.0
+    Stored in the tank           0.0
+    Unaccounted for              0.0
+
+    System                       EUR     kg  Lukewarm  Backup kWh  Bill EUR  Total EUR  Overheated h  Verdict      Backup timer
+    1 x Selective + Tank 120  590.00  213.0         0         105     31.65    1539.50          2114  too hot      18:00-19:00
+    2 x Flat + Tank 120       800.00  235.0         0         112     33.74    1812.20             0  RECOMMENDED  18:00-19:00
+    1 x Flat + Tank 120       610.00  205.0         0         154     46.21    1996.30             0  suitable     14:00-15:00
+
+    """
+  expect_limited(with_limit(0, `{"eur_per_kwh": 0.3, "years": 30}`), on_sale, stdout)
+}
+
+test "if all are too hot, the least hot is recommended, with no payback" with scenarios {
+  on_sale = `
+    {"panels": [{"name": "Selective", "price": 310, "filled_kg": 38, "area_m2": 2.0,
+                 "efficiency": 0.78, "loss_w_per_m2_k": 4.4, "max_count": 1},
+                {"name": "Wide", "price": 570, "filled_kg": 90, "area_m2": 4.5,
+                 "efficiency": 0.72, "loss_w_per_m2_k": 6.5}],
+     "tanks": [{"name": "Tank 120", "price": 420, "empty_kg": 55, "litres": 120,
+                "loss_w_per_k": 1.5, "backup_kw": 2}]}
+    `
+  stdout = """
+    Recommended         1 x Wide + Tank 120
+    Price               990.00 EUR
+    Weight when full    265.0 kg (the roof takes 350.0 kg)
+    Lukewarm showers    0 of 730 a year (the target is at most 0)
+    Backup electricity  107 kWh a year
+    Backup timer        14:00-15:00
+    Overheating         1,215 hours a year above 85 °C (the peak is 87 °C)
+    Overheating limit   1,000 hours a year (NOT MET)
+    Electricity bill    32.14 EUR a year
+    Total cost          1311.40 EUR over 10 years
+
+    Month  Sun kWh  Backup kWh  Bill EUR  Lukewarm  Overheated h  Peak °C
+    Jan         27          55        17         0             0       78
+    Feb         26          52        16         0             0       60
+    Mar        130           0         0         0           115       87
+    Apr        122           0         0         0           120       87
+    May        126           0         0         0           124       87
+    Jun        122           0         0         0           120       87
+    Jul        126           0         0         0           124       87
+    Aug        126           0         0         0           124       87
+    Sep        122           0         0         0           120       87
+    Oct        126           0         0         0           124       87
+    Nov        122           0         0         0           120       87
+    Dec        126           0         0         0           124       87
+
+    Heat over the year           kWh
+    Gained from the sun       1299.2
+    Gained from the backup     107.1
+    Used in showers            840.3
+    Lost to the air            566.0
+    Lost by the relief valve     0.0
+    Stored in the tank           0.0
+    Unaccounted for              0.0
+
+    System                       EUR     kg  Lukewarm  Backup kWh  Bill EUR  Total EUR  Overheated h  Verdict      Backup timer
+    1 x Selective + Tank 120  730.00  213.0         0         105     31.65    1046.50          2114  too hot      18:00-19:00
+    1 x Wide + Tank 120       990.00  265.0         0         107     32.14    1311.40          1215  RECOMMENDED  14:00-15:00
+
+    """
+  expect_limited(with_limit(1000, ten_years), on_sale, stdout)
+}
+
+test "of several that overheat least, the first in the table is recommended" with scenarios {
+  on_sale = `
+    {"panels": [{"name": "Selective", "price": 310, "filled_kg": 38, "area_m2": 2.0,
+                 "efficiency": 0.78, "loss_w_per_m2_k": 4.4, "max_count": 1},
+                {"name": "Wide", "price": 570, "filled_kg": 90, "area_m2": 4.5,
+                 "efficiency": 0.72, "loss_w_per_m2_k": 6.5}],
+     "tanks": [{"name": "Steel 120", "price": 480, "empty_kg": 55, "litres": 120,
+                "loss_w_per_k": 1.5, "backup_kw": 2},
+               {"name": "Tank 120", "price": 420, "empty_kg": 55, "litres": 120,
+                "loss_w_per_k": 1.5, "backup_kw": 2}]}
+    `
+  stdout = """
+    Recommended         1 x Wide + Tank 120
+    Price               990.00 EUR
+    Weight when full    265.0 kg (the roof takes 350.0 kg)
+    Lukewarm showers    0 of 730 a year (the target is at most 0)
+    Backup electricity  107 kWh a year
+    Backup timer        14:00-15:00
+    Overheating         1,215 hours a year above 85 °C (the peak is 87 °C)
+    Overheating limit   1 hour a year (NOT MET)
+
+    Month  Sun kWh  Backup kWh  Lukewarm  Overheated h  Peak °C
+    Jan         27          55         0             0       78
+    Feb         26          52         0             0       60
+    Mar        130           0         0           115       87
+    Apr        122           0         0           120       87
+    May        126           0         0           124       87
+    Jun        122           0         0           120       87
+    Jul        126           0         0           124       87
+    Aug        126           0         0           124       87
+    Sep        122           0         0           120       87
+    Oct        126           0         0           124       87
+    Nov        122           0         0           120       87
+    Dec        126           0         0           124       87
+
+    Heat over the year           kWh
+    Gained from the sun       1299.2
+    Gained from the backup     107.1
+    Used in showers            840.3
+    Lost to the air            566.0
+    Lost by the relief valve     0.0
+    Stored in the tank           0.0
+    Unaccounted for              0.0
+
+    System                         EUR     kg  Lukewarm  Backup kWh  Overheated h  Verdict      Backup timer
+    1 x Selective + Tank 120    730.00  213.0         0         105          2114  too hot      18:00-19:00
+    1 x Selective + Steel 120   790.00  213.0         0         105          2114  too hot      18:00-19:00
+    1 x Wide + Tank 120         990.00  265.0         0         107          1215  RECOMMENDED  14:00-15:00
+    1 x Wide + Steel 120       1050.00  265.0         0         107          1215  too hot      14:00-15:00
+
+    """
+  expect_limited(with_limit(1), on_sale, stdout)
+}
