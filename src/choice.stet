@@ -1,6 +1,6 @@
 // Chooses the system to recommend.
 import ./catalog { Euros, Kilograms, System }
-import ./household { Household }
+import ./household { Household, HoursPerYear }
 import ./search { Trial }
 
 pub fn is_comfortable(trial: Trial, household: Household) -> Bool {
@@ -43,24 +43,28 @@ pub fn preference(trial: Trial, household: Household) -> (Euros, Euros, F64) {
   (total(trial, household), trial.system.price(), trial.tally.backup_kwh)
 }
 
+// An overheating limit changes no system's total, or anything else that the table is sorted by.
+pub proof fn preference_ignores_limit(trial: Trial, household: Household, limit: HoursPerYear?) {
+  claim identical(
+    preference(trial, Household { ..household, max_overheated_hours: limit }),
+    preference(trial, household),
+  )
+}
+
 // Returns the index of the first suitable trial by preference. If the overheating limit leaves
 // none, it's the first of the usable ones that overheat least.
 pub fn recommend(trials: [Trial], household: Household) -> Int? {
-  // If any system would do, one is recommended.
-  claim (result is not none) == any trial in trials { would_do(trial, household) }
+  // If any system would serve, one is recommended. No overheating limit leaves a family without.
+  claim (result is not none) == any trial in trials { would_serve(trial, household) }
 
   // It's one that was tested. The roof holds it, and the family gets the showers that they asked
   // for.
   claim if result is some(chosen) {
-    0 <= chosen < trials.size and would_do(trials[chosen], household)
+    0 <= chosen < trials.size and would_serve(trials[chosen], household)
   }
 
-  // The family could not have paid less.
-  claim if result is some(chosen) {
-    every trial in trials {
-      if would_do(trial, household) { is_no_dearer(trials[chosen], trial, household) }
-    }
-  }
+  // The family could not have paid less, or if it's over their limit, have had less overheating.
+  claim if result is some(chosen) { is_best_buy(chosen, trials, household) }
 
   var best: Int? = none
   for index, trial in trials {
@@ -93,8 +97,16 @@ pub fn payback(trials: [Trial], chosen: Int, household: Household) -> Payback? {
   proved require is_best_buy(chosen, trials, household)
   claim is_fair(result, chosen, trials, household)
 
+  if is_too_hot(trials[chosen], household) { return none }
+
   var cheapest = chosen
   for index, trial in trials {
+    // These make the proof quick.
+    invariant 0 <= cheapest < trials.size and would_do(trials[cheapest], household)
+    invariant every seen in trials[..index] {
+      if would_do(seen, household) { cents(trials[cheapest].system) <= cents(seen.system) }
+    }
+
     if is_suitable(trial, household) and is_cheaper_to_buy(trial, trials[cheapest], household) {
       cheapest = index
     }
@@ -125,9 +137,17 @@ fn is_cheaper_to_buy(trial: Trial, other: Trial, household: Household) -> Bool {
 
 // The claims' terms go back to the catalog's own figures, so that they also check the sums that the
 // code uses.
-pub spec fn would_do(trial: Trial, household: Household) -> Bool {
+pub spec fn would_serve(trial: Trial, household: Household) -> Bool {
   trial.tally.lukewarm_showers <= household.max_lukewarm_showers
     and can_carry(household, trial.system)
+}
+
+pub spec fn is_over_limit(trial: Trial, household: Household) -> Bool {
+  household.max_overheated_hours is some(limit) and trial.tally.overheated_hours > limit
+}
+
+pub spec fn would_do(trial: Trial, household: Household) -> Bool {
+  would_serve(trial, household) and not is_over_limit(trial, household)
 }
 
 pub spec fn can_carry(household: Household, system: System) -> Bool {
@@ -158,15 +178,27 @@ pub spec fn is_no_dearer(trial: Trial, other: Trial, household: Household) -> Bo
 }
 
 pub spec fn is_best_buy(index: Int, trials: [Trial], household: Household) -> Bool {
-  0 <= index < trials.size and would_do(trials[index], household) and every trial in trials {
-    if would_do(trial, household) { is_no_dearer(trials[index], trial, household) }
+  0 <= index < trials.size and would_serve(trials[index], household) and every trial in trials {
+    if would_do(trial, household) {
+      would_do(trials[index], household) and is_no_dearer(trials[index], trial, household)
+    } else if would_serve(trial, household) {
+      is_no_hotter(trials[index], trial, household)
+    }
   }
 }
 
+// It overheats for fewer hours, or for as many and is no dearer.
+spec fn is_no_hotter(trial: Trial, other: Trial, household: Household) -> Bool {
+  (ours, theirs) = (trial.tally.overheated_hours, other.tally.overheated_hours)
+  ours < theirs or (ours == theirs and is_no_dearer(trial, other, household))
+}
+
 // The family is told of a lower price just when there is one, and that's the lowest that would do.
+// If the recommended system is over their limit, they're told of none.
 pub spec fn is_fair(shown: Payback?, chosen: Int, trials: [Trial], household: Household) -> Bool {
   require 0 <= chosen < trials.size
 
+  if is_over_limit(trials[chosen], household) { return shown is none }
   cheapest = shown?.cheapest else chosen
   0 <= cheapest < trials.size
     and would_do(trials[cheapest], household)

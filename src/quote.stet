@@ -1,7 +1,7 @@
 // Works out a quote, and checks its figures before anyone sees them.
 import parallel
 import ./catalog { Catalog, Euros, System }
-import ./choice { Payback, can_carry, cents, is_best_buy, is_fair, would_do }
+import ./choice { Payback, can_carry, cents, is_best_buy, is_fair, is_over_limit, would_serve }
 import ./heater { Heater, Tally }
 import ./household { Household }
 import ./plain
@@ -48,7 +48,8 @@ pub fn Request.quote(self) -> Quote {
   claim if succeeds { result.is_right(year, @household) }
 
   // Whatever the search did: if a system on sale would suit the family with its backup always on,
-  // they're recommended one. Without a tariff, its price is no higher.
+  // they're recommended one. Without a tariff, its price is no higher, unless that system is
+  // quoted with too much overheating.
   claim if succeeds {
     every system: System {
       if @catalog.offers(system)
@@ -56,6 +57,9 @@ pub fn Request.quote(self) -> Quote {
           and lukewarm_if_always_on(year, system) <= @household.max_lukewarm_showers {
         result.recommendation is some(chosen)
           and (@household.electricity is not none
+            or (any trial in result.trials {
+              identical(trial.system, system) and is_over_limit(trial, @household)
+            })
             or cents(result.trials[chosen.index].system) <= cents(system))
       }
     }
@@ -72,7 +76,7 @@ pub spec fn Quote.is_right(self, year: Year, household: Household) -> Bool {
         and is_fair(chosen.payback, chosen.index, @trials, household)
         and chosen.months.sum(month => month.lukewarm_showers)
           == @trials[chosen.index].tally.lukewarm_showers
-      none => every trial in @trials { not would_do(trial, household) }
+      none => every trial in @trials { not would_serve(trial, household) }
     }
 }
 
@@ -104,6 +108,16 @@ pub fn Quote.new(year: Year, household: Household, systems: [System]) -> Quote {
     last search.best_timers returned found
       and found.size == result.trials.size
       and every i, trial in result.trials { trial.timer == found[i].timer }
+  }
+
+  // So are the figures, and the search is told nothing of the overheating limit.
+  claim if succeeds {
+    last search.best_timers(searched, listed, target) returned found
+      and identical(searched, year)
+      and identical(listed, systems)
+      and target == household.max_lukewarm_showers
+      and found.size == result.trials.size
+      and every i, trial in result.trials { identical(trial.tally, found[i].tally) }
   }
 
   // Each bill is for what the plain simulation uses with that system's quoted timer.

@@ -1,7 +1,8 @@
 // Writes a quote as text for the family.
 import unicode { Align }
 import ./choice {
-  can_carry, cents, fits_roof, is_comfortable, is_too_hot, preference, total, would_do,
+  can_carry, cents, fits_roof, is_comfortable, is_over_limit, is_too_hot, preference, total,
+  would_do,
 }
 import ./heater { overheated_c }
 import ./quote { Quote, Recommendation }
@@ -37,10 +38,12 @@ fn fixed(number: F64, places: Int) -> Text { (number.round_to(places) + 0.0).to_
 fn hours_a_year(hours: Int) -> Text { "{hours.with_noun("hour", "hours")} a year" }
 
 fn summary(quote: Quote, trial: Trial) -> Text {
+  spec limit_rows = Int(quote.household.max_overheated_hours is not none)
   claim last unicode.format_table returned text and text == result
   claim before unicode.format_table(cells) {
     cells.size
         == 7
+          + limit_rows
           + 2 * Int(quote.household.electricity is not none)
           + 2 * Int(quote.recommendation?.payback is not none)
       and cells[0] == ["Recommended", trial.system.name()]
@@ -51,13 +54,22 @@ fn summary(quote: Quote, trial: Trial) -> Text {
       and cells[5] == ["Backup timer", "{trial.timer}"]
   }
 
+  // The family is told that their overheating limit is met just when it is.
+  claim before unicode.format_table(cells) {
+    if quote.household.max_overheated_hours is some(limit) {
+      outcome = if trial.tally.overheated_hours <= limit { "met" } else { "NOT MET" }
+      cells.size >= 8 and cells[7] == ["Overheating limit", "{hours_a_year(limit)} ({outcome})"]
+    }
+  }
+
   // The price, the bill and the total add up.
   claim before unicode.format_table(cells) {
     if quote.household.electricity is some(tariff) {
       years = tariff.years.with_noun("year", "years")
-      cells.size >= 9
-        and cells[7] == ["Electricity bill", "{trial.bill} EUR a year"]
-        and cells[8] == ["Total cost", "{total(trial, quote.household)} EUR over {years}"]
+      cells.size >= 9 + limit_rows
+        and cells[7 + limit_rows] == ["Electricity bill", "{trial.bill} EUR a year"]
+        and cells[8 + limit_rows]
+          == ["Total cost", "{total(trial, quote.household)} EUR over {years}"]
     }
   }
 
@@ -209,8 +221,10 @@ fn verdict(quote: Quote, index: Int) -> Str {
   spec is_chosen = quote.recommendation?.index == index
   spec is_cool = quote.trials[index].tally.lukewarm_showers > quote.household.max_lukewarm_showers
   spec is_heavy = not can_carry(quote.household, quote.trials[index].system)
+  spec is_hot = is_over_limit(quote.trials[index], quote.household)
   claim (result == "RECOMMENDED") == is_chosen
   claim (result == "suitable") == (not is_chosen and would_do(quote.trials[index], quote.household))
+  claim (result == "too hot") == (not is_chosen and not is_cool and not is_heavy and is_hot)
   claim (result == "too cool" or result == "cool, heavy") == (not is_chosen and is_cool)
   claim (result == "too heavy" or result == "cool, heavy") == (not is_chosen and is_heavy)
 

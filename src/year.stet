@@ -1,6 +1,6 @@
 // The weather and the family's habits, laid out hour by hour. Every system faces the same year.
 import time
-import ./household { Habit, Household }
+import ./household { Habit, Household, HoursPerYear }
 import ./tariff { PriceShares, one_price }
 import ./weather { Weather, hours_per_day }
 
@@ -71,6 +71,14 @@ pub fn Year.new(weather: Weather, household: Household) -> Year {
     lukewarm_below_c: F32(household.lukewarm_below_c),
     price_shares: household.electricity?.shares() else one_price,
   }
+}
+
+// An overheating limit doesn't change the year that's simulated.
+pub proof fn year_ignores_limit(weather: Weather, household: Household, limit: HoursPerYear?) {
+  claim identical(
+    Year(weather, Household { ..household, max_overheated_hours: limit }),
+    Year(weather, household),
+  )
 }
 
 // Returns a day's hours, from its weather and the habits that are kept on it.
