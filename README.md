@@ -4,7 +4,7 @@ Simulates a year of one family's showers with every panel and tank combination t
 and recommends the cheapest that meets their comfort target and their roof's weight limit. The quote
 shows lukewarm showers, backup electricity, overheating by month, and the best hours for the backup
 timer. Given their electricity tariff, it also shows the bill, and recommends what costs least over
-the years.
+the years. They can also set a limit on overheating.
 
     stet build
     examples/weather.sh > tmp/weather.csv
@@ -35,6 +35,7 @@ kW/m² or MJ/m². One hour of 50 is enough, so a wrong unit that reaches 50 is s
 | `lukewarm_below_c` | A shower is lukewarm if any of its water is cooler than this (35) |
 | `max_lukewarm_showers` | The comfort target, for the whole year |
 | `roof_limit_kg` | The most that the panels, tank and water may weigh |
+| `max_overheated_hours` | An optional [limit on overheating](#the-overheating-limit) |
 | `electricity` | An optional [tariff](#the-tariff) |
 
 An empty `days` is refused. Leave it out for every day.
@@ -67,6 +68,20 @@ Its **total** is its price plus `years` times that bill, with no interest or cha
 are chosen for the lowest bill, after comfort. The suitable system with the lowest total is recommended,
 and the table is in that order. If another suitable one is cheaper to buy, the quote names it, with the
 **payback**: the years that the lower bill takes to cover the extra price, rounded up to a tenth.
+
+## The overheating limit
+    "max_overheated_hours": 2000
+
+That's the most hours a year that the tank may spend above 85 °C. It's whole, from 0 to 8784. A system
+that has more, and would otherwise be suitable, is **too hot**. The recommendation and the cheapest to
+buy both pass over it, and the summary says whether the limit is met.
+
+If that leaves no suitable system, the too hot one that overheats least is recommended, and of several,
+the first in the table. The quote then says NOT MET, has no cheapest to buy or payback, and the exit code
+is still 0. A system that's too cool or too heavy is never recommended.
+
+The limit changes no system's timer, figures or place in the table. Timers aren't chosen to reduce
+overheating.
 
 ## The model
 The tank is eight layers of water. Each hour, showers draw from the top through a mixing tap, the
@@ -128,22 +143,30 @@ These hold for every weather, household and catalog that's read, whenever there'
   Each system that the search leaves too cool is run again with the backup always on, and is quoted
   with that setting if it will do.
 - **The recommended system meets the comfort target,** and with its water it's within the roof's limit.
-- **No quoted system that meets both has a lower total,** or the same total and a lower price. Without
-  a tariff, the total is the price. If any meets both, or would with its backup always on, one is
-  recommended. Without a tariff, none that would with its backup always on is cheaper.
+  If any system meets both, or would with its backup always on, one is recommended, whatever the
+  overheating limit.
+- **No suitable system has a lower total,** or the same total and a lower price. A suitable one meets
+  both, and is quoted with no more overheated hours than any limit. Without a tariff, the total is the
+  price, and none that would meet both with its backup always on is cheaper, unless it's quoted with
+  hours over the limit.
+- **A system that's over the overheating limit is recommended only if none is suitable.** Then none that
+  meets the comfort target and the roof's limit overheats less, or as little for a lower total. The
+  summary says NOT MET just when the recommended system is over the limit.
+- **The overheating limit changes nothing that the timer search is given,** and the quoted timers, counts
+  and heat are the search's. Nor does it change a total, or anything else that the table is sorted by.
 - **Each bill is worked out from the plain simulation** of that system, with the timer that's quoted.
   **Its total is exactly** the catalog's price plus the years times that bill.
 - **An hour's price** is that of the rate that it's in, or else the main one. The dearest price is one
   that some hour has, and no hour has more.
-- **The cheapest to buy** meets both limits, and none that does has a lower price. It's worked out just
-  when the recommended system has a higher one. The savings cover the difference after the payback
-  time and not a tenth of a year sooner, and that's within the tariff's years.
+- **The cheapest to buy** is suitable, and none that is has a lower price. It's worked out just when
+  the recommended system is suitable and has a higher one. The savings cover the difference after the
+  payback time and not a tenth of a year sooner, and that's within the tariff's years.
 - **No timer ranks below the one that the search finds with the prices left out,** by the ranking that
   the search uses. That ranking is only tested.
 - **What's printed is that quote.** It begins with the recommended system's name, price, count and
   timer. Each system has a row with its own name, count, timer and verdict, and the verdict is true of
-  its count and weight. The top and each row have that system's own price, bill and total. Apart from
-  `--help`, the exit code is 0 only if a recommendation was printed.
+  its count, weight and overheated hours. The top and each row have that system's own price, bill and
+  total. Apart from `--help`, the exit code is 0 only if a recommendation was printed.
 - **The simulations start from the inputs.** Each hour has its own sun and air. A heater's size,
   backup, thermostat and the hottest that its panels get are the catalog's, to a part in a million.
 - **No absence lasts over half a year:** none covers both of two dates that are 183 days apart in a
@@ -155,7 +178,7 @@ The proofs stop here:
 - They start from the values that were read, and end at the cells that are given to the table formatter.
 - The two simulations agree with each other. That their physics is right is only tested.
 - They say nothing about the amount of electricity or any other heat, the sum that makes a bill of it,
-  overheating, or whether a timer is the best.
+  how overheated hours are counted, or whether a timer is the best.
 
 ### Checked on every run
 It's proved that every system goes through these, with its quoted timer. If either fails, there's no
@@ -184,7 +207,9 @@ quote.
 - **That a long absence, an empty `days` and a year without sun are refused** with a message that says
   where, and that those rules refuse nothing else. The tests try every pair of dates, every set of
   days, and generated years in W/m², kW/m² and MJ/m².
-- **Reading the files,** and refusing a bad tariff. The tests try every pair of rates.
+- **That the printed table is the same with an overheating limit as without,** apart from its verdicts.
+- **Reading the files,** and refusing a bad tariff or overheating limit. The tests try every pair of
+  rates.
 - **Writing a timer out as hours,** the quote's layout and its other figures, the lines on payback, the
   order of the table, and the choice among systems that tie in both total and price, or as the cheapest
   to buy.
