@@ -131,58 +131,63 @@ memory. With 30 showers a day it takes about ten times as long.
 
 ## What's proved, checked and tested
 ### Proved
-These hold for every weather, household and catalog that's read, whenever there's a quote.
+These hold for every weather, household and catalog that's read, whenever there's a quote. A system is
+**suitable** if, with its quoted timer, it meets the comfort target, the roof's limit and any limit on
+overheating.
 
+The recommendation:
 - **Every combination is tried.** The quote has each count of each panel on each tank, once, and no
   other system.
-- **Each count of lukewarm showers is exactly the plain simulation's,** for that system with the timer
-  that's quoted with it. The recommended system's months add up to its count.
-- **The race counts the same way.** A timer that it runs to the end of the year has the plain
-  simulation's count, though the race uses a leaner kernel and cuts the year into legs.
-- **A system is only too cool if it is with the backup always on.** This doesn't rest on the search.
-  Each system that the search leaves too cool is run again with the backup always on, and is quoted
-  with that setting if it will do.
 - **The recommended system meets the comfort target,** and with its water it's within the roof's limit.
   If any system meets both, or would with its backup always on, one is recommended, whatever the
   overheating limit.
-- **No suitable system has a lower total,** or the same total and a lower price. A suitable one meets
-  both, and is quoted with no more overheated hours than any limit. Without a tariff, the total is the
-  price, and none that would meet both with its backup always on is cheaper, unless it's quoted with
-  hours over the limit.
-- **A system that's over the overheating limit is recommended only if none is suitable.** Then none that
-  meets the comfort target and the roof's limit overheats less, or as little for a lower total. The
+- **A system is only called too cool if it's still too cool with the backup always on.**
+- **No suitable system is quoted a lower total,** or the same total and a lower price. Without a tariff,
+  the total is the price, and no cheaper system would do even with its backup always on, unless it's
+  quoted as over the overheating limit.
+- **A system that's over the overheating limit is recommended only if none is suitable.** Then no other
+  that meets the comfort target and the roof's limit overheats less, or as little for a lower total. The
   summary says NOT MET just when the recommended system is over the limit.
-- **The overheating limit changes nothing that the timer search is given,** and the quoted timers, counts
-  and heat are the search's. Nor does it change a total, or anything else that the table is sorted by.
-- **Each bill is worked out from the plain simulation** of that system, with the timer that's quoted.
-  **Its total is exactly** the catalog's price plus the years times that bill.
-- **An hour's price** is that of the rate that it's in, or else the main one. The dearest price is one
-  that some hour has, and no hour has more.
-- **The cheapest to buy** is suitable, and none that is has a lower price. It's worked out just when
-  the recommended system is suitable and has a higher one. The savings cover the difference after the
+- **The cheapest to buy** is the suitable system with the lowest price. It's worked out just when the
+  recommended system is suitable and costs more to buy. The savings cover the difference after the
   payback time and not a tenth of a year sooner, and that's within the tariff's years.
-- **No timer ranks below the one that the search finds with the prices left out,** by the ranking that
-  the search uses. That ranking is only tested.
-- **What's printed is that quote.** It begins with the recommended system's name, price, count and
-  timer. Each system has a row with its own name, count, timer and verdict, and the verdict is true of
-  its count, weight and overheated hours. The top and each row have that system's own price, bill and
-  total. Apart from `--help`, the exit code is 0 only if a recommendation was printed.
-- **The simulations start from the inputs.** Each hour has its own sun and air. A heater's size,
-  backup, thermostat and the hottest that its panels get are the catalog's, to a part in a million.
-- **No absence lasts over half a year:** none covers both of two dates that are 183 days apart in a
-  leap year.
-- **Every shower that's listed is on some day of the week.**
+
+The figures:
+- **Each count of lukewarm showers is exactly the plain simulation's,** for that system with its quoted
+  timer. The recommended system's months add up to its count. The search gets the same count for any
+  timer that it runs for the whole year.
+- **Each total is exactly** the catalog's price plus the years times the quoted bill. That the bill
+  itself is right is only tested.
+- **An hour's price** is that of the rate that it's in, or else the main one, and the dearest price is
+  the highest of the 24. Charging those prices in the bill is only tested.
+- **A tariff's search keeps the timer that it finds with the prices left out,** unless another ranks
+  better. That the ranking puts comfort first and then the bill is only tested.
+- **The overheating limit plays no part in finding a timer or working out a total.** That the printed
+  table is the same as without a limit, apart from its verdicts, is only tested.
+- **The summary and the table show the right system's** name, price, lukewarm showers, timer, bill and
+  total. Every system has a row, and its verdict is true. The printed weight, electricity and overheated
+  hours are only tested.
+- **Once the command line is accepted, the exit code is 0 only if a recommendation was printed.**
+
+The inputs:
+- **Each simulated hour has its own sun and air.** The tank's litres, backup and thermostat, and the
+  hottest that the panels get, are the catalog's, to a part in a million. The panels' area and number,
+  and the tank's heat loss, are only tested.
+- **No one absence lasts over half a year, and every shower that's listed has a day of the week.**
+  Putting the showers and absences into the simulated year is only tested.
 
 The proofs stop here:
+- They compare systems as quoted, and don't say that a timer is the best. With another timer, a system
+  could have a lower total than the recommended one, or be within the overheating limit.
 - They don't say that there is a quote: that the checks below pass, and that nothing panics.
-- They start from the values that were read, and end at the cells that are given to the table formatter.
-- The two simulations agree with each other. That their physics is right is only tested.
-- They say nothing about the amount of electricity or any other heat, the sum that makes a bill of it,
-  how overheated hours are counted, or whether a timer is the best.
+- They don't cover reading the files, or laying out the quote's text.
+- They say nothing about the amount of electricity or any other heat, or how overheated hours are
+  counted.
+- They say that the fast and plain simulations agree, and not that their physics is right.
 
 ### Checked on every run
-It's proved that every system goes through these, with its quoted timer. If either fails, there's no
-quote.
+Every system is checked for these two things, with its quoted timer. If either fails, there's no quote.
+It's proved that no system skips the check, and only tested that the check notices a wrong figure.
 - Heat gained equals heat used, lost and stored, to within 0.01% of their sum plus the heat of a
   quarter of a degree in the tank. A shower's heat is what the tank lost to it, so far as that's within
   rounding (0.00006 °C in one layer for each sip of up to 5 litres) of the water that it drew. Any more
@@ -191,6 +196,7 @@ quote.
   heat, and the bill that timers are ranked by, are within that tolerance of its.
 
 ### Only tested
+Besides the parts that are named above:
 - **That the checks pass,** on generated years and systems, and at the ends of every range.
 - **The physics,** against figures worked out by hand, and over whole years against a reference that
   shares no code with the program. That also covers how fast the panels and the tank's walls pass heat.
@@ -207,9 +213,8 @@ quote.
 - **That a long absence, an empty `days` and a year without sun are refused** with a message that says
   where, and that those rules refuse nothing else. The tests try every pair of dates, every set of
   days, and generated years in W/m², kW/m² and MJ/m².
-- **That the printed table is the same with an overheating limit as without,** apart from its verdicts.
-- **Reading the files,** and refusing a bad tariff or overheating limit. The tests try every pair of
-  rates.
+- **Reading the files,** and refusing a bad command line, tariff or overheating limit. The tests try
+  every pair of rates.
 - **Writing a timer out as hours,** the quote's layout and its other figures, the lines on payback, the
   order of the table, and the choice among systems that tie in both total and price, or as the cheapest
   to buy.
