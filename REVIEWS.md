@@ -62,3 +62,57 @@ Two small bugs, and none in the overheating limit. Unless it says otherwise, eac
   Also a pipe, a link, a folder and a full disk.
 - Speed: 6,000 systems at a night rate take 19 s. The most water that's allowed, 100 showers of 1,000
   litres a day, takes 52 s for the example's 24.
+
+## 2027-01-07, again, at e958810
+No new bug. The code is as it was above, so those two bugs are still open. This review looked at the
+search's shortcuts, and at the gaps in the model that README.md and NOTES.md name. The weather, family and
+catalog are the example's unless it says otherwise.
+
+### More on the bugs above
+**Bug 1 reaches the recommended system, and a family can see it: accepting more lukewarm showers can cost
+more electricity.** Give every tank `"backup_kw": 2, "thermostat_c": 70`, and take:
+
+    {"showers": [{"hour": 6, "litres": 30, "count": 3}, {"hour": 12, "litres": 60, "count": 3},
+                 {"hour": 20, "litres": 40, "count": 2}, {"hour": 23, "litres": 40, "count": 2}],
+     "max_lukewarm_showers": 5, "roof_limit_kg": 500}
+
+- Right: at most 2,589 kWh for 1 x Flat 1.5 + Tank 200. With a target of 2, the program itself quotes that
+  and 1 lukewarm shower, with `05:00-06:00, 10:00-12:00, 18:00-23:00`.
+- Seen: the same system recommended with 2,676 kWh, 4 lukewarm showers and `09:00-18:00, 19:00-23:00`.
+- Of 385 generated families, each quoted at seven targets, 43 had a system that did worse at a looser
+  target, by over 3 kWh or 1 EUR a year. With a tariff, the worst was 29 EUR a year.
+
+**Beside bug 2,** a row of one space, or of `,`, before the header is refused too, though an empty line there
+is ignored.
+
+### Known gaps that could hurt a family, for the owner to decide
+The first three were measured with a separate simulation, which gives the program's counts when it's left
+unchanged.
+- **A timer is fitted to the one year of weather, with no margin.** The example is quoted 10 lukewarm
+  showers, which is its target. In ten other years from `examples/weather.sh` (seeds 1 to 10), that timer
+  misses the target in five, with up to 16. Always on meets it in all ten. The quote doesn't warn of this.
+- **The backup doesn't heat during showers,** and that costs more than NOTES.md's "would just do" suggests.
+  1 x Flat 1.5 + Tank 160 is too cool, with 68 lukewarm showers. If the element ran while the water did, it
+  would have 22 at 9 litres a minute, and 9 at 6 litres. That would meet the target for 700 EUR, and not 810.
+- **The counts depend on the size of the model's steps.** With its backup always on, the example's
+  recommended system has 7 lukewarm showers. With sips of 1 litre in place of 5 it has 17, and would be too
+  cool. With 16 layers in place of 8, it has 4.
+- **A sensor's outage that's written as zeros is taken for darkness.** With no sun at all from 10 to
+  23 January, the example gets "No system can be recommended", and no warning.
+
+### What else was tried, and was right
+- The fast search against src/plain_search.tests, over whole years, for 8,896 systems and 556 households.
+  Half were from across the whole ranges, with frost, leap years, seasons moved, up to six rates, tanks that
+  lose nothing and thermostats at the shower's temperature. Every timer was the same, and no check failed.
+- 7,680 pairs of rows, with a target of 0. A litre less, or a larger panel, element or thermostat setting,
+  never gave more lukewarm showers.
+- 350 identical systems stay in the catalog's order, with or without a tariff or a limit. Reversing the
+  large catalog changes no row. The example's quote is the same on one core, and under valgrind, which has
+  no AVX-512.
+- A year's warm-up in place of four weeks changed no count of lukewarm showers for tanks of 800 to 5,000
+  litres. It added up to 89 overheated hours, to counts of over 6,000.
+- About 100 odd inputs and command lines: other ways to write a date, exponents, numbers as strings, a digit
+  too many, NaN, a repeated field written with an escape, UTF-16, repeated options and a closed output. None
+  was misread, and none panicked.
+- Speed: 48,000 systems take 45 s. The large catalog's 1,200 take 4 s with 24 rates, 9 s if their elements
+  are also far too weak, and 20 s with four showers every hour.
