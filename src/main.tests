@@ -756,3 +756,21 @@ test "of several that overheat least, the first in the table is recommended" wit
     """
   expect_limited(with_limit(1), on_sale, stdout)
 }
+
+// Runs the tool on the one system.
+fn result_of(weather_csv: Str, family_json: Str) -> CommandResult {
+  files = [("w", weather_csv.bytes), ("h", family_json.bytes), ("c", one_system.bytes)]
+  var result = CommandResult {}
+  scenarios.run(main, autostart: false, files: files, () => {
+    result = run_command("--weather w --household h --catalog c")
+  })
+
+  result
+}
+
+test "blank rows before the header and after the last hour leave the quote as it is"
+    with scenarios {
+  plain = result_of(year_of("700"), family())
+  expect plain.exit_code == 0
+  expect_result(" \n,\n" + year_of("700") + " \n,,\n\t\n", family(), plain)
+}
