@@ -62,6 +62,55 @@ test "blank rows may come before the header and after the last hour" {
   expect Weather.parse(text).day_count() == 365
 }
 
+type BlankCell = empty | space | tab | several | quoted
+
+data Padding { rows: List<List<BlankCell>>, has_crlf: Bool }
+
+fn Padding.text(self) -> Text {
+  lines = @rows.map(
+    cells => cells
+      .map(cell => match cell {
+        :empty => ""
+        :space => " "
+        :tab => "\t"
+        :several => "  \t "
+        :quoted => `" "`
+      })
+      .join(",")
+  )
+
+  lines.map(line => line + if @has_crlf { "\r\n" } else { "\n" }).join("")
+}
+
+test "no blank rows before the header or after the last hour change the weather" (
+  before: Padding,
+  after: Padding,
+  has_byte_order_mark: Bool,
+  has_last_line_end: Bool,
+) {
+  year_csv = "sun,air,note\n800,1,\"two\nlines\"\n" + rows(8758, "0,2,") + "0,3,\"\n\"\n"
+  padded =
+    (if has_byte_order_mark { "\u{feff}" } else { "" }) + before.text() + year_csv + after.text()
+  text = if has_last_line_end { padded[..] } else { padded.trim_suffix("\n").trim_suffix("\r") }
+  expect Weather.parse(text) == Weather.parse(year_csv)
+}
+
+test "a blank row among the hours, or a bad row anywhere, is refused with the file's own line" (
+  before: Padding,
+  after: Padding,
+) {
+  row = each("", " ", "\t,,", "0", "0,10,5", "-1,10", "\u{a0}")
+  is_last = each(false, true)
+  if is_last and row.trim_chars(ascii_set(" \t,")).is_empty() { return }
+
+  text = before.text() + "sun,air\n0,10\n{row}\n" + rows(Int(not is_last), "0,10") + after.text()
+  expect refusal(text).words().has("{before.rows.size + 3}")
+}
+
+test "a file of blank rows is refused as an empty one is" (padding: Padding) {
+  expect refusal(padding.text()) == refusal("") and refusal("") != "accepted"
+}
+
 // The ways in which a file may say that an hour has no reading.
 const non_readings = [",", "", `"",""`, " , ", ",,", "0,", ",10", "-,-", "# offline", "sun,air"]
 
