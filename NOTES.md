@@ -26,6 +26,7 @@ None.
 12. A system that's over the overheating limit is recommended only when no suitable one is left, and
     the quote then says NOT MET.
 13. The overheating limit changes no system's timer, figures or place in the table.
+14. Blank rows before the weather's header or after its last hour never change a quote.
 
 ## Other rules
 - Without a tariff, "cheapest" is the purchase price, and leaves out the electricity. With one, it's the
@@ -59,8 +60,7 @@ None.
   The backup doesn't heat during them, so a small tank may be called too cool when it would just do.
 - The year begins on a Monday, with the heat that its own last 28 days would leave in a tank that
   started them cold.
-- Blank rows after the weather's last hour are ignored, so a leap year whose last day is blank is read
-  as an ordinary year.
+- A leap year whose last day is blank is read as an ordinary year, by rule 14.
 - Mains water is at the mean air temperature of the last 30 days, kept between 4 and 30 °C.
 - A household may have up to 100 showers in a day. A tank holds 40 to 5,000 litres, and has up to 20
   panels, all of one kind.

@@ -20,7 +20,8 @@ A value that's out of range, or a misspelled field, is refused with a message th
 
 **Weather** is CSV with a header and a row for each hour of a year (8760 or 8784), from midnight on
 1 January by the family's clock. `sun` is in W/m² on the plane of the panels, and `air` is in °C.
-Other columns are ignored. A blank row among the hours is refused.
+Other columns are ignored. A row is blank if its cells, however many, are empty or hold only spaces and
+tabs. Blank rows before the header and after the last hour are ignored, and any in between are refused.
 
 A year in which no hour's sun reaches 50 is refused, even if it's all zero, since it's probably in
 kW/m² or MJ/m². One hour of 50 is enough, so a wrong unit that reaches 50 is still taken as W/m².
@@ -214,7 +215,7 @@ Besides the parts that are named above:
   where, and that those rules refuse nothing else. The tests try every pair of dates, every set of
   days, and generated years in W/m², kW/m² and MJ/m².
 - **Reading the files,** and refusing a bad command line, tariff or overheating limit. The tests try
-  every pair of rates.
+  every pair of rates, and generated blank rows around the weather.
 - **Writing a timer out as hours,** the quote's layout and its other figures, the lines on payback, the
   order of the table, and the choice among systems that tie in both total and price, or as the cheapest
   to buy.

@@ -53,18 +53,26 @@ pub RepeatedColumn is Shown {
 }
 
 pub fn Weather.parse(text: Str) -> Weather {
-  check_layout(text)
+  table_text = header_and_hours(text.trim_prefix("\u{feff}"))
   options = csv.Options { header_rules: csv.HeaderRules { duplicate_names: :first } }
-  hours = csv.decode_with<Hour>(text, options, records: csv.RecordOptions { trim_cells: true })
+  hours =
+    csv.decode_with<Hour>(table_text, options, records: csv.RecordOptions { trim_cells: true })
   if not is_whole_year(hours.size) { fail NotAYear { hours: hours.size } }
   if not has_daylight(hours) { fail NoDaylight {} }
   Weather { hours }
 }
 
-// Refuses what decoding would pass over in silence.
-fn check_layout(text: Str) {
-  var rows = csv.reader_with_blank_lines(text.trim_prefix("\u{feff}"), ',')
-  while rows.next() and is_blank(rows.row) {}
+// Returns the text without the blank rows around it, and refuses what decoding would pass over in
+// silence. Empty lines take the place of the rows before the header, so that no line's number
+// changes.
+fn header_and_hours(text: Str) -> Text {
+  var rows = csv.reader_with_blank_lines(text, ',')
+  loop {
+    if not rows.next() { return "" }
+    if not is_blank(rows.row) { break }
+  }
+
+  lines_before = rows.line - 1
 
   // Only the columns that are ignored may share a name.
   for name in csv.column_names<Hour>() {
@@ -81,9 +89,15 @@ fn check_layout(text: Str) {
       fail BlankRow { line }
     }
   }
+
+  lines = text.lines()
+  end = if first_blank is some(line) { line - 1 } else { lines.size }
+  "\n".repeat(lines_before) + lines[lines_before..end].join("\n")
 }
 
-fn is_blank(row: [Text]) -> Bool { row.all(cell => cell.is_blank()) }
+const spaces = ascii_set(" \t")
+
+fn is_blank(row: [Text]) -> Bool { row.all(cell => cell.trim_chars(spaces).is_empty()) }
 
 pub fn Weather.day_count(self) -> Int { @hours.size / hours_per_day }
 
