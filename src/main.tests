@@ -774,3 +774,33 @@ test "blank rows before the header and after the last hour leave the quote as it
   expect plain.exit_code == 0
   expect_result(" \n,\n" + year_of("700") + " \n,,\n\t\n", family(), plain)
 }
+
+fn away_from(first_day: Str) -> Text {
+  """
+    \{"from": "{first_day}", "to": "06-30"}, \{"from": "07-01", "to": "09-30"},
+    \{"from": "10-01", "to": "12-31"}
+    """
+}
+
+const sunday_shower = `{"hour": 19, "litres": 50, "days": ["sun"]}`
+const never_home = `h: "away": leaves no shower in the weather's year`
+
+// The year's first Sunday is 7 January.
+test "a family that's never home on its shower days gets no quote" with scenarios {
+  thirds = `{"from": "01-01", "to": "04-30"}, {"from": "05-01", "to": "08-31"}, `
+    + `{"from": "09-01", "to": "12-31"}`
+  family_json = each(family(away: thirds), family(sunday_shower, away_from("01-07")))
+  expect_result(year_of("700"), family_json, refused(never_home))
+}
+
+test "one shower in the year is enough for a quote" with scenarios {
+  result = result_of(year_of("700"), family(sunday_shower, away_from("01-08")))
+  expect result.exit_code == 0 and result.stderr == ""
+  expect result.stdout.contains("\nLukewarm showers    0 of 1 a year (the target is at most 0)\n")
+}
+
+test "a shower on 29 February only counts in a leap year" with scenarios {
+  away = `{"from": "03-01", "to": "08-30"}, {"from": "08-31", "to": "02-28"}`
+  expect_result(year_of("700"), family(away: away), refused(never_home))
+  expect result_of(year_of("700") + day_of("700"), family(away: away)).stdout.contains(" 0 of 2 ")
+}
