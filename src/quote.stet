@@ -47,6 +47,9 @@ pub fn Request.quote(self) -> Quote {
 
   claim if succeeds { result.is_right(year, @household) }
 
+  // No quote is given for a year with no showers.
+  claim if succeeds { result.shower_count == year.shower_count() and result.shower_count > 0 }
+
   // Whatever the search did: if a system on sale would suit the family with its backup always on,
   // they're recommended one. Without a tariff, its price is no higher, unless that system is
   // quoted with too much overheating.
