@@ -27,6 +27,7 @@ None.
     the quote then says NOT MET.
 13. The overheating limit changes no system's timer, figures or place in the table.
 14. Blank rows before the weather's header or after its last hour never change a quote.
+15. No quote is given for a year with no showers. One shower is enough.
 
 ## Other rules
 - Without a tariff, "cheapest" is the purchase price, and leaves out the electricity. With one, it's the

@@ -43,9 +43,11 @@ An empty `days` is refused. Leave it out for every day.
 
 An absence of more than 183 days is refused, since its dates are probably the wrong way round. That
 counts both ends, and 29 February in any year, so 12-01 to 05-31 is accepted and 12-01 to 06-01 isn't.
-Write a longer one as two. Absences may run over New Year, adjoin and overlap, and their total has no
-limit. A slip that gives a shorter absence isn't caught: "01-08" to "05-08" is still read as January
-to May.
+Write a longer one as two. Absences may run over New Year, adjoin and overlap. A slip that gives a
+shorter absence isn't caught: "01-08" to "05-08" is still read as January to May.
+
+A household that takes no shower in the weather's year is refused, as when it's never home on its shower
+days. One shower is enough, and the absences' total has no other limit.
 
 **The catalog** is JSON, as in [examples/catalog.json](examples/catalog.json). Prices are in euros.
 Put the frame and fitting in the tank's price and weight.
@@ -176,6 +178,7 @@ The inputs:
   and the tank's heat loss, are only tested.
 - **No one absence lasts over half a year, and every shower that's listed has a day of the week.**
   Putting the showers and absences into the simulated year is only tested.
+- **A simulated year with no showers is never quoted,** and no other is refused for lack of them.
 
 The proofs stop here:
 - They compare systems as quoted, and don't say that a timer is the best. With another timer, a system

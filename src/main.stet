@@ -7,7 +7,7 @@ import io
 import system
 import ./catalog { Catalog }
 import ./household { Household }
-import ./quote { FailedCheck, Request }
+import ./quote { FailedCheck, NoShowers, Request }
 import ./report
 import ./weather { Weather }
 
@@ -63,6 +63,7 @@ fn main() -> u8 {
   offer = read_request(options).quote() catch e {
     return match e {
       BadInput(bad) => stop(2, bad.message)
+      NoShowers(reason) => stop(2, "{options.household.text()}: {reason}")
       FailedCheck(check) => stop(3, "can't quote {check.system_name}: {check.fault.message}")
     }
   }

@@ -31,6 +31,13 @@ pub table Fault | message: Str {
 
 pub data FailedCheck { system_name: Text, fault: Fault }
 
+// Every shower that's listed has a day of the week, so only absences can do this.
+pub data NoShowers {}
+
+pub NoShowers is Shown {
+  fn text(self) -> LogLine { "\"away\": leaves no shower in the weather's year" }
+}
+
 pub fn Request.quote(self) -> Quote {
   spec year = Year(@weather, @household)
 
@@ -47,8 +54,12 @@ pub fn Request.quote(self) -> Quote {
 
   claim if succeeds { result.is_right(year, @household) }
 
-  // No quote is given for a year with no showers.
-  claim if succeeds { result.shower_count == year.shower_count() and result.shower_count > 0 }
+  // No quote is given for a year with no showers, and one shower is enough.
+  claim if succeeds {
+    result.shower_count == year.shower_count() and result.shower_count > 0
+  }
+
+  claim if fails NoShowers(_) { year.shower_count() == 0 }
 
   // Whatever the search did: if a system on sale would suit the family with its backup always on,
   // they're recommended one. Without a tariff, its price is no higher, unless that system is
@@ -93,6 +104,11 @@ spec fn is_sound(trial: Trial, year: Year, household: Household) -> Bool {
 pub fn Quote.new(year: Year, household: Household, systems: [System]) -> Quote {
   claim if succeeds { result.is_right(year, household) }
   claim if succeeds {
+    result.shower_count == year.shower_count() and result.shower_count > 0
+  }
+
+  claim if fails NoShowers(_) { year.shower_count() == 0 }
+  claim if succeeds {
     result.trials.size == systems.size
       and every i, trial in result.trials { identical(trial.system, systems[i]) }
   }
@@ -135,6 +151,9 @@ pub fn Quote.new(year: Year, household: Household, systems: [System]) -> Quote {
     every trial in result.trials { fault_in(year, trial) is none }
   }
 
+  shower_count = year.shower_count()
+  if shower_count == 0 { fail NoShowers {} }
+
   trials = parallel.map(
     search.best_timers(year, systems, household.max_lukewarm_showers),
     trial => with_bill(year, household, trial),
@@ -151,7 +170,7 @@ pub fn Quote.new(year: Year, household: Household, systems: [System]) -> Quote {
     Recommendation { index, months: by_month(year, trials[index]), payback }
   })
 
-  Quote { household, shower_count: year.shower_count(), trials, recommendation }
+  Quote { household, shower_count, trials, recommendation }
 }
 
 // The bill comes from the plain simulation, since the lanes' sums in F32s could miss the nearest
