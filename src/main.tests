@@ -804,3 +804,47 @@ test "a shower on 29 February only counts in a leap year" with scenarios {
   expect_result(year_of("700"), family(away: away), refused(never_home))
   expect result_of(year_of("700") + day_of("700"), family(away: away)).stdout.contains(" 0 of 2 ")
 }
+
+// A year whose days are bright, apart from these runs of them. 1 January is day 0.
+fn year_with_dark(runs: [(Int, Int)], day_count: Int = 365) -> Text {
+  days = List.filled_by(day_count, day => {
+    day_of(if runs.any(((first, last)) => first <= day <= last) { "0" } else { "700" })
+  })
+
+  "sun,air\n" + days.join("")
+}
+
+fn warning(dates: Str) -> Text { "solar-sizing: w: warning: no sun at all from {dates}\n" }
+
+test "the longest run of dark days is warned of, and the quote is still given" with scenarios {
+  result = result_of(year_with_dark([(2, 4), (9, 22)]), family())
+  expect result.exit_code == 0 and result.stderr == warning("01-10 to 01-23")
+  expect result.stdout.contains("\nBackup electricity  195 kWh a year\n")
+}
+
+test "the earliest of two runs is named, and none goes on over New Year" with scenarios {
+  result = result_of(year_with_dark([(0, 1), (58, 60), (363, 365)], 366), family())
+  expect result.exit_code == 0 and result.stderr == warning("02-28 to 03-01")
+  expect result.stdout.contains("\nBackup electricity  173 kWh a year\n")
+  expect result_of(year_with_dark([(0, 1), (363, 364)]), family()).stderr == ""
+}
+
+// A trace of sun is too little to warm anything, but it isn't darkness.
+test "the warning changes neither the quote nor the exit code" with scenarios {
+  (family_json, exit_code) = each((family(), 0), (family().replace("400", "100"), 1))
+  bright_days = "sun,air\n" + day_of("700").repeat(362)
+  unwarned = result_of(bright_days + day_of("1e-50").repeat(3), family_json)
+  expect unwarned.exit_code == exit_code and unwarned.stderr == ""
+  expect_result(bright_days + day_of("0").repeat(3), family_json, CommandResult {
+    ..unwarned,
+    stderr: warning("12-29 to 12-31"),
+  })
+}
+
+test "refused input gets no warning" with scenarios {
+  (family_json, message) = each(
+    (family(sunday_shower, away_from("01-07")), never_home),
+    (family(""), `h: "showers": needs one or more, and at most 100 in a day`),
+  )
+  expect_result(year_with_dark([(9, 22)]), family_json, refused(message))
+}
