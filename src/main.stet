@@ -51,6 +51,12 @@ fn main() -> u8 {
       and text == report.render(quoted)
   }
 
+  // It comes after a warning just when the weather has three dark days in a row.
+  claim before io.write_stdout(_) {
+    last read_request returned request
+      and (Log.line called) == request.weather.has_three_dark_days_in_a_row()
+  }
+
   claim never uses Stdout except [io.write_stdout, cli.read, cli.report]
 
   // Apart from --help, it exits with 0 just when it has printed a recommendation.
