@@ -28,6 +28,8 @@ None.
 13. The overheating limit changes no system's timer, figures or place in the table.
 14. Blank rows before the weather's header or after its last hour never change a quote.
 15. No quote is given for a year with no showers. One shower is enough.
+16. Weather with three dark days in a row is never quoted without the warning, and other weather never
+    gets it. The warning changes neither the quote nor the exit code.
 
 ## Other rules
 - Without a tariff, "cheapest" is the purchase price, and leaves out the electricity. With one, it's the

@@ -26,6 +26,17 @@ tabs. Blank rows before the header and after the last hour are ignored, and any 
 A year in which no hour's sun reaches 50 is refused, even if it's all zero, since it's probably in
 kW/m² or MJ/m². One hour of 50 is enough, so a wrong unit that reaches 50 is still taken as W/m².
 
+A day is **dark** if its sun is exactly 0 in all 24 hours. Three or more in a row may mean a dead sensor,
+so they get one line on standard error, with the longest run, or the earliest of several:
+
+    solar-sizing: weather.csv: warning: no sun at all from 01-10 to 01-23
+
+The quote and the exit code are as they'd be without it, and refused input gets no warning. The rule
+misses an outage of one or two whole days, however often that happens, and one of part of each day. It
+misses a sensor that's stuck at any other value, reads too low or gives a trace of noise. A run doesn't
+go on over New Year, so 30 December to 2 January isn't warned of. Only one run is named, and the rule
+can't tell a dead sensor from real darkness.
+
 **The household** is JSON, as in [examples/household.json](examples/household.json).
 
 | Field | Meaning |
@@ -179,6 +190,9 @@ The inputs:
 - **No one absence lasts over half a year, and every shower that's listed has a day of the week.**
   Putting the showers and absences into the simulated year is only tested.
 - **A simulated year with no showers is never quoted,** and no other is refused for lack of them.
+- **A quote comes after a warning just when the weather has three dark days in a row.** The run that's
+  found is the longest, and the earliest of those. The warning's words and dates are only tested, and so
+  is that refused input gets none.
 
 The proofs stop here:
 - They compare systems as quoted, and don't say that a timer is the best. With another timer, a system

@@ -46,7 +46,7 @@ pub MonthDay is FromText {
   fn read(text: Str) -> MonthDay? { MonthDay.of(try time.Date.read("{leap_year}-{text}")) }
 }
 
-fn MonthDay.of(date: time.Date) -> MonthDay { MonthDay { month: date.month, day: date.day } }
+pub fn MonthDay.of(date: time.Date) -> MonthDay { MonthDay { month: date.month, day: date.day } }
 
 fn MonthDay.day_of_year(self) -> Int {
   time.Date { year: leap_year, month: @month, day: @day }.day_of_year()

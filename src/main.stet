@@ -6,6 +6,7 @@ import cli
 import io
 import system
 import ./catalog { Catalog }
+import ./darkness
 import ./household { Household }
 import ./quote { FailedCheck, NoShowers, Request }
 import ./report
@@ -66,12 +67,17 @@ fn main() -> u8 {
   }
 
   options = cli.read<Options>("solar-sizing") catch e { return cli.report(e) }
-  offer = read_request(options).quote() catch e {
+  inputs = read_request(options) catch bad { return stop(2, bad.message) }
+  offer = inputs.quote() catch e {
     return match e {
-      BadInput(bad) => stop(2, bad.message)
       NoShowers(reason) => stop(2, "{options.household.text()}: {reason}")
       FailedCheck(check) => stop(3, "can't quote {check.system_name}: {check.fault.message}")
     }
+  }
+
+  if darkness.longest_spell(inputs.weather) is some(spell) {
+    file = system.unquoted_line(options.weather.text())
+    Log.line("solar-sizing: {file}: warning: {spell.describe(inputs.weather)}")
   }
 
   io.write_stdout(report.render(offer)) catch e { return stop(3, "the quote is incomplete: {e}") }

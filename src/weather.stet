@@ -1,5 +1,6 @@
 // A year of hourly weather, and the temperature of the mains water that follows from it.
 import csv
+import time
 
 pub const hours_per_day = 24
 
@@ -100,6 +101,12 @@ const spaces = ascii_set(" \t")
 fn is_blank(row: [Text]) -> Bool { row.all(cell => cell.trim_chars(spaces).is_empty()) }
 
 pub fn Weather.day_count(self) -> Int { @hours.size / hours_per_day }
+
+// Returns a date for each day. Both of these years begin on a Monday.
+pub fn Weather.dates(self) -> List<time.Date> {
+  year = if @day_count() == 366 { 2024 } else { 2018 }
+  time.Date { year, month: 1, day: 1 }.through(time.Date { year, month: 12, day: 31 }).list()
+}
 
 // A day is dark if its sun is exactly 0 in all 24 hours. 1 January is day 0.
 pub spec fn Weather.is_dark_on(self, day: Int) -> Bool {

@@ -1,5 +1,4 @@
 // The weather and the family's habits, laid out hour by hour. Every system faces the same year.
-import time
 import ./household { Habit, Household, HoursPerYear }
 import ./tariff { PriceShares, one_price }
 import ./weather { Weather, hours_per_day }
@@ -48,14 +47,7 @@ pub fn Year.new(weather: Weather, household: Household) -> Year {
     every clock, hour in day.hours { has_weather(hour, weather.hours[24 * index + clock]) }
   }
 
-  // Both of these years begin on a Monday.
-  number = if weather.day_count() == 366 { 2024 } else { 2018 }
-  dates = time.Date { year: number, month: 1, day: 1 }.through(time.Date {
-    year: number,
-    month: 12,
-    day: 31,
-  }).list()
-
+  dates = weather.dates()
   days = List.filled_by(weather.day_count(), index => Day {
     month: dates[index].month,
     mains: F32(weather.mains_c(index)),
