@@ -3,7 +3,8 @@
 // There are too many settings to try them all. So it takes the best setting of up to two hours, and
 // the best single period of any length, improves each an hour at a time, and keeps the better one.
 // If prices differ, it does the same from the best setting that's all the cheapest hours and one
-// period more.
+// period more. If the result is comfortable and uses electricity, it climbs once more, from the
+// best setting whose periods lead up to showers.
 //
 // Each round finds the best of a list of candidates. The order in which they're tried changes only
 // how long that takes.
@@ -16,6 +17,7 @@ import ./rounding { Allowance, Rounding }
 import ./tariff { PriceShares, one_price }
 import ./timer { Timer }
 import ./weather { hours_per_day }
+import ./year { Year }
 
 // The best timer of a climb so far.
 data Leader { timer: Timer, rank: Rank }
@@ -26,17 +28,20 @@ const incumbent_place = -1
 // More at once would take more memory, and make the race no faster.
 const max_runs = 12
 
-// The candidates in the first round of each climb. Of two climbs that end in a tie, the later wins.
-pub type Openings = Frozen<List<List<Candidate>>>
+// The candidates in the first round of each climb.
+pub type Openings { basic: List<List<Candidate>>, lead_ups: List<Candidate> }
 
-pub fn openings(shares: PriceShares) -> Openings {
-  var rounds: List<List<Candidate>> = [short_settings, period_settings]
-  if shares != one_price {
-    rounds.insert(1, shuffled(cheapest_hours_and_a_period(shares)))
+pub fn openings(year: Year) -> Frozen<Openings> {
+  var basic: List<List<Candidate>> = [short_settings, period_settings]
+  if year.price_shares != one_price {
+    basic.insert(1, shuffled(cheapest_hours_and_a_period(year.price_shares)))
   }
 
-  Frozen.of(rounds)
+  Frozen.of(Openings { basic, lead_ups: shuffled(lead_ups(year)) })
 }
+
+// The climbs, in order. Every system has the basic ones.
+type Climb = basic(Int) | lead_up
 
 pub type Climber {
   heater: Heater,
@@ -45,8 +50,9 @@ pub type Climber {
   untried: List<Candidate>,  // What's left of this round. The last is tried first.
   tried_count: Size = 0,     // How many runs this round has had.
   leader: Leader? = none,
-  openings: Openings,
-  results: List<Leader> = [],  // One for each climb that has ended.
+  openings: Frozen<Openings>,
+  climb: Climb = :basic(0),
+  best: Leader? = none,  // Of the climbs that have ended.
 }
 
 pub fn Climber.new(
@@ -54,10 +60,10 @@ pub fn Climber.new(
   max_lukewarm: Size,
   rounding: Rounding,
   shares: PriceShares,
-  openings: Openings,
+  openings: Frozen<Openings>,
 ) -> Climber {
   evidence = Evidence(Allowance(rounding, heater), shares)
-  Climber { heater, max_lukewarm, evidence, openings, untried: openings[0] }
+  Climber { heater, max_lukewarm, evidence, openings, untried: openings.basic[0] }
 }
 
 const short_settings: List<Candidate> = with_probes(shuffled(one_or_two_hours()))
@@ -72,8 +78,8 @@ fn with_probes(take candidates: List<Candidate>) -> List<Candidate> {
   tried_first = candidates.split_off(candidates.size - pairs_before_probes)
   for first in 0..hours_per_day by block_hours {
     for second in 0..first by block_hours {
-      bits = Timer.period(first, block_hours).bits | Timer.period(second, block_hours).bits
-      candidates.push(Candidate { timer: Timer { bits }, is_probe: true })
+      blocks = Timer.period(first, block_hours).joined(Timer.period(second, block_hours))
+      candidates.push(Candidate { timer: blocks, is_probe: true })
     }
   }
 
@@ -108,7 +114,30 @@ fn cheapest_hours_and_a_period(shares: PriceShares) -> List<Timer> {
     if share == shares.min() { cheapest_hours = cheapest_hours.switched(hour) }
   }
 
-  settings = single_periods().map(period => Timer { bits: period.bits | cheapest_hours.bits })
+  settable(single_periods().map(period => period.joined(cheapest_hours)))
+}
+
+// That's enough for any four shower hours. More could double the time that a quote takes.
+const max_lead_ups = 1800
+
+// Heat that's made just before a shower has the least time to leak away, and leaves the most to the
+// sun. So the best timer is usually near one whose periods all end at showers. If there are too
+// many of those, the hours that draw the least water are left out.
+fn lead_ups(year: Year) -> List<Timer> {
+  var settings: List<Timer> = [timer.off]
+  for hour in year.shower_hours() {
+    periods = List.filled_by(hours_per_day, length => Timer.period(hour - length, length))
+    combined = settings.flat_map(setting => periods.map(period => setting.joined(period)))
+    allowed = settable(combined)
+    if allowed.size > max_lead_ups { break }
+    settings = allowed
+  }
+
+  settings
+}
+
+// Leaves out repeats, and settings with too many periods.
+fn settable(settings: [Timer]) -> List<Timer> {
   Set.of(settings).keys().filter(setting => setting.period_count() <= timer.max_periods)
 }
 
@@ -198,8 +227,28 @@ pub fn Climber.move_on(edit self) -> Timer? {
     return none
   }
 
-  @results.push(leader)
-  if @results.size == @openings.size { return @results.reversed().min_by(best => best.rank)?.timer }
-  (@leader, @untried) = (none, @openings[@results.size])
+  best = @best_with(leader)
+  (@best, @leader) = (best, none)
+  match @climb {
+    :basic(n) if n + 1 < @openings.basic.size =>
+      (@climb, @untried) = (:basic(n + 1), @openings.basic[n + 1])
+    :basic(_) if best.could_save() => (@climb, @untried) = (:lead_up, @openings.lead_ups)
+    else => return best.timer
+  }
+
   none
 }
+
+// Of two basic climbs that end in a tie, the later wins. Any other has to do better.
+fn Climber.best_with(self, result: Leader) -> Leader {
+  best = @best else return result
+  if result.rank < best.rank or (result.rank == best.rank and @climb is :basic(_)) {
+    result
+  } else {
+    best
+  }
+}
+
+// A system that's too cool is never recommended. Those, and the ones that use no electricity, also
+// have the most timers that tie, and a tie takes a whole year's run to settle.
+fn Leader.could_save(self) -> Bool { @rank.excess_showers == 0 and @rank.billed_kwh > 0 }

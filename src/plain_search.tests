@@ -64,8 +64,38 @@ fn searched(year: Year, systems: [System], max_lukewarm: Size) -> List<Trial> {
 
   climbs.push(climb(year, systems, [timer.off] + one_or_two_hours(), max_lukewarm))
   List.filled_by(systems.size, i => {
-    climbs.map(trials => trials[i]).sorted_by(trial => rank(trial, max_lukewarm))[0]
+    basic = climbs.map(trials => trials[i]).sorted_by(trial => rank(trial, max_lukewarm))[0]
+    searched_further(year, basic, max_lukewarm)
   })
+}
+
+// Only a system that's comfortable and uses electricity is searched further.
+fn searched_further(year: Year, basic: Trial, max_lukewarm: Size) -> Trial {
+  if basic.tally.lukewarm_showers > max_lukewarm or basic.tally.billed_kwh < 0.5 { return basic }
+  other = climb(year, [basic.system], ending_at_showers(year), max_lukewarm)[0]
+  if rank(other, max_lukewarm) < rank(basic, max_lukewarm) { other } else { basic }
+}
+
+// Every way to be on for some hours just before each shower hour, for as many of those hours as
+// give no more than 1,800 settings.
+fn ending_at_showers(year: Year) -> List<Timer> {
+  var settings: List<Timer> = [timer.off]
+  for shower_hour in year.shower_hours() {
+    var extended = Set<Timer>()
+    for start in settings {
+      var setting = start
+      extended.add(setting)
+      for hour in reverse shower_hour - 23..shower_hour {
+        if not setting.is_on(hour) { setting = setting.switched(hour) }
+        if setting.period_count() <= 3 { extended.add(setting) }
+      }
+    }
+
+    if extended.size > 1800 { break }
+    settings = extended.keys()
+  }
+
+  settings
 }
 
 fn with_cheapest_hours(year: Year) -> List<Timer> {

@@ -153,7 +153,7 @@ fn found_timers(year: Year, systems: [System], max_lukewarm: Size) -> List<Timer
   }
 
   rounding = Rounding(year)
-  openings = climb.openings(year.price_shares)
+  openings = climb.openings(year)
   core_count = cores.count()
   parallel.work_through(
     agenda,

@@ -26,6 +26,8 @@ pub fn Timer.includes(self, other: Timer) -> Bool { @bits & other.bits == other.
 
 pub fn Timer.switched(self, hour: Int) -> Timer { Timer { bits: @bits ^ bit_of(hour) } }
 
+pub fn Timer.joined(self, other: Timer) -> Timer { Timer { bits: @bits | other.bits } }
+
 // Returns the hours at which it switches on.
 fn Timer.starts(self) -> List<Int> {
   List.filled_by(hours_per_day, hour => hour).filter(hour => @is_on(hour) and not @is_on(hour - 1))

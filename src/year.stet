@@ -103,4 +103,16 @@ spec fn showers_at(clock: Int, habits: [Habit]) -> Int {
 
 pub fn Year.warm_up_days(self) -> [Day] { @days.last_items(warm_up_day_count) }
 
+// Returns the hours of the day that ever have a shower, from the one that draws the most water.
+pub fn Year.shower_hours(self) -> List<Int> {
+  litres = List.filled_by(hours_per_day, clock => @days.sum(day => {
+    day.hours[clock].showers.sum(shower => F64(shower.sip_count) * F64(shower.sip_litres))
+  }))
+
+  List
+    .filled_by(hours_per_day, clock => clock)
+    .filter(clock => litres[clock] > 0.0)
+    .sorted_by(clock => -litres[clock])
+}
+
 pub fn Year.shower_count(self) -> Int { @days.sum(day => day.hours.sum(hour => hour.showers.size)) }

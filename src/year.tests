@@ -19,6 +19,11 @@ test "the weather and the showers fall on their own hours" {
   expect year.shower_count() == 5 * (365 - 14) + 50
 }
 
+test "shower hours are listed by their water over the year" {
+  year = Year(numbered_weather(365), Household.parse(example))
+  expect year.shower_hours() == [19, 7, 9, 20]
+}
+
 test "the 60th day is in February only in a leap year" {
   household = Household.parse(example)
   expect Year(numbered_weather(365), household).days[59].month == 3
