@@ -50,7 +50,9 @@ None.
   with any one period more.
 - If that timer is comfortable and its electricity or bill rounds to 1 kWh or more, the search also
   starts from the best timer whose periods all end at showers. With over four shower hours, it may leave
-  out those that draw the least water. Only a timer that ranks better replaces the first.
+  out those that draw the least water. It then goes on from the best so far in wider steps, which switch
+  up to four hours at the ends of periods, or drop a period, add one of up to five hours, or do both.
+  Only a timer that ranks better replaces the first.
 - A timer that misses the comfort target by less is better. Then comes less electricity in whole kWh,
   then fewer lukewarm showers, then fewer hours. With a tariff, the bill takes the electricity's place,
   counted in kWh at the day's dearest price. A main price that the rates leave no hour for doesn't count.

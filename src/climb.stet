@@ -3,8 +3,8 @@
 // There are too many settings to try them all. So it takes the best setting of up to two hours, and
 // the best single period of any length, improves each an hour at a time, and keeps the better one.
 // If prices differ, it does the same from the best setting that's all the cheapest hours and one
-// period more. If the result is comfortable and uses electricity, it climbs once more, from the
-// best setting whose periods lead up to showers.
+// period more. If the result is comfortable and uses electricity, it climbs twice more: from the
+// best setting whose periods lead up to showers, and then from the best so far, in wider steps.
 //
 // Each round finds the best of a list of candidates. The order in which they're tried changes only
 // how long that takes.
@@ -15,7 +15,7 @@ import ./race { Run }
 import ./rank { Candidate, Rank }
 import ./rounding { Allowance, Rounding }
 import ./tariff { PriceShares, one_price }
-import ./timer { Timer }
+import ./timer { Timer, settable }
 import ./weather { hours_per_day }
 import ./year { Year }
 
@@ -41,7 +41,7 @@ pub fn openings(year: Year) -> Frozen<Openings> {
 }
 
 // The climbs, in order. Every system has the basic ones.
-type Climb = basic(Int) | lead_up
+type Climb = basic(Int) | lead_up | wide
 
 pub type Climber {
   heater: Heater,
@@ -136,11 +136,6 @@ fn lead_ups(year: Year) -> List<Timer> {
   settings
 }
 
-// Leaves out repeats, and settings with too many periods.
-fn settable(settings: [Timer]) -> List<Timer> {
-  Set.of(settings).keys().filter(setting => setting.period_count() <= timer.max_periods)
-}
-
 // In a random order, a nearly best candidate turns up early, and the rest are dropped sooner.
 fn shuffled(settings: [Timer]) -> List<Candidate> {
   var candidates =
@@ -209,7 +204,8 @@ fn Climber.would_lead(self, rank: Rank) -> Bool {
 fn Climber.neighbors(self, leader: Leader) -> List<Candidate> {
   fewest_lukewarm = max(@evidence.floor(timer.always_on).lukewarm_showers, @max_lukewarm)
   wanted_change = if leader.rank.lukewarm_showers > fewest_lukewarm { 1 } else { -1 }
-  shuffled(leader.timer.neighbors()).sorted_by(candidate => {
+  settings = if @climb is :wide { leader.timer.wide_neighbors() } else { leader.timer.neighbors() }
+  shuffled(settings).sorted_by(candidate => {
     change = candidate.timer.hour_count() - leader.timer.hour_count()
     change.abs() + Int(change == wanted_change)
   })
@@ -233,6 +229,10 @@ pub fn Climber.move_on(edit self) -> Timer? {
     :basic(n) if n + 1 < @openings.basic.size =>
       (@climb, @untried) = (:basic(n + 1), @openings.basic[n + 1])
     :basic(_) if best.could_save() => (@climb, @untried) = (:lead_up, @openings.lead_ups)
+    :lead_up => {
+      (@climb, @leader) = (:wide, best)
+      @untried = @neighbors(best)
+    }
     else => return best.timer
   }
 

@@ -73,7 +73,11 @@ fn searched(year: Year, systems: [System], max_lukewarm: Size) -> List<Trial> {
 fn searched_further(year: Year, basic: Trial, max_lukewarm: Size) -> Trial {
   if basic.tally.lukewarm_showers > max_lukewarm or basic.tally.billed_kwh < 0.5 { return basic }
   other = climb(year, [basic.system], ending_at_showers(year), max_lukewarm)[0]
-  if rank(other, max_lukewarm) < rank(basic, max_lukewarm) { other } else { basic }
+  var best: List<Trial> = [
+    if rank(other, max_lukewarm) < rank(basic, max_lukewarm) { other } else { basic },
+  ]
+  improve(year, edit best, max_lukewarm, setting => setting.wide_neighbors())
+  best[0]
 }
 
 // Every way to be on for some hours just before each shower hour, for as many of those hours as
@@ -149,16 +153,24 @@ fn climb(year: Year, systems: [System], settings: [Timer], max_lukewarm: Size) -
   })
 
   _ = keep_better(year, edit best, openers, max_lukewarm)
-  var climbing = List.filled_by(systems.size, index => index)
+  improve(year, edit best, max_lukewarm, setting => setting.neighbors())
+  best
+}
+
+fn improve(
+  year: Year,
+  edit best: [Trial],
+  max_lukewarm: Size,
+  neighbors: fn(Timer) -> List<Timer>,
+) {
+  var climbing = List.filled_by(best.size, index => index)
   while not climbing.is_empty() {
     proposals = climbing.flat_map(index => {
-      best[index].timer.neighbors().map(setting => Proposal { index, timer: setting })
+      neighbors(best[index].timer).map(setting => Proposal { index, timer: setting })
     })
 
     climbing = keep_better(year, edit best, proposals, max_lukewarm).keys()
   }
-
-  best
 }
 
 // Keeps each proposal that beats its system's best, and returns the systems that got a new one.

@@ -9,4 +9,4 @@ examples=$(dirname "$0")/../examples
 night='{"eur_per_kwh": 0.3, "years": 10, "rates": [{"from": 23, "to": 9, "eur_per_kwh": 0.18}]}'
 sed "s/\"roof_limit_kg\"/\"electricity\": $night, &/" "$examples/large-family.json" > household.json
 "$PROGRAM" --weather weather.csv --household household.json --catalog catalog.json > out
-test "$(cksum < out)" = '1415631072 173034'
+test "$(cksum < out)" = '963830306 173008'

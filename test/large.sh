@@ -7,4 +7,4 @@ examples=$(dirname "$0")/../examples
 "$examples/large-catalog.sh" > catalog.json
 
 "$PROGRAM" --weather weather.csv --household "$examples/large-family.json" --catalog catalog.json > out
-test "$(cksum < out)" = '3376724597 147685'
+test "$(cksum < out)" = '2034562516 147672'
