@@ -112,10 +112,9 @@ for the proofs, in the [lanes](src/lanes.stet) and in [src/reference.tests](src/
 proofs and tests fail until all four agree.
 
 ## The timer search
-Each system is tried with about 1,500 of the 291,000 timer settings, so the timer that's quoted can be
-a few kWh a year worse than the best. [src/plain_search.tests](src/plain_search.tests) runs all 1,500
-through the year, and defines the answer. The program finds the same timers with about a ninth of that
-simulation:
+Each system is tried with a few thousand of the 291,000 timer settings, so the timer that's quoted isn't
+always the best. [src/plain_search.tests](src/plain_search.tests) runs all that are tried through the
+year, and defines the answer. The program finds the same timers with a small part of that simulation:
 
 | Module | What it does |
 |-|-|
@@ -130,18 +129,30 @@ With a tariff whose prices differ, that search is run as if they didn't, and the
 with up to 550 more settings to start from. Each system keeps the better of its two timers.
 
 **How far from the best that can be** is measured, and isn't a guarantee.
-[slow/timers.sh](slow/timers.sh) tries all 291,000 settings on the example's systems, for two families
-and five tariffs. Of the 150 cases that meet the comfort target, 140 were within 1 kWh a year of the
-best, at the dearest price. The worst was 3.7% above the best bill, and the largest gap was 41 kWh, or
-12 EUR a year. Another household may do worse, and with the best timers, two systems whose
-totals are close could change places.
+[test/families.sh](test/families.sh) quotes generated families one comfortable system each, and compares
+that with the best of all 291,000 settings. Gaps are in kWh a year, and with rates, at the dearest price.
+
+| Shower hours | Rates | Families | Over 1 kWh | Over 10 kWh | Largest gap |
+|-|-|-:|-:|-:|-:|
+| Three or four | No | 301 | 3 | 0 | 4.3 |
+| Three or four, with another seed | No | 299 | 5 | 2 | 26.2 |
+| Three or four | Yes | 169 | 0 | 0 | 0.8 |
+| Five to eight | No | 80 | 12 | 5 | 25.9 |
+
+Some of the first row's families helped to tune the search, so the second is the fairer guide. It was
+measured once, with a seed of 31337 in [examples/families.sh](examples/families.sh).
+[slow/timers.sh](slow/timers.sh) also measures the example's systems, for two families and five tariffs
+with rates. Of its 150 comfortable cases, one is over 1 kWh from the best, by 1.9 kWh or 0.5%.
+
+Another household may do worse, and with the best timers, two systems whose totals are close could
+change places. A system that's too cool, or needs no electricity, gets a shorter search.
 
 On four cores with AVX-512, the example's 24 systems take 0.1 s. The 1,200 of
 [examples/large-catalog.sh](examples/large-catalog.sh), for
-[examples/large-family.json](examples/large-family.json), take 1.9 s and 15 MB, or 3 s with AVX2 alone.
-With rates they take 5 to 6 s and 20 MB. It takes two or three times as long if winter is in the middle
-of the year, or if most timers tie, as they do for tanks with no backup. Ties can also double the
-memory. With 30 showers a day it takes about ten times as long.
+[examples/large-family.json](examples/large-family.json), take 1.3 s and 17 MB, and with rates 4.2 s and
+22 MB. AVX2 alone takes about half as long again. It takes two or three times as long if winter is in the
+middle of the year, or if most timers tie, as they do for tanks with no backup, or that lose no heat. Ties
+can also double the memory. With 30 showers a day it takes about ten times as long.
 
 ## What's proved, checked and tested
 ### Proved
@@ -224,10 +235,10 @@ Besides the parts that are named above:
   that one price all day does too.
 - **The calendar:** which showers fall in which hour of which day, and the mains temperature.
 - **That the year starts with what December left,** to half a degree, for tanks of up to 300 litres.
-- **The timer search,** which is thorough but doesn't try every setting. That its shortcuts never
+- **The timer search,** which doesn't try every setting, against the best for 550 families. That its shortcuts never
   change a timer is argued in src/rounding.stet, and tested against the plain search. So is the
-  electricity or bill that it ranks timers by. No proof or check would notice a timer that's second
-  best, or a system that's comfortable with fewer hours only because of a rounding.
+  electricity or bill that it ranks timers by. No proof or check on a run would notice a timer that's
+  second best, or a system that's comfortable with fewer hours only because of a rounding.
 - **That a long absence, an empty `days` and a year without sun are refused** with a message that says
   where, and that those rules refuse nothing else. The tests try every pair of dates, every set of
   days, and generated years in W/m², kW/m² and MJ/m².
