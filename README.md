@@ -111,6 +111,11 @@ A change to the physics is made in plain.stet, in [src/model.stet](src/model.ste
 for the proofs, in the [lanes](src/lanes.stet) and in [src/reference.tests](src/reference.tests). The
 proofs and tests fail until all four agree.
 
+**A timer has no margin.** It's fitted to the one year of weather that's given, and may use up the whole
+comfort target. The example's gives 10 lukewarm showers, which is just its target. In ten other generated
+years (seeds 1 to 10 in [examples/weather.sh](examples/weather.sh)), it misses that in five, with up to
+16, while always on meets it in all ten.
+
 ## The timer search
 Each system is tried with a few thousand of the 291,000 timer settings, so the timer that's quoted isn't
 always the best. [src/plain_search.tests](src/plain_search.tests) runs all that are tried through the
