@@ -240,10 +240,10 @@ Besides the parts that are named above:
   that one price all day does too.
 - **The calendar:** which showers fall in which hour of which day, and the mains temperature.
 - **That the year starts with what December left,** to half a degree, for tanks of up to 300 litres.
-- **The timer search,** which doesn't try every setting, against the best for 550 families. That its shortcuts never
-  change a timer is argued in src/rounding.stet, and tested against the plain search. So is the
-  electricity or bill that it ranks timers by. No proof or check on a run would notice a timer that's
-  second best, or a system that's comfortable with fewer hours only because of a rounding.
+- **The timer search,** which doesn't try every setting, against the best for 550 families. That its
+  shortcuts never change a timer is argued in src/rounding.stet, and tested against the plain search. So
+  is the electricity or bill that it ranks timers by. No proof or check on a run would notice a timer
+  that's second best, or a system that's comfortable with fewer hours only because of a rounding.
 - **That a long absence, an empty `days` and a year without sun are refused** with a message that says
   where, and that those rules refuse nothing else. The tests try every pair of dates, every set of
   days, and generated years in W/m², kW/m² and MJ/m².

@@ -15,10 +15,11 @@ pub fn longest_spell(weather: Weather) -> Spell? {
 
   var longest = Spell { first: 0, day_count: 0 }, first = 0
   for day in 0..weather.day_count() {
+    // The run that's under way began on day `first`.
     invariant 0 <= first <= day
       and are_dark(weather, first, day)
       and not weather.is_dark_on(first - 1)
-    invariant is_longest(longest, weather, day)
+    invariant is_longest(longest, weather, day)  // Of the days so far.
 
     hours = weather.hours[day * hours_per_day..(day + 1) * hours_per_day]
     if hours.any(hour => hour.sun != 0.0) { first = day + 1 }
