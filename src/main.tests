@@ -4,6 +4,13 @@ import server/scenarios { CommandResult, run_command, write_file }
 const catalog_json: [u8] = embed "../examples/catalog.json"
 const household_json: [u8] = embed "../examples/household.json"
 
+const quotes = embed "quotes/"
+
+fn saved_quote(name: Str) -> Text {
+  (_, bytes) = quotes.first_where(file => file.0 == "{name}.txt") else panic("no such quote")
+  bytes.utf8() else panic("a quote is text")
+}
+
 // Runs the tool on good files, apart from this one.
 fn expect_refusal(path: Str, contents: Str, message: Str) {
   weather_csv = "sun,air\n" + "800,15\n".repeat(8760)
@@ -89,42 +96,7 @@ test "an absence of more than 183 days gets no quote" with scenarios {
 test "absences of up to 183 days each get a quote, whatever their total" with scenarios {
   away = `{"from": "12-01", "to": "05-31"}, {"from": "06-01", "to": "06-30"}, `
     + `{"from": "08-15", "to": "08-15"}`
-  stdout = """
-    Recommended         1 x Flat + Tank 160
-    Price               700.00 EUR
-    Weight when full    258.0 kg (the roof takes 400.0 kg)
-    Lukewarm showers    0 of 304 a year (the target is at most 0)
-    Backup electricity  0 kWh a year
-    Backup timer        off
-    Overheating         0 hours a year above 85 °C (the peak is 67 °C)
-
-    Month  Sun kWh  Backup kWh  Lukewarm  Overheated h  Peak °C
-    Jan         60           0         0             0       67
-    Feb         54           0         0             0       67
-    Mar         60           0         0             0       67
-    Apr         58           0         0             0       67
-    May         60           0         0             0       67
-    Jun         58           0         0             0       67
-    Jul        100           0         0             0       67
-    Aug        102           0         0             0       59
-    Sep        100           0         0             0       54
-    Oct        103           0         0             0       54
-    Nov        100           0         0             0       54
-    Dec         63           0         0             0       67
-
-    Heat over the year          kWh
-    Gained from the sun       913.5
-    Gained from the backup      0.0
-    Used in showers           388.8
-    Lost to the air           524.7
-    Lost by the relief valve    0.0
-    Stored in the tank          0.0
-    Unaccounted for             0.0
-
-    System                  EUR     kg  Lukewarm  Backup kWh  Overheated h  Verdict      Backup timer
-    1 x Flat + Tank 160  700.00  258.0         0           0             0  RECOMMENDED  off
-
-    """
+  stdout = saved_quote("long-absences")
   expect_result(year_of("700"), family(away: away), CommandResult { stdout })
 }
 
@@ -149,42 +121,7 @@ test "one hour of 50 on the last day is enough for a quote" with scenarios {
   last_day =
     "0,18\n".repeat(9) + "49.9,18\n".repeat(3) + "50,18\n49.9,18\n49.9,18\n" + "0,18\n".repeat(9)
   weather_csv = "sun,air\n" + day_of("49.9").repeat(364) + last_day
-  stdout = """
-    Recommended         1 x Flat + Tank 160
-    Price               700.00 EUR
-    Weight when full    258.0 kg (the roof takes 400.0 kg)
-    Lukewarm showers    0 of 730 a year (the target is at most 0)
-    Backup electricity  1021 kWh a year
-    Backup timer        18:00-19:00
-    Overheating         0 hours a year above 85 °C (the peak is 60 °C)
-
-    Month  Sun kWh  Backup kWh  Lukewarm  Overheated h  Peak °C
-    Jan          3          87         0             0       60
-    Feb          3          78         0             0       60
-    Mar          3          87         0             0       60
-    Apr          3          84         0             0       60
-    May          3          87         0             0       60
-    Jun          3          84         0             0       60
-    Jul          3          87         0             0       60
-    Aug          3          87         0             0       60
-    Sep          3          84         0             0       60
-    Oct          3          87         0             0       60
-    Nov          3          84         0             0       60
-    Dec          3          87         0             0       60
-
-    Heat over the year           kWh
-    Gained from the sun         41.0
-    Gained from the backup    1020.8
-    Used in showers            933.7
-    Lost to the air            128.1
-    Lost by the relief valve     0.0
-    Stored in the tank           0.0
-    Unaccounted for              0.0
-
-    System                  EUR     kg  Lukewarm  Backup kWh  Overheated h  Verdict      Backup timer
-    1 x Flat + Tank 160  700.00  258.0         0        1021             0  RECOMMENDED  18:00-19:00
-
-    """
+  stdout = saved_quote("barely-any-sun")
   expect_result(weather_csv, family(), CommandResult { stdout })
 }
 
@@ -225,201 +162,32 @@ fn expect_priced(family_json: Str, expected: CommandResult, panel_price: Str = "
 }
 
 test "a tariff adds the bill and the total to the quote" with scenarios {
-  stdout = """
-    Recommended         1 x Flat + Tank 200
-    Price               810.00 EUR
-    Weight when full    312.0 kg (the roof takes 350.0 kg)
-    Lukewarm showers    0 of 730 a year (the target is at most 0)
-    Backup electricity  628 kWh a year
-    Backup timer        14:00-15:00
-    Overheating         0 hours a year above 85 °C (the peak is 60 °C)
-    Electricity bill    188.35 EUR a year
-    Total cost          998.35 EUR over 1 year
-
-    Month  Sun kWh  Backup kWh  Bill EUR  Lukewarm  Overheated h  Peak °C
-    Jan         11          82        25         0             0       60
-    Feb         11          75        22         0             0       60
-    Mar         55          48        14         0             0       60
-    Apr         53          46        14         0             0       60
-    May         55          48        14         0             0       60
-    Jun         53          46        14         0             0       60
-    Jul         55          48        14         0             0       60
-    Aug         55          48        14         0             0       60
-    Sep         53          46        14         0             0       60
-    Oct         55          48        14         0             0       60
-    Nov         53          46        14         0             0       60
-    Dec         55          48        14         0             0       60
-
-    Heat over the year          kWh
-    Gained from the sun       564.9
-    Gained from the backup    627.8
-    Used in showers           840.3
-    Lost to the air           352.4
-    Lost by the relief valve    0.0
-    Stored in the tank          0.0
-    Unaccounted for             0.0
-
-    System                   EUR     kg  Lukewarm  Backup kWh  Bill EUR  Total EUR  Overheated h  Verdict      Backup timer
-    1 x Flat + Tank 200   810.00  312.0         0         628    188.35     998.35             0  RECOMMENDED  14:00-15:00
-    2 x Flat + Tank 200  1000.00  342.0         0         379    113.59    1113.59             0  suitable     14:00-15:00
-    3 x Flat + Tank 200  1190.00  372.0         0         226     67.86    1257.86             0  too heavy    14:00-15:00
-
-    """
+  stdout = saved_quote("tariff")
   expect_priced(with_tariff(`{"eur_per_kwh": 0.3, "years": 1}`), CommandResult { stdout })
 }
 
 test "of two systems with one total, the lower price is recommended" with scenarios {
-  stdout = """
-    Recommended         1 x Flat + Tank 200
-    Price               769.52 EUR
-    Weight when full    312.0 kg (the roof takes 350.0 kg)
-    Lukewarm showers    0 of 730 a year (the target is at most 0)
-    Backup electricity  628 kWh a year
-    Backup timer        14:00-15:00
-    Overheating         0 hours a year above 85 °C (the peak is 60 °C)
-    Electricity bill    188.35 EUR a year
-    Total cost          1146.22 EUR over 2 years
-
-    Month  Sun kWh  Backup kWh  Bill EUR  Lukewarm  Overheated h  Peak °C
-    Jan         11          82        25         0             0       60
-    Feb         11          75        22         0             0       60
-    Mar         55          48        14         0             0       60
-    Apr         53          46        14         0             0       60
-    May         55          48        14         0             0       60
-    Jun         53          46        14         0             0       60
-    Jul         55          48        14         0             0       60
-    Aug         55          48        14         0             0       60
-    Sep         53          46        14         0             0       60
-    Oct         55          48        14         0             0       60
-    Nov         53          46        14         0             0       60
-    Dec         55          48        14         0             0       60
-
-    Heat over the year          kWh
-    Gained from the sun       564.9
-    Gained from the backup    627.8
-    Used in showers           840.3
-    Lost to the air           352.4
-    Lost by the relief valve    0.0
-    Stored in the tank          0.0
-    Unaccounted for             0.0
-
-    System                   EUR     kg  Lukewarm  Backup kWh  Bill EUR  Total EUR  Overheated h  Verdict      Backup timer
-    1 x Flat + Tank 200   769.52  312.0         0         628    188.35    1146.22             0  RECOMMENDED  14:00-15:00
-    2 x Flat + Tank 200   919.04  342.0         0         379    113.59    1146.22             0  suitable     14:00-15:00
-    3 x Flat + Tank 200  1068.56  372.0         0         226     67.86    1204.28             0  too heavy    14:00-15:00
-
-    """
+  stdout = saved_quote("equal-totals")
   expect_priced(with_tariff(`{"eur_per_kwh": 0.3, "years": 2}`), CommandResult { stdout }, "149.52")
 }
 
 const ten_years = `{"eur_per_kwh": 0.3, "years": 10}`
 
 test "the systems are listed by total, even if none is recommended" with scenarios {
-  stdout = """
-    No system can be recommended.
-    All of them are too heavy when they're full (the roof takes 300.0 kg).
-
-    System                   EUR     kg  Lukewarm  Backup kWh  Bill EUR  Total EUR  Overheated h  Verdict    Backup timer
-    3 x Flat + Tank 200  1190.00  372.0         0         226     67.86    1868.60             0  too heavy  14:00-15:00
-    2 x Flat + Tank 200  1000.00  342.0         0         379    113.59    2135.90             0  too heavy  14:00-15:00
-    1 x Flat + Tank 200   810.00  312.0         0         628    188.35    2693.50             0  too heavy  14:00-15:00
-
-    """
+  stdout = saved_quote("all-too-heavy")
   expect_priced(with_tariff(ten_years, roof_limit_kg: 300), CommandResult { exit_code: 1, stdout })
 }
 
 test "a dearer system that costs less in the end is compared with the cheapest to buy"
     with scenarios {
-  stdout = """
-    Recommended         2 x Flat + Tank 200
-    Price               1000.00 EUR
-    Weight when full    342.0 kg (the roof takes 350.0 kg)
-    Lukewarm showers    0 of 730 a year (the target is at most 0)
-    Backup electricity  379 kWh a year
-    Backup timer        14:00-15:00
-    Overheating         0 hours a year above 85 °C (the peak is 60 °C)
-    Electricity bill    113.59 EUR a year
-    Total cost          2135.90 EUR over 10 years
-    Cheapest to buy     1 x Flat + Tank 200 at 810.00 EUR
-    Payback             2.6 years
-
-    Month  Sun kWh  Backup kWh  Bill EUR  Lukewarm  Overheated h  Peak °C
-    Jan         18          77        23         0             0       60
-    Feb         17          71        21         0             0       60
-    Mar         88          24         7         0             0       60
-    Apr         84          23         7         0             0       60
-    May         87          23         7         0             0       60
-    Jun         84          23         7         0             0       60
-    Jul         87          23         7         0             0       60
-    Aug         87          23         7         0             0       60
-    Sep         84          23         7         0             0       60
-    Oct         87          23         7         0             0       60
-    Nov         84          23         7         0             0       60
-    Dec         87          23         7         0             0       60
-
-    Heat over the year          kWh
-    Gained from the sun       892.3
-    Gained from the backup    378.6
-    Used in showers           840.3
-    Lost to the air           430.6
-    Lost by the relief valve    0.0
-    Stored in the tank          0.0
-    Unaccounted for             0.0
-
-    System                   EUR     kg  Lukewarm  Backup kWh  Bill EUR  Total EUR  Overheated h  Verdict      Backup timer
-    3 x Flat + Tank 200  1190.00  372.0         0         226     67.86    1868.60             0  too heavy    14:00-15:00
-    2 x Flat + Tank 200  1000.00  342.0         0         379    113.59    2135.90             0  RECOMMENDED  14:00-15:00
-    1 x Flat + Tank 200   810.00  312.0         0         628    188.35    2693.50             0  suitable     14:00-15:00
-
-    """
+  stdout = saved_quote("payback")
   expect_priced(with_tariff(ten_years), CommandResult { stdout })
 }
 
 test "a night rate moves the timer" with scenarios {
   tariff =
     `{"eur_per_kwh": 0.3, "years": 10, "rates": [{"from": 23, "to": 9, "eur_per_kwh": 0.1825}]}`
-  stdout = """
-    Recommended         2 x Flat + Tank 200
-    Price               1000.00 EUR
-    Weight when full    342.0 kg (the roof takes 350.0 kg)
-    Lukewarm showers    0 of 730 a year (the target is at most 0)
-    Backup electricity  565 kWh a year
-    Backup timer        23:00-00:00
-    Overheating         0 hours a year above 85 °C (the peak is 60 °C)
-    Electricity bill    103.06 EUR a year
-    Total cost          2030.60 EUR over 10 years
-    Cheapest to buy     1 x Flat + Tank 200 at 810.00 EUR
-    Payback             4.6 years
-
-    Month  Sun kWh  Backup kWh  Bill EUR  Lukewarm  Overheated h  Peak °C
-    Jan         14          87        16         0             0       60
-    Feb         13          79        14         0             0       60
-    Mar         74          41         7         0             0       60
-    Apr         71          39         7         0             0       60
-    May         74          40         7         0             0       60
-    Jun         71          39         7         0             0       60
-    Jul         74          40         7         0             0       60
-    Aug         74          40         7         0             0       60
-    Sep         71          39         7         0             0       60
-    Oct         74          40         7         0             0       60
-    Nov         71          39         7         0             0       60
-    Dec         74          40         7         0             0       60
-
-    Heat over the year          kWh
-    Gained from the sun       756.8
-    Gained from the backup    564.7
-    Used in showers           840.3
-    Lost to the air           481.1
-    Lost by the relief valve    0.0
-    Stored in the tank          0.0
-    Unaccounted for             0.0
-
-    System                   EUR     kg  Lukewarm  Backup kWh  Bill EUR  Total EUR  Overheated h  Verdict      Backup timer
-    3 x Flat + Tank 200  1190.00  372.0         0         226     67.86    1868.60             0  too heavy    14:00-15:00
-    2 x Flat + Tank 200  1000.00  342.0         0         565    103.06    2030.60             0  RECOMMENDED  23:00-00:00
-    1 x Flat + Tank 200   810.00  312.0         0         796    145.23    2262.30             0  suitable     23:00-00:00
-
-    """
+  stdout = saved_quote("night-rate")
   expect_priced(with_tariff(tariff), CommandResult { stdout })
 }
 
@@ -428,48 +196,7 @@ test "a rate may be dearer than the main price, and adjoin another" with scenari
   tariff =
     `{"eur_per_kwh": 0.28, "years": 15, "rates": [{"from": 17, "to": 23, "eur_per_kwh": 0.42}, `
       + `{"from": 23, "to": 7, "eur_per_kwh": 0.16}]}`
-  stdout = """
-    Recommended         3 x Flat + Tank 200
-    Price               1190.00 EUR
-    Weight when full    372.0 kg (the roof takes 400.0 kg)
-    Lukewarm showers    0 of 1460 a year (the target is at most 0)
-    Backup electricity  986 kWh a year
-    Backup timer        06:00-07:00, 14:00-15:00
-    Overheating         0 hours a year above 85 °C (the peak is 60 °C)
-    Electricity bill    191.41 EUR a year
-    Total cost          4061.15 EUR over 15 years
-    Cheapest to buy     1 x Flat + Tank 200 at 810.00 EUR
-    Payback             2.6 years
-
-    Month  Sun kWh  Backup kWh  Bill EUR  Lukewarm  Overheated h  Peak °C
-    Jan         33         157        33         0             0       60
-    Feb         30         143        30         0             0       60
-    Mar        135          71        13         0             0       60
-    Apr        130          67        13         0             0       60
-    May        135          69        13         0             0       60
-    Jun        130          67        13         0             0       60
-    Jul        135          69        13         0             0       60
-    Aug        135          69        13         0             0       60
-    Sep        130          67        13         0             0       60
-    Oct        135          69        13         0             0       60
-    Nov        130          67        13         0             0       60
-    Dec        135          69        13         0             0       60
-
-    Heat over the year           kWh
-    Gained from the sun       1391.6
-    Gained from the backup     985.7
-    Used in showers           1960.8
-    Lost to the air            416.5
-    Lost by the relief valve     0.0
-    Stored in the tank           0.0
-    Unaccounted for              0.0
-
-    System                   EUR     kg  Lukewarm  Backup kWh  Bill EUR  Total EUR  Overheated h  Verdict      Backup timer
-    3 x Flat + Tank 200  1190.00  372.0         0         986    191.41    4061.15             0  RECOMMENDED  06:00-07:00, 14:00-15:00
-    2 x Flat + Tank 200  1000.00  342.0         0        1261    253.03    4795.45             0  suitable     06:00-07:00, 14:00-15:00
-    1 x Flat + Tank 200   810.00  312.0         0        1657    339.52    5902.80             0  suitable     05:00-07:00, 14:00-15:00
-
-    """
+  stdout = saved_quote("peak-rate")
   expect_priced(with_tariff(tariff, 400, showers), CommandResult { stdout })
 }
 
@@ -505,94 +232,12 @@ const three_tanks = `
   `
 
 test "a system that's too hot is passed over" with scenarios {
-  stdout = """
-    Recommended         1 x Selective + Tank 200
-    Price               930.00 EUR
-    Weight when full    320.0 kg (the roof takes 350.0 kg)
-    Lukewarm showers    0 of 730 a year (the target is at most 0)
-    Backup electricity  140 kWh a year
-    Backup timer        18:00-19:00
-    Overheating         0 hours a year above 85 °C (the peak is 79 °C)
-    Overheating limit   500 hours a year (met)
-
-    Month  Sun kWh  Backup kWh  Lukewarm  Overheated h  Peak °C
-    Jan         19          72         0             0       70
-    Feb         18          68         0             0       60
-    Mar        136           0         0             0       79
-    Apr        130           0         0             0       79
-    May        134           0         0             0       79
-    Jun        130           0         0             0       79
-    Jul        134           0         0             0       79
-    Aug        134           0         0             0       79
-    Sep        130           0         0             0       79
-    Oct        134           0         0             0       79
-    Nov        130           0         0             0       79
-    Dec        134           0         0             0       79
-
-    Heat over the year           kWh
-    Gained from the sun       1361.1
-    Gained from the backup     139.6
-    Used in showers            840.3
-    Lost to the air            660.3
-    Lost by the relief valve     0.0
-    Stored in the tank           0.0
-    Unaccounted for              0.0
-
-    System                        EUR     kg  Lukewarm  Backup kWh  Overheated h  Verdict      Backup timer
-    1 x Selective + Tank 60    610.00  133.0        59          57          3047  too cool     14:00-15:00
-    1 x Selective + Tank 120   730.00  213.0         0         106          1813  too hot      18:00-19:00
-    2 x Selective + Tank 60    920.00  171.0        59           0          3975  too cool     off
-    1 x Selective + Tank 200   930.00  320.0         0         140             0  RECOMMENDED  18:00-19:00
-    2 x Selective + Tank 120  1040.00  251.0         0          87          5493  too hot      14:00-15:00
-    2 x Selective + Tank 200  1240.00  358.0         0         123          6391  too heavy    14:00-15:00
-
-    """
+  stdout = saved_quote("too-hot")
   expect_limited(with_limit(500), three_tanks, stdout)
 }
 
 test "a system that's exactly at the limit is recommended" with scenarios {
-  stdout = """
-    Recommended         1 x Selective + Tank 120
-    Price               730.00 EUR
-    Weight when full    213.0 kg (the roof takes 350.0 kg)
-    Lukewarm showers    0 of 730 a year (the target is at most 0)
-    Backup electricity  106 kWh a year
-    Backup timer        18:00-19:00
-    Overheating         1,813 hours a year above 85 °C (the peak is 89 °C)
-    Overheating limit   1,813 hours a year (met)
-
-    Month  Sun kWh  Backup kWh  Lukewarm  Overheated h  Peak °C
-    Jan         25          55         0             0       77
-    Feb         24          52         0             0       60
-    Mar        126           0         0           163       89
-    Apr        120           0         0           180       89
-    May        124           0         0           186       89
-    Jun        120           0         0           180       89
-    Jul        124           0         0           186       89
-    Aug        124           0         0           186       89
-    Sep        120           0         0           180       89
-    Oct        124           0         0           186       89
-    Nov        120           0         0           180       89
-    Dec        124           0         0           186       89
-
-    Heat over the year           kWh
-    Gained from the sun       1275.3
-    Gained from the backup     106.5
-    Used in showers            840.3
-    Lost to the air            541.4
-    Lost by the relief valve     0.0
-    Stored in the tank           0.0
-    Unaccounted for              0.0
-
-    System                        EUR     kg  Lukewarm  Backup kWh  Overheated h  Verdict      Backup timer
-    1 x Selective + Tank 60    610.00  133.0        59          57          3047  too cool     14:00-15:00
-    1 x Selective + Tank 120   730.00  213.0         0         106          1813  RECOMMENDED  18:00-19:00
-    2 x Selective + Tank 60    920.00  171.0        59           0          3975  too cool     off
-    1 x Selective + Tank 200   930.00  320.0         0         140             0  suitable     18:00-19:00
-    2 x Selective + Tank 120  1040.00  251.0         0          87          5493  too hot      14:00-15:00
-    2 x Selective + Tank 200  1240.00  358.0         0         123          6391  too heavy    14:00-15:00
-
-    """
+  stdout = saved_quote("at-the-limit")
   expect_limited(with_limit(1813), three_tanks, stdout)
 }
 
@@ -605,49 +250,7 @@ test "the cheapest to buy is never too hot" with scenarios {
      "tanks": [{"name": "Tank 120", "price": 420, "empty_kg": 55, "litres": 120,
                 "loss_w_per_k": 1.5, "backup_kw": 2}]}
     `
-  stdout = """
-    Recommended         2 x Flat + Tank 120
-    Price               800.00 EUR
-    Weight when full    235.0 kg (the roof takes 350.0 kg)
-    Lukewarm showers    0 of 730 a year (the target is at most 0)
-    Backup electricity  112 kWh a year
-    Backup timer        18:00-19:00
-    Overheating         0 hours a year above 85 °C (the peak is 80 °C)
-    Overheating limit   0 hours a year (met)
-    Electricity bill    33.74 EUR a year
-    Total cost          1812.20 EUR over 30 years
-    Cheapest to buy     1 x Flat + Tank 120 at 610.00 EUR
-    Payback             15.3 years
-
-    Month  Sun kWh  Backup kWh  Bill EUR  Lukewarm  Overheated h  Peak °C
-    Jan         22          58        17         0             0       71
-    Feb         21          54        16         0             0       60
-    Mar        119           0         0         0             0       80
-    Apr        113           0         0         0             0       80
-    May        117           0         0         0             0       80
-    Jun        113           0         0         0             0       80
-    Jul        117           0         0         0             0       80
-    Aug        117           0         0         0             0       80
-    Sep        113           0         0         0             0       80
-    Oct        117           0         0         0             0       80
-    Nov        113           0         0         0             0       80
-    Dec        117           0         0         0             0       80
-
-    Heat over the year           kWh
-    Gained from the sun       1196.9
-    Gained from the backup     112.5
-    Used in showers            840.3
-    Lost to the air            469.0
-    Lost by the relief valve     0.0
-    Stored in the tank           0.0
-    Unaccounted for              0.0
-
-    System                       EUR     kg  Lukewarm  Backup kWh  Bill EUR  Total EUR  Overheated h  Verdict      Backup timer
-    1 x Selective + Tank 120  590.00  213.0         0         105     31.65    1539.50          2114  too hot      18:00-19:00
-    2 x Flat + Tank 120       800.00  235.0         0         112     33.74    1812.20             0  RECOMMENDED  18:00-19:00
-    1 x Flat + Tank 120       610.00  205.0         0         154     46.21    1996.30             0  suitable     14:00-15:00
-
-    """
+  stdout = saved_quote("cheapest-too-hot")
   expect_limited(with_limit(0, `{"eur_per_kwh": 0.3, "years": 30}`), on_sale, stdout)
 }
 
@@ -660,46 +263,7 @@ test "if all are too hot, the least hot is recommended, with no payback" with sc
      "tanks": [{"name": "Tank 120", "price": 420, "empty_kg": 55, "litres": 120,
                 "loss_w_per_k": 1.5, "backup_kw": 2}]}
     `
-  stdout = """
-    Recommended         1 x Wide + Tank 120
-    Price               990.00 EUR
-    Weight when full    265.0 kg (the roof takes 350.0 kg)
-    Lukewarm showers    0 of 730 a year (the target is at most 0)
-    Backup electricity  107 kWh a year
-    Backup timer        14:00-15:00
-    Overheating         1,215 hours a year above 85 °C (the peak is 87 °C)
-    Overheating limit   1,000 hours a year (NOT MET)
-    Electricity bill    32.14 EUR a year
-    Total cost          1311.40 EUR over 10 years
-
-    Month  Sun kWh  Backup kWh  Bill EUR  Lukewarm  Overheated h  Peak °C
-    Jan         27          55        17         0             0       78
-    Feb         26          52        16         0             0       60
-    Mar        130           0         0         0           115       87
-    Apr        122           0         0         0           120       87
-    May        126           0         0         0           124       87
-    Jun        122           0         0         0           120       87
-    Jul        126           0         0         0           124       87
-    Aug        126           0         0         0           124       87
-    Sep        122           0         0         0           120       87
-    Oct        126           0         0         0           124       87
-    Nov        122           0         0         0           120       87
-    Dec        126           0         0         0           124       87
-
-    Heat over the year           kWh
-    Gained from the sun       1299.2
-    Gained from the backup     107.1
-    Used in showers            840.3
-    Lost to the air            566.0
-    Lost by the relief valve     0.0
-    Stored in the tank           0.0
-    Unaccounted for              0.0
-
-    System                       EUR     kg  Lukewarm  Backup kWh  Bill EUR  Total EUR  Overheated h  Verdict      Backup timer
-    1 x Selective + Tank 120  730.00  213.0         0         105     31.65    1046.50          2114  too hot      18:00-19:00
-    1 x Wide + Tank 120       990.00  265.0         0         107     32.14    1311.40          1215  RECOMMENDED  14:00-15:00
-
-    """
+  stdout = saved_quote("all-too-hot")
   expect_limited(with_limit(1000, ten_years), on_sale, stdout)
 }
 
@@ -714,46 +278,7 @@ test "of several that overheat least, the first in the table is recommended" wit
                {"name": "Tank 120", "price": 420, "empty_kg": 55, "litres": 120,
                 "loss_w_per_k": 1.5, "backup_kw": 2}]}
     `
-  stdout = """
-    Recommended         1 x Wide + Tank 120
-    Price               990.00 EUR
-    Weight when full    265.0 kg (the roof takes 350.0 kg)
-    Lukewarm showers    0 of 730 a year (the target is at most 0)
-    Backup electricity  107 kWh a year
-    Backup timer        14:00-15:00
-    Overheating         1,215 hours a year above 85 °C (the peak is 87 °C)
-    Overheating limit   1 hour a year (NOT MET)
-
-    Month  Sun kWh  Backup kWh  Lukewarm  Overheated h  Peak °C
-    Jan         27          55         0             0       78
-    Feb         26          52         0             0       60
-    Mar        130           0         0           115       87
-    Apr        122           0         0           120       87
-    May        126           0         0           124       87
-    Jun        122           0         0           120       87
-    Jul        126           0         0           124       87
-    Aug        126           0         0           124       87
-    Sep        122           0         0           120       87
-    Oct        126           0         0           124       87
-    Nov        122           0         0           120       87
-    Dec        126           0         0           124       87
-
-    Heat over the year           kWh
-    Gained from the sun       1299.2
-    Gained from the backup     107.1
-    Used in showers            840.3
-    Lost to the air            566.0
-    Lost by the relief valve     0.0
-    Stored in the tank           0.0
-    Unaccounted for              0.0
-
-    System                         EUR     kg  Lukewarm  Backup kWh  Overheated h  Verdict      Backup timer
-    1 x Selective + Tank 120    730.00  213.0         0         105          2114  too hot      18:00-19:00
-    1 x Selective + Steel 120   790.00  213.0         0         105          2114  too hot      18:00-19:00
-    1 x Wide + Tank 120         990.00  265.0         0         107          1215  RECOMMENDED  14:00-15:00
-    1 x Wide + Steel 120       1050.00  265.0         0         107          1215  too hot      14:00-15:00
-
-    """
+  stdout = saved_quote("least-hot-tie")
   expect_limited(with_limit(1), on_sale, stdout)
 }
 
