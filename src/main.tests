@@ -1,6 +1,5 @@
-// These tests run the real main on a simulated machine. They go from the command line through each
-// of the three files. The whole quotes that they expect are in quotes/, and the example's is in
-// test/run.sh.
+// These tests run the real main on a simulated machine, and are grouped by subject. The whole
+// quotes that they expect are in quotes/. The example's quote is checked by test/run.sh.
 import server/scenarios { CommandResult, run_command }
 import ./sample_files {
   day_of, dim_winter_then, family, flat, flat_rate, on_sale, selective, tank, two_short_showers,
@@ -8,6 +7,9 @@ import ./sample_files {
 }
 
 const bright_year = year_of("700")
+const cool_winter = day_of("150", air: 12).repeat(59)
+const warm_months = day_of("700", air: 20).repeat(306)
+const two_seasons = "sun,air\n" + cool_winter + warm_months
 const usual_family = family()
 const one_system = on_sale([flat()], [tank(160)])
 
@@ -16,12 +18,11 @@ fn run_tool(
   weather_csv: Str = bright_year,
   family_json: Str = usual_family,
   catalog_json: Str = one_system,
+  options: Str = "--weather w --household h --catalog c",
 ) -> CommandResult {
   files = [("w", weather_csv.bytes), ("h", family_json.bytes), ("c", catalog_json.bytes)]
   var result = CommandResult {}
-  scenarios.run(main, autostart: false, files: files, () => {
-    result = run_command("--weather w --household h --catalog c")
-  })
+  scenarios.run(main, autostart: false, files: files, () => { result = run_command(options) })
 
   result
 }
@@ -60,6 +61,35 @@ test "a mistake is reported with its file" with scenarios {
     == refused(`c: "panels": needs one or more, with different names`)
 }
 
+// The recommendation
+
+const like_priced_tanks =
+  on_sale([flat()], [tank(160, "Thin", loss: 2.6), tank(160, "White"), tank(160, "Grey")])
+
+test "of systems with one price, it's the first that uses the least electricity" with scenarios {
+  expect run_tool(two_seasons, family(two_short_showers), like_priced_tanks)
+    == quoted("equal-prices")
+}
+
+test "a weak backup is left always on" with scenarios {
+  dim_year = "sun,air\n" + day_of("100", air: 15).repeat(365)
+  catalog_json = on_sale([flat()], [tank(200, kw: 0.125)])
+  expect run_tool(dim_year, family(two_short_showers), catalog_json) == quoted("always-on")
+}
+
+test "a system that's just at both limits is recommended, in a leap year with two absences"
+    with scenarios {
+  leap_year = "sun,air\n" + day_of("150", air: 12).repeat(60) + day_of("760", air: 24).repeat(306)
+  family_json = `
+    {"showers": [{"hour": 7, "litres": 40, "days": ["mon", "tue", "wed", "thu", "fri"]},
+                 {"hour": 20, "litres": 62.5, "count": 2, "days": ["sat", "sun"]}],
+     "away": [{"from": "12-24", "to": "01-06"}, {"from": "08-08", "to": "08-21"}],
+     "shower_c": 42, "lukewarm_below_c": 39, "max_lukewarm_showers": 20, "roof_limit_kg": 213}
+    `
+  catalog_json = on_sale([selective()], [tank(120, thermostat_c: 55)])
+  expect run_tool(leap_year, family_json, catalog_json) == quoted("leap-year")
+}
+
 // The weather file
 
 test "a year whose sun never reaches 50 gets no quote" with scenarios {
@@ -78,6 +108,27 @@ test "blank rows before the header and after the last hour leave the quote as it
   plain = run_tool(bright_year)
   expect plain.exit_code == 0
   expect run_tool(" \n,\n" + bright_year + " \n,,\n\t\n") == plain
+}
+
+test "a spreadsheet's export gets the same quote, with the options in any order" with scenarios {
+  rows = (cool_winter + warm_months).lines().map(line => {
+    cells = line.split(',').list()
+    "{cells[1]},,{cells[0]},\r\n"
+  })
+
+  export = "\u{feff},,\r\nair,flag,sun,flag\r\n" + rows.join("")
+  options = "--catalog c --household h --weather w"
+  expect run_tool(export, family(two_short_showers), like_priced_tanks, options)
+    == quoted("equal-prices")
+}
+
+test "a blank row among the hours is refused, with the file's own line" with scenarios {
+  expect run_tool(" \n,,\nsun,air\n0,15\n0,15\n0,15\n,\n0,15\n")
+    == refused("w: every hour needs its sun and air, but line 7 is blank")
+}
+
+test "a second column of sun is refused" with scenarios {
+  expect run_tool("sun,air,sun\n0,15,0\n") == refused("w: more than one column is called sun")
 }
 
 // Dark days
@@ -105,6 +156,16 @@ test "the warning changes neither the quote nor the exit code" with scenarios {
   expect unwarned.exit_code == exit_code and unwarned.stderr == ""
   expect run_tool(bright_days + day_of("0").repeat(3), family(roof_kg: roof_kg))
     == CommandResult { ..unwarned, stderr: warning("12-29 to 12-31") }
+}
+
+test "the warning is given even if every system is too cool or too heavy" with scenarios {
+  (dim_day, dark_day) = (day_of("150", air: 12), day_of("0", air: 12))
+  weather_csv =
+    "sun,air\n" + dim_day.repeat(20) + dark_day.repeat(4) + dim_day.repeat(35) + warm_months
+  family_json = family(two_short_showers, max_lukewarm: 3, roof_kg: 250, max_overheated: "0")
+  tanks = [tank(120, kw: 0.0), tank(160, loss: 2.4, kw: 0.0), tank(200)]
+  expect run_tool(weather_csv, family_json, on_sale([selective()], tanks))
+    == CommandResult { ..quoted("none-will-do", exit_code: 1), stderr: warning("01-21 to 01-24") }
 }
 
 test "refused input gets no warning" with scenarios {
@@ -226,6 +287,14 @@ test "a rate may be dearer than the main price, and adjoin another" with scenari
     `{"eur_per_kwh": 0.28, "years": 15, "rates": [{"from": 17, "to": 23, "eur_per_kwh": 0.42}, `
       + `{"from": 23, "to": 7, "eur_per_kwh": 0.16}]}`
   expect run_tool(mild_year, family(showers, tariff: tariff), three_panels) == quoted("peak-rate")
+}
+
+test "a main price that the rates leave no hour for is never charged" with scenarios {
+  tariff = `{"eur_per_kwh": 2, "years": 30, "rates": [{"from": 6, "to": 22, "eur_per_kwh": 0.34}, `
+    + `{"from": 22, "to": 6, "eur_per_kwh": 0.16}]}`
+  family_json = family(two_short_showers, max_overheated: "100", tariff: tariff)
+  expect run_tool(two_seasons, family_json, on_sale([flat(max_count: 2)], [tank(200)]))
+    == quoted("unused-main-price")
 }
 
 // The overheating limit

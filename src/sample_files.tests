@@ -27,12 +27,13 @@ pub const two_short_showers = `{"hour": 19, "litres": 45, "count": 2}`
 pub fn family(
   showers: Str = two_showers,
   away: Str = "",
+  max_lukewarm: Int = 0,
   roof_kg: Int = 400,
   max_overheated: Str = "null",
   tariff: Str = "null",
 ) -> Text {
   """
-    \{"showers": [{showers}], "away": [{away}], "max_lukewarm_showers": 0,
+    \{"showers": [{showers}], "away": [{away}], "max_lukewarm_showers": {max_lukewarm},
      "roof_limit_kg": {roof_kg}, "max_overheated_hours": {max_overheated}, "electricity": {tariff}}
     """
 }
@@ -74,10 +75,18 @@ table usual_tank(litres: Int) -> (Int, Int, F64, F64) {
 }
 
 // The usual tank of this size, apart from what's given.
-pub fn tank(litres: Int, make: Str = "Tank", price: Int? = none, loss: F64? = none) -> Text {
+pub fn tank(
+  litres: Int,
+  make: Str = "Tank",
+  price: Int? = none,
+  loss: F64? = none,
+  kw: F64? = none,
+  thermostat_c: Int = 60,
+) -> Text {
   (usual_price, empty_kg, usual_loss, usual_kw) = usual_tank(litres)
   """
     \{"name": "{make} {litres}", "litres": {litres}, "price": {price else usual_price},
-     "empty_kg": {empty_kg}, "loss_w_per_k": {loss else usual_loss}, "backup_kw": {usual_kw}}
+     "empty_kg": {empty_kg}, "loss_w_per_k": {loss else usual_loss}, "backup_kw": {kw else usual_kw},
+     "thermostat_c": {thermostat_c}}
     """
 }
