@@ -1,3 +1,5 @@
+import ./samples { refusal }
+
 const example: Str = embed "../examples/catalog.json"
 
 test "every count of every panel is paired with every tank" {
@@ -14,18 +16,17 @@ test "a system's price has all of its panels, and its weight has the water too" 
   expect system.full_weight() == 415.5
 }
 
-fn refusal(text: Str) -> Text {
-  _ = Catalog.parse(text) catch e { return "{e}" }
-  "accepted"
-}
-
 test "a mistake in the catalog is named" {
-  expect refusal(example.replace("0.72", "72")) == `"panels[0].efficiency": must be 0.0 to 1.0`
-  expect refusal(example.replace("190", "-190")) == `"panels[0].price": must be 0 to 1000000`
-  expect refusal(example.replace("max_count", "maxcount")).contains("maxcount isn't allowed")
-  expect refusal(example.replace("Tank 120", " ")) == `"tanks[0].name": can't be blank`
-  expect refusal(example.replace("Tank 120", "Tank 160"))
+  expect refusal(Catalog.parse, example.replace("0.72", "72"))
+    == `"panels[0].efficiency": must be 0.0 to 1.0`
+  expect refusal(Catalog.parse, example.replace("190", "-190"))
+    == `"panels[0].price": must be 0 to 1000000`
+  expect refusal(Catalog.parse, example.replace("max_count", "maxcount"))
+    .contains("maxcount isn't allowed")
+  expect refusal(Catalog.parse, example.replace("Tank 120", " "))
+    == `"tanks[0].name": can't be blank`
+  expect refusal(Catalog.parse, example.replace("Tank 120", "Tank 160"))
     == `"tanks": needs one or more, with different names`
-  expect refusal(`{"panels": [], "tanks": []}`)
+  expect refusal(Catalog.parse, `{"panels": [], "tanks": []}`)
     == `"panels": needs one or more, with different names`
 }

@@ -1,3 +1,5 @@
+import ./samples { refusal }
+
 const example: Str = embed "../examples/household.json"
 
 fn shower_hours(household: Household, date: Str) -> List<Int> {
@@ -23,27 +25,26 @@ test "an absence can run over New Year" {
   expect not shower_hours(household, each("2018-12-23", "2018-01-03")).is_empty()
 }
 
-fn refusal(text: Str) -> Text {
-  _ = Household.parse(text) catch e { return "{e}" }
-  "accepted"
-}
-
 test "a mistake in the household is named" {
-  expect refusal(example.replace("19", "24")) == `"showers[2].hour": must be 0 to 23`
-  expect refusal(example.replace("08-21", "02-30")).contains("must be a month and a day")
-  expect refusal(example.replace("sat", "caturday")).contains("showers[1].days[0]")
-  expect refusal(example.replace("38", "41")).contains("can't be above shower_c")
-  expect refusal(example.replace("400", "-1")).contains("roof_limit_kg")
-  expect refusal(example.replace("\": 10", "\": -1")).contains("max_lukewarm_showers")
+  expect refusal(Household.parse, example.replace("19", "24"))
+    == `"showers[2].hour": must be 0 to 23`
+  expect refusal(Household.parse, example.replace("08-21", "02-30"))
+    .contains("must be a month and a day")
+  expect refusal(Household.parse, example.replace("sat", "caturday")).contains("showers[1].days[0]")
+  expect refusal(Household.parse, example.replace("38", "41")).contains("can't be above shower_c")
+  expect refusal(Household.parse, example.replace("400", "-1")).contains("roof_limit_kg")
+  expect refusal(Household.parse, example.replace("\": 10", "\": -1"))
+    .contains("max_lukewarm_showers")
 }
 
 test "a day can have 100 showers, but no more" {
-  expect refusal(example.replace(`"count": 3`, `"count": 97`)) == "accepted"
-  expect refusal(example.replace(`"count": 3`, `"count": 98`)).contains("at most 100 in a day")
+  expect refusal(Household.parse, example.replace(`"count": 3`, `"count": 97`)) == "accepted"
+  expect refusal(Household.parse, example.replace(`"count": 3`, `"count": 98`))
+    .contains("at most 100 in a day")
 }
 
 test "a target that's too large to count is refused" {
-  expect refusal(example.replace("\": 10", "\": {Int.max_value()}"))
+  expect refusal(Household.parse, example.replace("\": 10", "\": {Int.max_value()}"))
     .contains("max_lukewarm_showers")
 }
 
@@ -63,7 +64,7 @@ test "an absence is accepted just when it covers at most 183 days of a leap year
         absence = Household.parse(text).away[0]
         expect dates.count(date => absence.covers(date)) == length
       } else {
-        expect refusal(text).starts_with(`"away[0]": can't be more than 183 days`)
+        expect refusal(Household.parse, text).starts_with(`"away[0]": can't be more than 183 days`)
       }
     }
   }
@@ -74,7 +75,7 @@ test "a shower may be on any set of days but the empty one" {
   names = days.map(day => json.quote(day.name)).join(", ")
   text = example.replace(`"count": 3`, `"count": 3, "days": ` + "[{names}]")
   if days.is_empty() {
-    expect refusal(text).starts_with(`"showers[2].days": can't be empty`)
+    expect refusal(Household.parse, text).starts_with(`"showers[2].days": can't be empty`)
   } else {
     household = Household.parse(text)
     for index, weekday in Weekday.all {
@@ -97,7 +98,7 @@ test "an overheating limit is a whole number from 0 to 8784" {
   expect Household.parse(with_limit("{hours}")).max_overheated_hours == hours
 
   mistake = each("-1", "8785", "2000.5", "-0.5", "1e30", "18446744073709551616", `"2000"`)
-  expect refusal(with_limit(mistake)).starts_with(`"max_overheated_hours": `)
+  expect refusal(Household.parse, with_limit(mistake)).starts_with(`"max_overheated_hours": `)
 }
 
 test "an overheating limit that's null is no limit, as if it were left out" {

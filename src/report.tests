@@ -1,41 +1,26 @@
-import ./catalog { Euros, Kilograms, System, Tank }
-import ./heater { Tally }
-import ./household { Habit, Household, HoursPerYear }
-import ./samples { small_system }
-import ./timer { Timer }
-
-// Apart from its tank, the system costs 300 and weighs 200 kg with its water.
-fn trial(name: Str, tank_price: Int, tank_kg: Int, lukewarm_showers: Size) -> Trial {
-  base = small_system()
-  tank = Tank { ..base.tank, name, price: Euros(tank_price), empty_kg: Kilograms(tank_kg) }
-  tally = Tally { lukewarm_showers, overheated_hours: 7, backup_kwh: 120.6, stored_kwh: -0.001 }
-  Trial { system: System { ..base, tank }, timer: Timer.period(17, 2), tally }
-}
+import ./household { HoursPerYear }
+import ./samples { modest_family, trial }
 
 fn report_on(trials: List<Trial>, chosen: Int? = none, limit: HoursPerYear? = none) -> Text {
-  showers: List<Habit> = [Habit { hour: 7, litres: 50.0 }]
   render(Quote {
-    household: Household {
-      showers,
-      max_lukewarm_showers: 5,
-      roof_limit_kg: 260,
-      max_overheated_hours: limit,
-    },
+    household: modest_family(max_overheated: limit),
     shower_count: 365,
     trials,
     recommendation: chosen.map(index => Recommendation { index, months: [] }),
   })
 }
 
+// From the dearest down, so that the table has to sort them.
+const five_systems: List<Trial> = [
+  trial(500, tank_kg: 60, lukewarm: 0, kwh: 120.6, overheated: 7, name: "E"),
+  trial(400, tank_kg: 60, lukewarm: 5, kwh: 120.6, overheated: 7, name: "D"),
+  trial(300, tank_kg: 61, lukewarm: 5, kwh: 120.6, overheated: 7, name: "C"),
+  trial(200, tank_kg: 60, lukewarm: 6, kwh: 120.6, overheated: 7, name: "B"),
+  trial(100, tank_kg: 61, lukewarm: 6, kwh: 120.6, overheated: 7, name: "A"),
+]
+
 test "the systems are listed by price, each with its verdict" {
-  trials: List<Trial> = [
-    trial("E", 500, 60, 0),
-    trial("D", 400, 60, 5),
-    trial("C", 300, 61, 5),
-    trial("B", 200, 60, 6),
-    trial("A", 100, 61, 6),
-  ]
-  expect report_on(trials, 1).lines().last_items(6).join("\n") == """
+  expect report_on(five_systems, 1).lines().last_items(6).join("\n") == """
     System        EUR     kg  Lukewarm  Backup kWh  Overheated h  Verdict      Backup timer
     1 x P + A  400.00  261.0         6         121             7  cool, heavy  17:00-19:00
     1 x P + B  500.00  260.0         6         121             7  too cool     17:00-19:00
@@ -46,14 +31,15 @@ test "the systems are listed by price, each with its verdict" {
 }
 
 test "if no system will do, it says why" {
-  expect report_on([trial("A", 1, 61, 0)]).lines()[1]
+  too_heavy = trial(1, tank_kg: 61)
+  expect report_on([too_heavy]).lines()[1]
     == "All of them are too heavy when they're full (the roof takes 260.0 kg)."
-  expect report_on([trial("A", 1, 61, 0), trial("B", 1, 60, 9), trial("C", 1, 60, 8)]).lines()[1]
+  expect report_on([too_heavy, trial(1, 60, lukewarm: 9), trial(1, 60, lukewarm: 8)]).lines()[1]
     == "The best that the roof can take has 8 lukewarm showers a year (the target is at most 5)."
 }
 
 test "it prints no negative zero, and no control character from a name" {
-  text = report_on([trial("A\u{1b}[2J", 1, 60, 0)], 0)
+  text = report_on([trial(1, name: "A\u{1b}[2J")], 0)
   expect not text.contains("-0.0") and not text.contains("\u{1b}")
 }
 
@@ -65,19 +51,12 @@ test "the line after Overheating says whether its limit is met" {
     (1, "Overheating limit   1 hour a year (NOT MET)"),
     (0, "Overheating limit   0 hours a year (NOT MET)"),
   )
-  lines = report_on([trial("A", 1, 60, 0)], 0, limit).lines()
+  lines = report_on([trial(1, overheated: 7)], 0, limit).lines()
   expect lines[6].starts_with("Overheating         7 hours a year ") and lines[7] == line
 }
 
 test "only a system that would otherwise be suitable is called too hot" {
-  trials: List<Trial> = [
-    trial("E", 500, 60, 0),
-    trial("D", 400, 60, 5),
-    trial("C", 300, 61, 5),
-    trial("B", 200, 60, 6),
-    trial("A", 100, 61, 6),
-  ]
-  expect report_on(trials, 1, limit: 6).lines().last_items(6).join("\n") == """
+  expect report_on(five_systems, 1, limit: 6).lines().last_items(6).join("\n") == """
     System        EUR     kg  Lukewarm  Backup kWh  Overheated h  Verdict      Backup timer
     1 x P + A  400.00  261.0         6         121             7  cool, heavy  17:00-19:00
     1 x P + B  500.00  260.0         6         121             7  too cool     17:00-19:00
@@ -85,11 +64,11 @@ test "only a system that would otherwise be suitable is called too hot" {
     1 x P + D  700.00  260.0         5         121             7  RECOMMENDED  17:00-19:00
     1 x P + E  800.00  260.0         0         121             7  too hot      17:00-19:00
     """
-  expect report_on(trials, 1, limit: 7).lines().last_items(6)
-    == report_on(trials, 1).lines().last_items(6)
+  expect report_on(five_systems, 1, limit: 7).lines().last_items(6)
+    == report_on(five_systems, 1).lines().last_items(6)
 }
 
 test "a limit adds nothing to a quote that has no usable system" {
-  trials: List<Trial> = [trial("A", 1, 61, 0), trial("B", 1, 60, 9)]
+  trials: List<Trial> = [trial(1, tank_kg: 61, overheated: 7), trial(1, lukewarm: 9, overheated: 7)]
   expect report_on(trials, limit: each(0, 7)) == report_on(trials)
 }

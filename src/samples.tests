@@ -1,14 +1,23 @@
-// Systems and years for the tests to share.
+// Systems, years and helpers for the tests to share.
 import random
 import time
-import ./catalog { Catalog, Panel, System, Tank }
-import ./household { Absence, Habit, Household, Weekday }
+import ./catalog { Catalog, Euros, Kilograms, Panel, System, Tank }
+import ./heater { Tally }
+import ./household { Absence, Habit, Household, HoursPerYear, Weekday }
 import ./reference { date_of }
+import ./search { Trial }
 import ./tariff { PricePerKwh, Rate, Tariff }
+import ./timer { Timer }
 import ./weather { Weather }
 import ./year { Day, Hour, Shower, Year }
 
 const catalog_json: Str = embed "../examples/catalog.json"
+
+// Returns the message with which `parse` refuses this text, or "accepted".
+pub fn refusal<T: Owned, E: Shown>(parse: fn(Str) -> T fails E, text: Str) -> Text {
+  _ = parse(text) catch e { return "{e}" }
+  "accepted"
+}
 
 pub fn example_systems() -> List<System> { Catalog.parse(catalog_json).systems() }
 
@@ -33,6 +42,40 @@ pub fn small_system() -> System {
   }
 
   System { panel, panel_count: 1, tank }
+}
+
+// Made-up figures for a system that, apart from its tank, costs 300 and weighs 200 kg with its
+// water. Its stored heat rounds to a negative zero.
+pub fn trial(
+  tank_price: Int,
+  tank_kg: Kilograms = 50,
+  lukewarm: Size = 0,
+  kwh: F64 = 0.0,
+  overheated: Size = 0,
+  bill: Euros = 0,
+  name: Str = "T",
+) -> Trial {
+  base = small_system()
+  tank = Tank { ..base.tank, name, price: Euros(tank_price), empty_kg: tank_kg }
+  tally = Tally {
+    lukewarm_showers: lukewarm,
+    overheated_hours: overheated,
+    backup_kwh: kwh,
+    stored_kwh: -0.001,
+  }
+
+  Trial { system: System { ..base, tank }, timer: Timer.period(17, 2), tally, bill }
+}
+
+// Accepts such a system with a tank of up to 60 kg, and up to 5 lukewarm showers.
+pub fn modest_family(tariff: Tariff? = none, max_overheated: HoursPerYear? = none) -> Household {
+  Household {
+    showers: [Habit { hour: 7, litres: 50.0 }],
+    max_lukewarm_showers: 5,
+    roof_limit_kg: 260,
+    max_overheated_hours: max_overheated,
+    electricity: tariff,
+  }
 }
 
 // Days that are all alike, with eight hours of this sun, and a 50-litre shower at each listed hour.

@@ -1,9 +1,6 @@
-fn parse(text: Str) -> Tariff { json.decode_strict<Tariff>(text) }
+import ./samples { refusal }
 
-fn refusal(text: Str) -> Text {
-  _ = parse(text) catch e { return "{e}" }
-  "accepted"
-}
+fn parse(text: Str) -> Tariff { json.decode_strict<Tariff>(text) }
 
 const night =
   `{"eur_per_kwh": 0.30, "years": 10, "rates": [{"from": 23, "to": 9, "eur_per_kwh": 0.18}]}`
@@ -15,28 +12,28 @@ test "a rate runs from its first hour until its last, and other hours have the m
 
 test "a price is 0.01 to 2, with four decimals at most" {
   (was, path) = each(("0.30", `"eur_per_kwh"`), ("0.18", `"rates[0].eur_per_kwh"`))
-  expect refusal(night.replace(was, each("0.01", "2", "0.1825"))) == "accepted"
+  expect refusal(parse, night.replace(was, each("0.01", "2", "0.1825"))) == "accepted"
   for wrong in ["0.0099", "2.0001", "0", "-0.3", "0.18251", "1e30"] {
-    expect refusal(night.replace(was, wrong)).starts_with(path)
+    expect refusal(parse, night.replace(was, wrong)).starts_with(path)
   }
 }
 
 test "the years are whole, from 1 to 30" {
-  expect refusal(night.replace("10", each("1", "30"))) == "accepted"
-  expect refusal(night.replace("10", each("0", "31", "2.5"))).starts_with(`"years"`)
+  expect refusal(parse, night.replace("10", each("1", "30"))) == "accepted"
+  expect refusal(parse, night.replace("10", each("0", "31", "2.5"))).starts_with(`"years"`)
 }
 
 test "a rate's hours are 0 to 23" {
-  expect refusal(night.replace("23", "24")) == `"rates[0].from": must be 0 to 23`
-  expect refusal(night.replace("9", each("24", "-1"))) == `"rates[0].to": must be 0 to 23`
+  expect refusal(parse, night.replace("23", "24")) == `"rates[0].from": must be 0 to 23`
+  expect refusal(parse, night.replace("9", each("24", "-1"))) == `"rates[0].to": must be 0 to 23`
 }
 
 test "only the rates may be left out, and nothing may be misspelled" {
   expect parse(`{"eur_per_kwh": 0.30, "years": 10}`).rates.is_empty()
-  expect refusal(`{"eur_per_kwh": 0.30}`).contains("years")
-  expect refusal(`{"years": 10}`).contains("eur_per_kwh")
-  expect refusal(night.replace(`, "eur_per_kwh": 0.18`, "")).contains("rates[0].eur_per_kwh")
-  expect refusal(night.replace("rates", "rate")).contains("rate")
+  expect refusal(parse, `{"eur_per_kwh": 0.30}`).contains("years")
+  expect refusal(parse, `{"years": 10}`).contains("eur_per_kwh")
+  expect refusal(parse, night.replace(`, "eur_per_kwh": 0.18`, "")).contains("rates[0].eur_per_kwh")
+  expect refusal(parse, night.replace("rates", "rate")).contains("rate")
 }
 
 fn with_rate(from: Int, to: Int) -> Text {
@@ -53,7 +50,7 @@ test "two rates are accepted just when each has hours, and they share none" {
             `[{"from": 23, "to": 9`,
             "[\{\"from\": {start}, \"to\": {(start + length) % 24}",
           )
-          expect refusal(text)
+          expect refusal(parse, text)
             == if second_length == 0 {
               `"rates[1]": can't end where it starts`
             } else if gap < length or gap + second_length > 24 {

@@ -1,11 +1,6 @@
-import ./samples { any_weather }
+import ./samples { any_weather, refusal }
 
 fn rows(count: Int, row: Str) -> Text { "{row}\n".repeat(count) }
-
-fn refusal(text: Str) -> Text {
-  _ = Weather.parse(text) catch e { return "{e}" }
-  "accepted"
-}
 
 test "columns are found by name, and others are ignored" {
   weather = Weather.parse("time,air,sun\r\n" + rows(8760, "noon, 21.5, 800\r"))
@@ -47,13 +42,13 @@ test "only a whole year is accepted" {
 
 test "a bad cell is refused, with its line" {
   row = each("-1,10", "1501,10", "0,283", "NaN,10", "0,inf", "0,", "0")
-  expect refusal("sun,air\n0,10\n{row}\n").contains("line 3")
+  expect refusal(Weather.parse, "sun,air\n0,10\n{row}\n").contains("line 3")
 }
 
 test "a leap year with two half days of blank rows isn't taken for an ordinary year" {
   gap = rows(12, ",")
   text = "sun,air\n" + rows(240, "0,10") + gap + rows(8000, "0,10") + gap + rows(520, "0,10")
-  expect refusal(text).contains("line 242")
+  expect refusal(Weather.parse, text).contains("line 242")
 }
 
 test "blank rows may come before the header and after the last hour" {
@@ -104,11 +99,12 @@ test "a blank row among the hours, or a bad row anywhere, is refused with the fi
   if is_last and row.trim_chars(ascii_set(" \t,")).is_empty() { return }
 
   text = before.text() + "sun,air\n0,10\n{row}\n" + rows(Int(not is_last), "0,10") + after.text()
-  expect refusal(text).words().has("{before.rows.size + 3}")
+  expect refusal(Weather.parse, text).words().has("{before.rows.size + 3}")
 }
 
 test "a file of blank rows is refused as an empty one is" (padding: Padding) {
-  expect refusal(padding.text()) == refusal("") and refusal("") != "accepted"
+  expect refusal(Weather.parse, padding.text()) == refusal(Weather.parse, "")
+    and refusal(Weather.parse, "") != "accepted"
 }
 
 // The ways in which a file may say that an hour has no reading.
@@ -136,7 +132,7 @@ test "a year is accepted in W/m², and refused in kW/m² or MJ/m²" (seed: u64) 
   if unit_in_watts == 1.0 {
     expect Weather.parse(text).hours == hours
   } else {
-    expect refusal(text).contains("W/m²")
+    expect refusal(Weather.parse, text).contains("W/m²")
   }
 }
 
@@ -147,7 +143,11 @@ test "a year is accepted just when its brightest hour reaches 50, wherever it is
   (peak, is_enough) = each(("49.99", false), ("50", true), ("1500", true))
   dim = "900,49.9,55"
   text = "lux,sun,air\n" + rows(before, dim) + "900,{peak},55\n" + rows(count - before - 1, dim)
-  if is_enough { expect refusal(text) == "accepted" } else { expect refusal(text).contains("W/m²") }
+  if is_enough {
+    expect refusal(Weather.parse, text) == "accepted"
+  } else {
+    expect refusal(Weather.parse, text).contains("W/m²")
+  }
 }
 
 test "the mains follow the last 30 days of air, around the end of the year" {
