@@ -134,7 +134,7 @@ With a tariff whose prices differ, that search is run as if they didn't, and the
 with up to 550 more settings to start from. Each system keeps the better of its two timers.
 
 **How far from the best that can be** is measured, and isn't a guarantee.
-[test/families.sh](test/families.sh) quotes generated families one comfortable system each, and compares
+[test/timer-gaps.sh](test/timer-gaps.sh) quotes generated families one comfortable system each, and compares
 that with the best of all 291,000 settings. Gaps are in kWh a year, and with rates, at the dearest price.
 
 | Shower hours | Rates | Families | Over 1 kWh | Over 10 kWh | Largest gap |
@@ -146,7 +146,7 @@ that with the best of all 291,000 settings. Gaps are in kWh a year, and with rat
 
 Some of the first row's families helped to tune the search, so the second is the fairer guide. It was
 measured once, with a seed of 31337 in [examples/families.sh](examples/families.sh).
-[slow/timers.sh](slow/timers.sh) also measures the example's systems, for two families and five tariffs
+[slow/tariff-gaps.sh](slow/tariff-gaps.sh) also measures the example's systems, for two families and five tariffs
 with rates. Of its 150 comfortable cases, one is over 1 kWh from the best, by 1.9 kWh or 0.5%.
 
 Another household may do worse, and with the best timers, two systems whose totals are close could

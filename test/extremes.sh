@@ -3,6 +3,7 @@
 # refuses to quote unless each system's heat balances and its counts match the plain simulation's,
 # so this tries those rules on the real vector instructions, and over more than one group of systems.
 set -eu
+. "$(dirname "$0")/households.sh"
 
 awk 'BEGIN {
   printf "{\"panels\": ["
@@ -44,7 +45,7 @@ test "$(grep -c RECOMMENDED out)" = 1
 # The same, with the dearest and the cheapest electricity for the longest time. Every row's price,
 # bill and total have to add up, and the totals have to be in order.
 tariff='{"eur_per_kwh": 2, "years": 30, "rates": [{"from": 23, "to": 0, "eur_per_kwh": 0.01}]}'
-sed "s/\"roof_limit_kg\"/\"electricity\": $tariff, &/" household.json > priced.json
+with_tariff "$tariff" < household.json > priced.json
 "$PROGRAM" --weather weather.csv --household priced.json --catalog catalog.json > out
 test "$(grep -c RECOMMENDED out)" = 1
 tr -d . < out | awk -F '  +' '/^[0-9]+ x P/ {

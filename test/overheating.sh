@@ -1,13 +1,13 @@
 #!/bin/sh
 # Runs the built program, $PROGRAM, on the example files with a night rate and an overheating limit.
 set -eu
+. "$(dirname "$0")/households.sh"
 examples=$(dirname "$0")/../examples
 "$examples/weather.sh" > weather.csv
-night='{"eur_per_kwh": 0.3, "years": 10, "rates": [{"from": 23, "to": 9, "eur_per_kwh": 0.18}]}'
 
 quote() {
-  sed "s/\"roof_limit_kg\"/\"max_overheated_hours\": $1, \"electricity\": $night, &/" \
-    "$examples/household.json" > household.json
+  with_tariff "$night_rate" < "$examples/household.json" \
+    | with_field max_overheated_hours "$1" > household.json
   "$PROGRAM" --weather weather.csv --household household.json --catalog "$examples/catalog.json"
 }
 

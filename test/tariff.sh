@@ -1,11 +1,12 @@
 #!/bin/sh
 # Runs the built program, $PROGRAM, on the example files with a tariff added.
 set -eu
+. "$(dirname "$0")/households.sh"
 examples=$(dirname "$0")/../examples
 "$examples/weather.sh" > weather.csv
 
 quote() {
-  sed "s/\"roof_limit_kg\"/\"electricity\": $1, &/" "$examples/household.json" > household.json
+  with_tariff "$1" < "$examples/household.json" > household.json
   "$PROGRAM" --weather weather.csv --household household.json --catalog "$examples/catalog.json"
 }
 

@@ -1,6 +1,7 @@
 #!/bin/sh
 # Runs the built program, $PROGRAM, for the families of examples/families.sh, and prints how far
-# their timers are from the best, for the figures in README.md. slow/families.sh found the best.
+# their timers are from the best, for the figures in README.md. slow/write-best-kwh.sh found the
+# best.
 set -eu
 here=$(dirname "$0")
 "$here/../examples/weather.sh" > weather.csv

@@ -1,6 +1,6 @@
 #!/bin/sh
-# Writes test/best-kwh.txt, for test/families.sh. For each family of examples/families.sh, that has
-# the bill of the best timer that there is, in kWh at the dearest price, or - if it's too cool.
+# Writes test/best-kwh.txt, for test/timer-gaps.sh. For each family of examples/families.sh, that
+# has the bill of the best timer that there is, in kWh at the dearest price, or - if it's too cool.
 # Run it from the project's top, after a change to the model or to those families. It takes about a
 # quarter of an hour.
 set -eu

@@ -3,6 +3,7 @@
 # example's 24 systems for two families at five tariffs, which takes about ten minutes.
 # Run it from the project's top.
 set -eu
+. test/households.sh
 stet build slow/every_timer.stet -o tmp/every_timer >&2
 examples/weather.sh > tmp/weather.csv
 
@@ -16,8 +17,8 @@ for family in household large-family; do
     "$(rate 4 7 0.15), $(rate 13 16 0.15), $(rate 16 19 0.43), $(rate 22 0 0.15)" \
     "$(rate 2 5 0.01)"
   do
-    tariff="\"electricity\": {\"eur_per_kwh\": 0.3, \"years\": 10, \"rates\": [$rates]}"
-    sed "s/\"roof_limit_kg\"/$tariff, &/" "examples/$family.json" > tmp/household.json
+    tariff="{\"eur_per_kwh\": 0.3, \"years\": 10, \"rates\": [$rates]}"
+    with_tariff "$tariff" < "examples/$family.json" > tmp/household.json
     tmp/every_timer tmp/weather.csv tmp/household.json examples/catalog.json
   done
 done > tmp/timers.txt
