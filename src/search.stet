@@ -1,18 +1,12 @@
-// Finds the best timer hours for each system, on every core.
-//
-// A core takes a team of systems, races the next few timers of each side by side, and puts them
-// back.
-import cores
-import parallel
+// Decides which timer each system keeps: the one that its climbs find without a tariff, always on,
+// or the one that they find at the tariff's prices.
 import ./catalog { Euros, System }
-import ./climb { Climber }
 import ./heater { Heater, Tally }
 import ./lanes
 import ./model
-import ./race { Run, race }
 import ./rank { Candidate, Rank }
-import ./rounding { Rounding }
 import ./tariff { one_price }
+import ./teams
 import ./timer { Timer }
 import ./year { Year }
 
@@ -22,22 +16,6 @@ pub data Trial {
   timer: Timer,
   tally: Tally,
   bill: Euros = 0,  // For the year. The quote works it out, if there's a tariff.
-}
-
-// Most runs are dropped early in the year, so it takes many systems to keep the lanes full.
-const team_size = 64
-
-// A team that's smaller than that tries more timers at once.
-const min_race_size = 96
-
-// The system at this index, and its best timer once that's known.
-type Member { index: Int, climber: Climber, best: Timer? = none }
-
-type Agenda {
-  unstarted: List<Int>,  // The last is started first.
-  waiting: Deque<Member> = Deque(),
-  unfinished_count: Int,
-  timers: List<Timer>,
 }
 
 // Its count of lukewarm showers is that of its own system with its own timer.
@@ -77,7 +55,7 @@ pub fn best_timers(year: Year, systems: [System], max_lukewarm: Size) -> List<Tr
 
   // Neither search tries every timer, so the one that ignores the prices may still have done
   // better.
-  priced = tried(year, systems, found_timers(year, systems, max_lukewarm))
+  priced = tried(year, systems, teams.climb_all(year, systems, max_lukewarm))
   List.filled_by(systems.size, i => better(usual[i], priced[i], max_lukewarm))
 }
 
@@ -95,7 +73,7 @@ fn Trial.rank(self, max_lukewarm: Size) -> Rank {
 
 // Tries each system at this year's prices, with the timer that it gets without a tariff.
 fn usual_trials(year: Year, systems: [System], max_lukewarm: Size) -> List<Trial> {
-  timers = found_timers(Year { ..year, price_shares: one_price }, systems, max_lukewarm)
+  timers = teams.climb_all(Year { ..year, price_shares: one_price }, systems, max_lukewarm)
   var trials = tried(year, systems, timers)
   fall_back(year, max_lukewarm, edit trials)
   trials
@@ -142,66 +120,4 @@ spec fn is_settled(trial: Trial, start: Trial, year: Year, max_lukewarm: Size) -
     and trial.is_true_to(year)
     and (trial.tally.lukewarm_showers <= max_lukewarm
       or lukewarm_if_always_on(year, trial.system) > max_lukewarm)
-}
-
-fn found_timers(year: Year, systems: [System], max_lukewarm: Size) -> List<Timer> {
-  // Small tanks take longest, so they go first, and the cores finish together.
-  agenda = Agenda {
-    unstarted: List.filled_by(systems.size, i => i).sorted_by(i => -systems[i].tank.litres),
-    unfinished_count: systems.size,
-    timers: List.filled(systems.size, timer.off),
-  }
-
-  rounding = Rounding(year)
-  openings = climb.openings(year)
-  core_count = cores.count()
-  parallel.work_through(
-    agenda,
-    at_once: core_count,
-    next: (edit plan) => plan.take_team(core_count, index => {
-      Climber(
-        Heater(systems[index], timer.off),
-        max_lukewarm,
-        rounding,
-        year.price_shares,
-        openings,
-      )
-    }),
-    run: (take team) => after_race(year, max_lukewarm, team),
-    finish: (edit plan, take team) => plan.put_back(team),
-  ).timers
-}
-
-fn Agenda.take_team(edit self, core_count: Int, start: fn(Int) -> Climber) -> List<Member>? {
-  var team = List<Member>()
-  for _ in 0..min(team_size, @unfinished_count.ceil_div(core_count)) {
-    if @waiting.pop_front() is some(member) {
-      team.push(member)
-    } else if @unstarted.pop() is some(index) {
-      team.push(Member { index, climber: start(index) })
-    }
-  }
-
-  if team.is_empty() { none } else { team }
-}
-
-fn Agenda.put_back(edit self, take team: List<Member>) {
-  for member in take team {
-    if member.best is some(best) {
-      @timers[member.index] = best
-      @unfinished_count -= 1
-    } else {
-      @waiting.push_back(member)
-    }
-  }
-}
-
-fn after_race(year: Year, max_lukewarm: Size, take team: List<Member>) -> List<Member> {
-  share = min_race_size.ceil_div(team.size)
-  var runs = List<Run>()
-  for owner, edit member in team { member.climber.enter(owner, share, edit runs) }
-  race(year, max_lukewarm, edit runs)
-  for run in runs { team[run.owner].climber.learn(run) }
-  for edit member in team { member.best = member.climber.move_on() }
-  team
 }
