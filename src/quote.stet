@@ -2,6 +2,7 @@
 import parallel
 import ./catalog { Catalog, Euros, System }
 import ./choice { Payback, can_carry, cents, is_best_buy, is_fair, is_over_limit, would_serve }
+import ./estimate { Bill, Estimate }
 import ./heater { Heater, Tally }
 import ./household { Household }
 import ./plain
@@ -14,13 +15,13 @@ import ./year { Year }
 // What the fitter enters.
 pub data Request { weather: Weather, household: Household, catalog: Catalog }
 
-// The index is that of a trial, and the months are in order from January.
+// The index is that of an estimate, and the months are in order from January.
 pub data Recommendation { index: Int, months: List<Tally>, payback: Payback? = none }
 
 pub data Quote {
   household: Household,
   shower_count: Int,
-  trials: List<Trial>,
+  estimates: List<Estimate>,
   recommendation: Recommendation?,
 }
 
@@ -43,12 +44,13 @@ pub fn Request.quote(self) -> Quote {
 
   // The quote has every system on sale, once, and no other.
   claim if succeeds {
-    result.trials.size == @catalog.panels.sum(panel => panel.max_count) * @catalog.tanks.size
+    result.estimates.size == @catalog.panels.sum(panel => panel.max_count) * @catalog.tanks.size
   }
 
   claim if succeeds {
     every system: System {
-      @catalog.offers(system) == any trial in result.trials { identical(trial.system, system) }
+      @catalog.offers(system)
+        == any estimate in result.estimates { identical(estimate.system, system) }
     }
   }
 
@@ -71,10 +73,10 @@ pub fn Request.quote(self) -> Quote {
           and lukewarm_if_always_on(year, system) <= @household.max_lukewarm_showers {
         result.recommendation is some(chosen)
           and (@household.electricity is not none
-            or (any trial in result.trials {
-              identical(trial.system, system) and is_over_limit(trial, @household)
+            or (any estimate in result.estimates {
+              identical(estimate.system, system) and is_over_limit(estimate, @household)
             })
-            or cents(result.trials[chosen.index].system) <= cents(system))
+            or cents(result.estimates[chosen.index].system) <= cents(system))
       }
     }
   }
@@ -84,21 +86,26 @@ pub fn Request.quote(self) -> Quote {
 
 pub spec fn Quote.is_right(self, year: Year, household: Household) -> Bool {
   identical(@household, household)
-    and (every trial in @trials { is_sound(trial, year, household) })
+    and (every estimate in @estimates { is_sound(estimate, year, household) })
     and match @recommendation {
-      some(chosen) => is_best_buy(chosen.index, @trials, household)
-        and is_fair(chosen.payback, chosen.index, @trials, household)
+      some(chosen) => is_best_buy(chosen.index, @estimates, household)
+        and is_fair(chosen.payback, chosen.index, @estimates, household)
         and chosen.months.sum(month => month.lukewarm_showers)
-          == @trials[chosen.index].tally.lukewarm_showers
-      none => every trial in @trials { not would_serve(trial, household) }
+          == @estimates[chosen.index].tally.lukewarm_showers
+      none => every estimate in @estimates { not would_serve(estimate, household) }
     }
 }
 
-spec fn is_sound(trial: Trial, year: Year, household: Household) -> Bool {
+spec fn trial_of(estimate: Estimate) -> Trial {
+  Trial { system: estimate.system, timer: estimate.timer, tally: estimate.tally }
+}
+
+spec fn is_sound(estimate: Estimate, year: Year, household: Household) -> Bool {
   target = household.max_lukewarm_showers
-  trial.is_true_to(year)
-    and (trial.tally.lukewarm_showers <= target
-      or lukewarm_if_always_on(year, trial.system) > target)
+  trial_of(estimate).is_true_to(year)
+    and estimate.is_billed_for(household)
+    and (estimate.tally.lukewarm_showers <= target
+      or lukewarm_if_always_on(year, estimate.system) > target)
 }
 
 pub fn Quote.new(year: Year, household: Household, systems: [System]) -> Quote {
@@ -109,55 +116,46 @@ pub fn Quote.new(year: Year, household: Household, systems: [System]) -> Quote {
 
   claim if fails NoShowers(_) { year.shower_count() == 0 }
   claim if succeeds {
-    result.trials.size == systems.size
-      and every i, trial in result.trials { identical(trial.system, systems[i]) }
+    result.estimates.size == systems.size
+      and every i, estimate in result.estimates { identical(estimate.system, systems[i]) }
   }
 
   // Each count of lukewarm showers is exactly the plain simulation's.
   claim if succeeds {
-    every trial in result.trials {
-      if plain.simulate(year, Heater(trial.system, trial.timer)) returns days {
-        trial.tally.lukewarm_showers == days.sum(day => day.lukewarm_showers)
+    every estimate in result.estimates {
+      if plain.simulate(year, Heater(estimate.system, estimate.timer)) returns days {
+        estimate.tally.lukewarm_showers == days.sum(day => day.lukewarm_showers)
       }
     }
   }
 
-  // The timers that are quoted are the search's.
-  claim if succeeds {
-    last search.best_timers returned found
-      and found.size == result.trials.size
-      and every i, trial in result.trials { trial.timer == found[i].timer }
-  }
-
-  // So are the figures, and the search is told nothing of the overheating limit.
+  // The timers and figures that are quoted are the search's, and the search is told nothing of the
+  // overheating limit.
   claim if succeeds {
     last search.best_timers(searched, listed, target) returned found
       and identical(searched, year)
       and identical(listed, systems)
       and target == household.max_lukewarm_showers
-      and found.size == result.trials.size
-      and every i, trial in result.trials { identical(trial.tally, found[i].tally) }
+      and found.size == result.estimates.size
+      and every i, estimate in result.estimates { identical(trial_of(estimate), found[i]) }
   }
 
   // Each bill is for what the plain simulation uses with that system's quoted timer.
   claim if succeeds and household.electricity is some(tariff) {
-    every trial in result.trials {
-      trial.bill == yearly_bill(year, tariff, trial.system, trial.timer)
+    every estimate in result.estimates {
+      estimate.bill?.yearly == yearly_bill(year, tariff, estimate.system, estimate.timer)
     }
   }
 
   // No system escapes the checks of its heat.
   claim if succeeds {
-    every trial in result.trials { fault_in(year, trial) is none }
+    every estimate in result.estimates { fault_in(year, trial_of(estimate)) is none }
   }
 
   shower_count = year.shower_count()
   if shower_count == 0 { fail NoShowers {} }
 
-  trials = parallel.map(
-    search.best_timers(year, systems, household.max_lukewarm_showers),
-    trial => with_bill(year, household, trial),
-  )
+  trials = search.best_timers(year, systems, household.max_lukewarm_showers)
   faults = parallel.map(trials, trial => fault_in(year, trial))
   for i, fault in faults {
     if fault is some(found) {
@@ -165,12 +163,13 @@ pub fn Quote.new(year: Year, household: Household, systems: [System]) -> Quote {
     }
   }
 
-  recommendation = choice.recommend(trials, household).map(index => {
-    payback = choice.payback(trials, index, household)
+  estimates = parallel.map(trials, trial => estimate_for(year, household, trial))
+  recommendation = choice.recommend(estimates, household).map(index => {
+    payback = choice.payback(estimates, index, household)
     Recommendation { index, months: by_month(year, trials[index]), payback }
   })
 
-  Quote { household, shower_count, trials, recommendation }
+  Quote { household, shower_count, estimates, recommendation }
 }
 
 // The bill comes from the plain simulation, since the lanes' sums in F32s could miss the nearest
@@ -179,9 +178,12 @@ fn yearly_bill(year: Year, tariff: Tariff, system: System, setting: Timer) -> Eu
   tariff.bill(Tally.total(plain.simulate(year, Heater(system, setting))).billed_kwh)
 }
 
-fn with_bill(year: Year, household: Household, trial: Trial) -> Trial {
-  tariff = household.electricity else return trial
-  Trial { ..trial, bill: yearly_bill(year, tariff, trial.system, trial.timer) }
+fn estimate_for(year: Year, household: Household, trial: Trial) -> Estimate {
+  bill = household.electricity.map(tariff => {
+    Bill { yearly: yearly_bill(year, tariff, trial.system, trial.timer), years: tariff.years }
+  })
+
+  Estimate { system: trial.system, timer: trial.timer, tally: trial.tally, bill }
 }
 
 // Runs the year again with the plain simulation. That's one run, beside the search's thousand.

@@ -12,15 +12,15 @@ test "a quote has every system, and the months of the one that it recommends" {
   var year = steady_year(3, 100.0, [19, 19, 19])
   year.days[2].month = 7
   quote = Quote(year, family(400), example_systems()[..4])
-  expect quote.trials.size == 4 and quote.shower_count == 9
+  expect quote.estimates.size == 4 and quote.shower_count == 9
 
   Recommendation { index, months, payback: _ } =
     quote.recommendation else panic("none was recommended")
-  trial = quote.trials[index]
-  expect trial.system.name() == "1 x Flat 1.5 + Tank 200"
+  chosen = quote.estimates[index]
+  expect chosen.system.name() == "1 x Flat 1.5 + Tank 200"
   expect months.map(month => month.used_kwh.round())
     == [9.0, 0.0, 0.0, 0.0, 0.0, 0.0, 4.0, 0.0, 0.0, 0.0, 0.0, 0.0]
-  expect Tally.total(months).agrees_with(trial.tally, Heater(trial.system, trial.timer))
+  expect Tally.total(months).agrees_with(chosen.tally, Heater(chosen.system, chosen.timer))
 }
 
 test "nothing is recommended if the only comfortable systems are too heavy" {
@@ -69,10 +69,11 @@ test "a bill is what the reference pays for that timer, without the warm-up" (
   (climate, tariff, system) = (any_weather(seed), any_tariff(seed), example_systems()[pick % 24])
   household = Household { ..any_family(seed), electricity: tariff }
   trial = Trial { system, timer: setting, tally: Tally {} }
-  bill = with_bill(Year(climate, household), household, trial).bill
+  bill =
+    estimate_for(Year(climate, household), household, trial).bill else panic("there is a tariff")
 
   prices = reference.prices(tariff)
   expected = reference.simulate(climate, household, system, setting).euros(prices)
   dearest = prices.max() else panic("a day has hours")
-  expect (F64(bill.units) / 100.0).is_near(expected, 0.005 + 0.01 * dearest)
+  expect (F64(bill.yearly.units) / 100.0).is_near(expected, 0.005 + 0.01 * dearest)
 }

@@ -4,9 +4,9 @@ import ./choice {
   can_carry, cents, fits_roof, is_comfortable, is_over_limit, is_too_hot, preference, total,
   would_do,
 }
+import ./estimate { Estimate }
 import ./heater { overheated_c }
 import ./quote { Quote, Recommendation }
-import ./search { Trial }
 
 const month_names = [
   "Jan", "Feb", "Mar", "Apr", "May", "Jun", "Jul", "Aug", "Sep", "Oct", "Nov", "Dec",
@@ -15,7 +15,7 @@ const month_names = [
 pub fn render(quote: Quote) -> Text {
   // The system at the top is the recommended one, and every system is listed at the end.
   claim if quote.recommendation is some(chosen) {
-    result.starts_with(summary(quote, quote.trials[chosen.index]))
+    result.starts_with(summary(quote, quote.estimates[chosen.index]))
   } else {
     result.starts_with(no_recommendation(quote))
   }
@@ -23,8 +23,8 @@ pub fn render(quote: Quote) -> Text {
   claim result.ends_with(all_systems(quote))
 
   advice = if quote.recommendation is some(chosen) {
-    trial = quote.trials[chosen.index]
-    "{summary(quote, trial)}\n{months(quote, chosen)}\n{balance(trial)}"
+    estimate = quote.estimates[chosen.index]
+    "{summary(quote, estimate)}\n{months(quote, chosen)}\n{balance(estimate)}"
   } else {
     no_recommendation(quote)
   }
@@ -37,43 +37,42 @@ fn fixed(number: F64, places: Int) -> Text { (number.round_to(places) + 0.0).to_
 
 fn hours_a_year(hours: Int) -> Text { "{hours.with_noun("hour", "hours")} a year" }
 
-fn summary(quote: Quote, trial: Trial) -> Text {
+fn summary(quote: Quote, estimate: Estimate) -> Text {
   spec limit_rows = Int(quote.household.max_overheated_hours is not none)
   claim last unicode.format_table returned text and text == result
   claim before unicode.format_table(cells) {
     cells.size
         == 7
           + limit_rows
-          + 2 * Int(quote.household.electricity is not none)
+          + 2 * Int(estimate.bill is not none)
           + 2 * Int(quote.recommendation?.payback is not none)
-      and cells[0] == ["Recommended", trial.system.name()]
-      and cells[1] == ["Price", "{trial.system.price()} EUR"]
-      and trial.system.price().units == cents(trial.system)
+      and cells[0] == ["Recommended", estimate.system.name()]
+      and cells[1] == ["Price", "{estimate.system.price()} EUR"]
+      and estimate.system.price().units == cents(estimate.system)
       and cells[3].size == 2
-      and cells[3][1].starts_with("{trial.tally.lukewarm_showers} of ")
-      and cells[5] == ["Backup timer", "{trial.timer}"]
+      and cells[3][1].starts_with("{estimate.tally.lukewarm_showers} of ")
+      and cells[5] == ["Backup timer", "{estimate.timer}"]
   }
 
   // The family is told that their overheating limit is met just when it is.
   claim before unicode.format_table(cells) {
     if quote.household.max_overheated_hours is some(limit) {
-      outcome = if trial.tally.overheated_hours <= limit { "met" } else { "NOT MET" }
+      outcome = if estimate.tally.overheated_hours <= limit { "met" } else { "NOT MET" }
       cells.size >= 8 and cells[7] == ["Overheating limit", "{hours_a_year(limit)} ({outcome})"]
     }
   }
 
   // The price, the bill and the total add up.
   claim before unicode.format_table(cells) {
-    if quote.household.electricity is some(tariff) {
-      years = tariff.years.with_noun("year", "years")
+    if estimate.bill is some(bill) {
+      years = bill.years.with_noun("year", "years")
       cells.size >= 9 + limit_rows
-        and cells[7 + limit_rows] == ["Electricity bill", "{trial.bill} EUR a year"]
-        and cells[8 + limit_rows]
-          == ["Total cost", "{total(trial, quote.household)} EUR over {years}"]
+        and cells[7 + limit_rows] == ["Electricity bill", "{bill.yearly} EUR a year"]
+        and cells[8 + limit_rows] == ["Total cost", "{total(estimate)} EUR over {years}"]
     }
   }
 
-  Trial { system, timer, tally, bill } = trial
+  Estimate { system, timer, tally, .. } = estimate
   lukewarm = "{tally.lukewarm_showers} of {quote.shower_count} a year"
   overheated = "{hours_a_year(tally.overheated_hours)} above {overheated_c} °C"
   var rows: List<List<Text>> = [
@@ -86,18 +85,18 @@ fn summary(quote: Quote, trial: Trial) -> Text {
     ["Overheating", "{overheated} (the peak is {fixed(tally.peak_c, 0)} °C)"],
   ]
   if quote.household.max_overheated_hours is some(limit) {
-    outcome = if is_too_hot(trial, quote.household) { "NOT MET" } else { "met" }
+    outcome = if is_too_hot(estimate, quote.household) { "NOT MET" } else { "met" }
     rows.push(["Overheating limit", "{hours_a_year(limit)} ({outcome})"])
   }
 
-  if quote.household.electricity is some(tariff) {
-    years = tariff.years.with_noun("year", "years")
-    rows.push(["Electricity bill", "{bill} EUR a year"])
-    rows.push(["Total cost", "{total(trial, quote.household)} EUR over {years}"])
+  if estimate.bill is some(bill) {
+    years = bill.years.with_noun("year", "years")
+    rows.push(["Electricity bill", "{bill.yearly} EUR a year"])
+    rows.push(["Total cost", "{total(estimate)} EUR over {years}"])
   }
 
   if quote.recommendation?.payback is some(payback) {
-    cheapest = quote.trials[payback.cheapest].system
+    cheapest = quote.estimates[payback.cheapest].system
     rows.push(["Cheapest to buy", "{cheapest.name()} at {cheapest.price()} EUR"])
     rows.push(["Payback", "{payback.years} years"])
   }
@@ -112,8 +111,8 @@ fn target(quote: Quote) -> Text {
 }
 
 fn no_recommendation(quote: Quote) -> Text {
-  light_enough = quote.trials.filter(trial => fits_roof(trial, quote.household))
-  reason = if light_enough.map(trial => trial.tally.lukewarm_showers).min() is some(fewest) {
+  light_enough = quote.estimates.filter(estimate => fits_roof(estimate, quote.household))
+  reason = if light_enough.map(estimate => estimate.tally.lukewarm_showers).min() is some(fewest) {
     showers = fewest.with_noun("lukewarm shower", "lukewarm showers")
     "The best that the roof can take has {showers} a year ({target(quote)})."
   } else {
@@ -147,8 +146,8 @@ fn months(quote: Quote, chosen: Recommendation) -> Text {
 // Aligns a table whose first column is followed by this many of figures.
 fn name_and_figures(count: Int) -> List<Align> { [Align.left] + List.filled(count, Align.right) }
 
-fn balance(trial: Trial) -> Text {
-  tally = trial.tally
+fn balance(estimate: Estimate) -> Text {
+  tally = estimate.tally
   rows: List<List<Text>> = [
     ["Heat over the year", "kWh"],
     ["Gained from the sun", fixed(tally.solar_kwh, 1)],
@@ -172,66 +171,65 @@ fn all_systems(quote: Quote) -> Text {
   // Each system has its row, and there are no others below the headings.
   claim last unicode.format_table returned text and text == result
   claim before unicode.format_table(cells) {
-    cells.size == quote.trials.size + 1
-      and every index in 0..quote.trials.size { cells[1..].has(row(quote, index)) }
+    cells.size == quote.estimates.size + 1
+      and every index in 0..quote.estimates.size { cells[1..].has(row(quote, index)) }
   }
 
   order = List
-    .filled_by(quote.trials.size, index => index)
-    .sorted_by(index => { preference(quote.trials[index], quote.household) })
+    .filled_by(quote.estimates.size, index => index)
+    .sorted_by(index => { preference(quote.estimates[index]) })
 
   rows = [headings(quote)] + order.map(index => row(quote, index))
   unicode.format_table(rows, name_and_figures(rows[0].size - 3))
 }
 
 fn row(quote: Quote, index: Int) -> List<Text> {
-  require 0 <= index < quote.trials.size
+  require 0 <= index < quote.estimates.size
 
-  // Its name, its count, its verdict and its timer are all one trial's.
-  claim result.size == (if quote.household.electricity is none { 8 } else { 10 })
-    and result[0] == quote.trials[index].system.name()
-    and result[3] == "{quote.trials[index].tally.lukewarm_showers}"
+  // Its name, its count, its verdict and its timer are all one estimate's.
+  claim result.size == (if quote.estimates[index].bill is none { 8 } else { 10 })
+    and result[0] == quote.estimates[index].system.name()
+    and result[3] == "{quote.estimates[index].tally.lukewarm_showers}"
     and result[result.size - 2] == verdict(quote, index)
-    and result[result.size - 1] == "{quote.trials[index].timer}"
+    and result[result.size - 1] == "{quote.estimates[index].timer}"
 
   // So are its price, its bill and its total.
-  claim result[1] == "{quote.trials[index].system.price()}"
-  claim if quote.household.electricity is not none {
-    result[5] == "{quote.trials[index].bill}"
-      and result[6] == "{total(quote.trials[index], quote.household)}"
+  claim result[1] == "{quote.estimates[index].system.price()}"
+  claim if quote.estimates[index].bill is some(bill) {
+    result[5] == "{bill.yearly}" and result[6] == "{total(quote.estimates[index])}"
   }
 
-  trial = quote.trials[index]
+  estimate = quote.estimates[index]
   var cells: List<Text> = [
-    trial.system.name(),
-    "{trial.system.price()}",
-    "{trial.system.full_weight()}",
-    "{trial.tally.lukewarm_showers}",
-    fixed(trial.tally.backup_kwh, 0),
+    estimate.system.name(),
+    "{estimate.system.price()}",
+    "{estimate.system.full_weight()}",
+    "{estimate.tally.lukewarm_showers}",
+    fixed(estimate.tally.backup_kwh, 0),
   ]
-  if quote.household.electricity is not none {
-    cells += ["{trial.bill}", "{total(trial, quote.household)}"]
-  }
+  if estimate.bill is some(bill) { cells += ["{bill.yearly}", "{total(estimate)}"] }
 
-  cells + ["{trial.tally.overheated_hours}", verdict(quote, index), "{trial.timer}"]
+  cells + ["{estimate.tally.overheated_hours}", verdict(quote, index), "{estimate.timer}"]
 }
 
 fn verdict(quote: Quote, index: Int) -> Str {
-  require 0 <= index < quote.trials.size
+  require 0 <= index < quote.estimates.size
   spec is_chosen = quote.recommendation?.index == index
-  spec is_cool = quote.trials[index].tally.lukewarm_showers > quote.household.max_lukewarm_showers
-  spec is_heavy = not can_carry(quote.household, quote.trials[index].system)
-  spec is_hot = is_over_limit(quote.trials[index], quote.household)
+  spec is_cool =
+    quote.estimates[index].tally.lukewarm_showers > quote.household.max_lukewarm_showers
+  spec is_heavy = not can_carry(quote.household, quote.estimates[index].system)
+  spec is_hot = is_over_limit(quote.estimates[index], quote.household)
   claim (result == "RECOMMENDED") == is_chosen
-  claim (result == "suitable") == (not is_chosen and would_do(quote.trials[index], quote.household))
+  claim (result == "suitable")
+    == (not is_chosen and would_do(quote.estimates[index], quote.household))
   claim (result == "too hot") == (not is_chosen and not is_cool and not is_heavy and is_hot)
   claim (result == "too cool" or result == "cool, heavy") == (not is_chosen and is_cool)
   claim (result == "too heavy" or result == "cool, heavy") == (not is_chosen and is_heavy)
 
   if quote.recommendation?.index == index { return "RECOMMENDED" }
-  trial = quote.trials[index]
-  match (is_comfortable(trial, quote.household), fits_roof(trial, quote.household)) {
-    (true, true) => if is_too_hot(trial, quote.household) { "too hot" } else { "suitable" }
+  estimate = quote.estimates[index]
+  match (is_comfortable(estimate, quote.household), fits_roof(estimate, quote.household)) {
+    (true, true) => if is_too_hot(estimate, quote.household) { "too hot" } else { "suitable" }
     (true, false) => "too heavy"
     (false, true) => "too cool"
     (false, false) => "cool, heavy"

@@ -1,22 +1,22 @@
 import ./household { HoursPerYear }
-import ./samples { modest_family, trial }
+import ./samples { modest_family, estimate }
 
-fn report_on(trials: List<Trial>, chosen: Int? = none, limit: HoursPerYear? = none) -> Text {
+fn report_on(estimates: List<Estimate>, chosen: Int? = none, limit: HoursPerYear? = none) -> Text {
   render(Quote {
     household: modest_family(max_overheated: limit),
     shower_count: 365,
-    trials,
+    estimates,
     recommendation: chosen.map(index => Recommendation { index, months: [] }),
   })
 }
 
 // From the dearest down, so that the table has to sort them.
-const five_systems: List<Trial> = [
-  trial(500, tank_kg: 60, lukewarm: 0, kwh: 120.6, overheated: 7, name: "E"),
-  trial(400, tank_kg: 60, lukewarm: 5, kwh: 120.6, overheated: 7, name: "D"),
-  trial(300, tank_kg: 61, lukewarm: 5, kwh: 120.6, overheated: 7, name: "C"),
-  trial(200, tank_kg: 60, lukewarm: 6, kwh: 120.6, overheated: 7, name: "B"),
-  trial(100, tank_kg: 61, lukewarm: 6, kwh: 120.6, overheated: 7, name: "A"),
+const five_systems: List<Estimate> = [
+  estimate(500, tank_kg: 60, lukewarm: 0, kwh: 120.6, overheated: 7, name: "E"),
+  estimate(400, tank_kg: 60, lukewarm: 5, kwh: 120.6, overheated: 7, name: "D"),
+  estimate(300, tank_kg: 61, lukewarm: 5, kwh: 120.6, overheated: 7, name: "C"),
+  estimate(200, tank_kg: 60, lukewarm: 6, kwh: 120.6, overheated: 7, name: "B"),
+  estimate(100, tank_kg: 61, lukewarm: 6, kwh: 120.6, overheated: 7, name: "A"),
 ]
 
 test "the systems are listed by price, each with its verdict" {
@@ -31,15 +31,16 @@ test "the systems are listed by price, each with its verdict" {
 }
 
 test "if no system will do, it says why" {
-  too_heavy = trial(1, tank_kg: 61)
+  too_heavy = estimate(1, tank_kg: 61)
   expect report_on([too_heavy]).lines()[1]
     == "All of them are too heavy when they're full (the roof takes 260.0 kg)."
-  expect report_on([too_heavy, trial(1, 60, lukewarm: 9), trial(1, 60, lukewarm: 8)]).lines()[1]
+  expect report_on([too_heavy, estimate(1, 60, lukewarm: 9), estimate(1, 60, lukewarm: 8)])
+      .lines()[1]
     == "The best that the roof can take has 8 lukewarm showers a year (the target is at most 5)."
 }
 
 test "it prints no negative zero, and no control character from a name" {
-  text = report_on([trial(1, name: "A\u{1b}[2J")], 0)
+  text = report_on([estimate(1, name: "A\u{1b}[2J")], 0)
   expect not text.contains("-0.0") and not text.contains("\u{1b}")
 }
 
@@ -51,7 +52,7 @@ test "the line after Overheating says whether its limit is met" {
     (1, "Overheating limit   1 hour a year (NOT MET)"),
     (0, "Overheating limit   0 hours a year (NOT MET)"),
   )
-  lines = report_on([trial(1, overheated: 7)], 0, limit).lines()
+  lines = report_on([estimate(1, overheated: 7)], 0, limit).lines()
   expect lines[6].starts_with("Overheating         7 hours a year ") and lines[7] == line
 }
 
@@ -69,6 +70,9 @@ test "only a system that would otherwise be suitable is called too hot" {
 }
 
 test "a limit adds nothing to a quote that has no usable system" {
-  trials: List<Trial> = [trial(1, tank_kg: 61, overheated: 7), trial(1, lukewarm: 9, overheated: 7)]
-  expect report_on(trials, limit: each(0, 7)) == report_on(trials)
+  estimates: List<Estimate> = [
+    estimate(1, tank_kg: 61, overheated: 7),
+    estimate(1, lukewarm: 9, overheated: 7),
+  ]
+  expect report_on(estimates, limit: each(0, 7)) == report_on(estimates)
 }

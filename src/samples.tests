@@ -2,10 +2,10 @@
 import random
 import time
 import ./catalog { Catalog, Euros, Kilograms, Panel, System, Tank }
+import ./estimate { Bill, Estimate }
 import ./heater { Tally }
 import ./household { Absence, Habit, Household, HoursPerYear, Weekday }
 import ./reference { date_of }
-import ./search { Trial }
 import ./tariff { PricePerKwh, Rate, Tariff }
 import ./timer { Timer }
 import ./weather { Weather }
@@ -46,15 +46,16 @@ pub fn small_system() -> System {
 
 // Made-up figures for a system that, apart from its tank, costs 300 and weighs 200 kg with its
 // water. Its stored heat rounds to a negative zero.
-pub fn trial(
+pub fn estimate(
   tank_price: Int,
   tank_kg: Kilograms = 50,
   lukewarm: Size = 0,
   kwh: F64 = 0.0,
   overheated: Size = 0,
-  bill: Euros = 0,
+  bill: Euros? = none,
+  years: Int = 10,
   name: Str = "T",
-) -> Trial {
+) -> Estimate {
   base = small_system()
   tank = Tank { ..base.tank, name, price: Euros(tank_price), empty_kg: tank_kg }
   tally = Tally {
@@ -64,7 +65,12 @@ pub fn trial(
     stored_kwh: -0.001,
   }
 
-  Trial { system: System { ..base, tank }, timer: Timer.period(17, 2), tally, bill }
+  Estimate {
+    system: System { ..base, tank },
+    timer: Timer.period(17, 2),
+    tally,
+    bill: bill.map(yearly => Bill { yearly, years }),
+  }
 }
 
 // Accepts such a system with a tank of up to 60 kg, and up to 5 lukewarm showers.

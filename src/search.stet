@@ -1,6 +1,6 @@
 // Decides which timer each system keeps: the one that its climbs find without a tariff, always on,
 // or the one that they find at the tariff's prices.
-import ./catalog { Euros, System }
+import ./catalog { System }
 import ./heater { Heater, Tally }
 import ./lanes
 import ./model
@@ -11,12 +11,7 @@ import ./timer { Timer }
 import ./year { Year }
 
 // A system, and how its year went with this timer.
-pub data Trial {
-  system: System,
-  timer: Timer,
-  tally: Tally,
-  bill: Euros = 0,  // For the year. The quote works it out, if there's a tariff.
-}
+pub data Trial { system: System, timer: Timer, tally: Tally }
 
 // Its count of lukewarm showers is that of its own system with its own timer.
 pub spec fn Trial.is_true_to(self, year: Year) -> Bool {
