@@ -1,6 +1,6 @@
 // Works out a quote, and checks its figures before anyone sees them.
 import parallel
-import ./catalog { Catalog, Euros, System }
+import ./catalog { Catalog, System }
 import ./choice { Payback, can_carry, cents, is_best_buy, is_fair, is_over_limit, would_serve }
 import ./estimate { Bill, Estimate }
 import ./heater { Heater, Tally }
@@ -8,7 +8,6 @@ import ./household { Household }
 import ./plain
 import ./search { Trial, lukewarm_if_always_on }
 import ./tariff { Tariff }
-import ./timer { Timer }
 import ./weather { Weather }
 import ./year { Year }
 
@@ -143,65 +142,71 @@ pub fn Quote.new(year: Year, household: Household, systems: [System]) -> Quote {
   // Each bill is for what the plain simulation uses with that system's quoted timer.
   claim if succeeds and household.electricity is some(tariff) {
     every estimate in result.estimates {
-      estimate.bill?.yearly == yearly_bill(year, tariff, estimate.system, estimate.timer)
+      estimate.bill?.yearly == tariff.bill(PlainYear(year, trial_of(estimate)).total.billed_kwh)
     }
   }
 
   // No system escapes the checks of its heat.
   claim if succeeds {
-    every estimate in result.estimates { fault_in(year, trial_of(estimate)) is none }
+    every estimate in result.estimates {
+      trial = trial_of(estimate)
+      fault_in(trial, PlainYear(year, trial).total) is none
+    }
   }
 
   shower_count = year.shower_count()
   if shower_count == 0 { fail NoShowers {} }
 
   trials = search.best_timers(year, systems, household.max_lukewarm_showers)
-  faults = parallel.map(trials, trial => fault_in(year, trial))
-  for i, fault in faults {
-    if fault is some(found) {
-      fail FailedCheck { system_name: trials[i].system.name(), fault: found }
+  plain_years = parallel.map(trials, trial => PlainYear(year, trial))
+  for i, trial in trials {
+    if fault_in(trial, plain_years[i].total) is some(fault) {
+      fail FailedCheck { system_name: trial.system.name(), fault }
     }
   }
 
-  estimates = parallel.map(trials, trial => estimate_for(year, household, trial))
+  estimates =
+    List.filled_by(trials.size, i => estimate_for(trials[i], plain_years[i], household.electricity))
   recommendation = choice.recommend(estimates, household).map(index => {
     payback = choice.payback(estimates, index, household)
-    Recommendation { index, months: by_month(year, trials[index]), payback }
+    Recommendation { index, months: plain_years[index].months, payback }
   })
 
   Quote { household, shower_count, estimates, recommendation }
 }
 
-// The bill comes from the plain simulation, since the lanes' sums in F32s could miss the nearest
-// cent.
-fn yearly_bill(year: Year, tariff: Tariff, system: System, setting: Timer) -> Euros {
-  tariff.bill(Tally.total(plain.simulate(year, Heater(system, setting))).billed_kwh)
-}
+// A trial's year, run again with the plain simulation. That one run checks the trial's figures, and
+// gives its bill and its months.
+data PlainYear { total: Tally, months: List<Tally> }
 
-fn estimate_for(year: Year, household: Household, trial: Trial) -> Estimate {
-  bill = household.electricity.map(tariff => {
-    Bill { yearly: yearly_bill(year, tariff, trial.system, trial.timer), years: tariff.years }
-  })
-
-  Estimate { system: trial.system, timer: trial.timer, tally: trial.tally, bill }
-}
-
-// Runs the year again with the plain simulation. That's one run, beside the search's thousand.
-fn fault_in(year: Year, trial: Trial) -> Fault? {
-  heater = Heater(trial.system, trial.timer)
-  if not trial.tally.is_balanced(heater) { return :unbalanced }
-  expected = Tally.total(plain.simulate(year, heater))
-  if trial.tally.agrees_with(expected, heater) { none } else { :disagreement }
-}
-
-fn by_month(year: Year, trial: Trial) -> List<Tally> {
+fn PlainYear.new(year: Year, trial: Trial) -> PlainYear {
+  claim identical(
+    result.total,
+    Tally.total(plain.simulate(year, Heater(trial.system, trial.timer))),
+  )
   claim if trial.is_true_to(year) {
-    result.sum(month => month.lukewarm_showers) == trial.tally.lukewarm_showers
+    result.months.sum(month => month.lukewarm_showers) == trial.tally.lukewarm_showers
   }
 
   var months = List.filled(12, Tally {})
   days = plain.simulate(year, Heater(trial.system, trial.timer))
   for index, day in days { months[year.days[index].month - 1].add(day) }
 
-  months
+  PlainYear { total: Tally.total(days), months }
+}
+
+fn fault_in(trial: Trial, expected: Tally) -> Fault? {
+  heater = Heater(trial.system, trial.timer)
+  if not trial.tally.is_balanced(heater) { return :unbalanced }
+  if trial.tally.agrees_with(expected, heater) { none } else { :disagreement }
+}
+
+// The bill comes from the plain simulation, since the lanes' sums in F32s could miss the nearest
+// cent.
+fn estimate_for(trial: Trial, plain_year: PlainYear, electricity: Tariff?) -> Estimate {
+  bill = electricity.map(tariff => {
+    Bill { yearly: tariff.bill(plain_year.total.billed_kwh), years: tariff.years }
+  })
+
+  Estimate { system: trial.system, timer: trial.timer, tally: trial.tally, bill }
 }

@@ -2,6 +2,7 @@ import ./catalog
 import ./household { Habit }
 import ./reference
 import ./samples { any_family, any_tariff, any_weather, example_systems, small_system, steady_year }
+import ./timer { Timer }
 
 fn family(roof_limit_kg: Int) -> Household {
   showers: List<Habit> = [Habit { hour: 19, litres: 50.0 }]
@@ -28,17 +29,19 @@ test "nothing is recommended if the only comfortable systems are too heavy" {
   expect quote.recommendation is none
 }
 
+fn check(year: Year, trial: Trial) -> Fault? { fault_in(trial, PlainYear(year, trial).total) }
+
 test "a wrong figure never reaches a quote" {
   year = steady_year(7, 300.0, [7, 19])
   trial = search.best_timers(year, [small_system()], 0)[0]
-  expect fault_in(year, trial) is none
+  expect check(year, trial) is none
 
   miscounted = Tally { ..trial.tally, lukewarm_showers: 1 }
-  expect fault_in(year, Trial { ..trial, tally: miscounted }) is some(:disagreement)
-  expect fault_in(year, Trial { ..trial, timer: trial.timer.switched(21) }) is some(:disagreement)
+  expect check(year, Trial { ..trial, tally: miscounted }) is some(:disagreement)
+  expect check(year, Trial { ..trial, timer: trial.timer.switched(21) }) is some(:disagreement)
 
   leaky = Tally { ..trial.tally, lost_kwh: 0.0 }
-  expect fault_in(year, Trial { ..trial, tally: leaky }) is some(:unbalanced)
+  expect check(year, Trial { ..trial, tally: leaky }) is some(:unbalanced)
 }
 
 test "wrong figures are noticed even if they balance" {
@@ -57,7 +60,7 @@ test "wrong figures are noticed even if they balance" {
     else => tally.peak_c = F32.nan()
   }
 
-  expect fault_in(year, trial) is some(:disagreement)
+  expect check(year, trial) is some(:disagreement)
 }
 
 // The reference works in F64s, which over a year can differ from F32s by a hundredth of a kWh.
@@ -69,8 +72,8 @@ test "a bill is what the reference pays for that timer, without the warm-up" (
   (climate, tariff, system) = (any_weather(seed), any_tariff(seed), example_systems()[pick % 24])
   household = Household { ..any_family(seed), electricity: tariff }
   trial = Trial { system, timer: setting, tally: Tally {} }
-  bill =
-    estimate_for(Year(climate, household), household, trial).bill else panic("there is a tariff")
+  bill = estimate_for(trial, PlainYear(Year(climate, household), trial), tariff).bill
+    else panic("there is a tariff")
 
   prices = reference.prices(tariff)
   expected = reference.simulate(climate, household, system, setting).euros(prices)
