@@ -1,3 +1,4 @@
+import ./catalog { Kilograms }
 import ./household { HoursPerYear }
 import ./samples { modest_family, estimate }
 import ./tariff { Tariff }

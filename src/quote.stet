@@ -1,7 +1,8 @@
 // Works out a quote, and checks its figures before anyone sees them.
 import parallel
 import ./catalog { Catalog, System }
-import ./choice { Payback, can_carry, cents, is_best_buy, is_fair, is_over_limit, would_serve }
+import ./choice { Payback }
+import ./choice_spec
 import ./estimate { Bill, Estimate }
 import ./heater { Heater, Tally }
 import ./household { Household }
@@ -68,14 +69,15 @@ pub fn Request.quote(self) -> Quote {
   claim if succeeds {
     every system: System {
       if @catalog.offers(system)
-          and can_carry(@household, system)
+          and choice_spec.fits_roof(system, @household)
           and lukewarm_if_always_on(year, system) <= @household.max_lukewarm_showers {
         result.recommendation is some(chosen)
           and (@household.electricity is not none
             or (any estimate in result.estimates {
-              identical(estimate.system, system) and is_over_limit(estimate, @household)
+              identical(estimate.system, system) and choice_spec.is_too_hot(estimate, @household)
             })
-            or cents(result.estimates[chosen.index].system) <= cents(system))
+            or choice_spec.price_cents(result.estimates[chosen.index].system)
+              <= choice_spec.price_cents(system))
       }
     }
   }
@@ -87,11 +89,11 @@ pub spec fn Quote.is_right(self, year: Year, household: Household) -> Bool {
   identical(@household, household)
     and (every estimate in @estimates { is_sound(estimate, year, household) })
     and match @recommendation {
-      some(chosen) => is_best_buy(chosen.index, @estimates, household)
-        and is_fair(chosen.payback, chosen.index, @estimates, household)
+      some(chosen) => choice_spec.is_best_buy(chosen.index, @estimates, household)
+        and choice_spec.is_fair(chosen.payback, chosen.index, @estimates, household)
         and chosen.months.sum(month => month.lukewarm_showers)
           == @estimates[chosen.index].tally.lukewarm_showers
-      none => every estimate in @estimates { not would_serve(estimate, household) }
+      none => every estimate in @estimates { not choice_spec.is_usable(estimate, household) }
     }
 }
 

@@ -1,9 +1,7 @@
 // Writes a quote as text for the family.
 import unicode { Align }
-import ./choice {
-  can_carry, cents, fits_roof, is_comfortable, is_over_limit, is_too_hot, preference, total,
-  would_do,
-}
+import ./choice { fits_roof, is_comfortable, is_too_hot, preference, total }
+import ./choice_spec
 import ./estimate { Estimate }
 import ./heater { overheated_c }
 import ./quote { Quote, Recommendation }
@@ -48,7 +46,7 @@ fn summary(quote: Quote, estimate: Estimate) -> Text {
           + 2 * Int(quote.recommendation?.payback is not none)
       and cells[0] == ["Recommended", estimate.system.name()]
       and cells[1] == ["Price", "{estimate.system.price()} EUR"]
-      and estimate.system.price().units == cents(estimate.system)
+      and estimate.system.price().units == choice_spec.price_cents(estimate.system)
       and cells[3].size == 2
       and cells[3][1].starts_with("{estimate.tally.lukewarm_showers} of ")
       and cells[5] == ["Backup timer", "{estimate.timer}"]
@@ -111,7 +109,7 @@ fn target(quote: Quote) -> Text {
 }
 
 fn no_recommendation(quote: Quote) -> Text {
-  light_enough = quote.estimates.filter(estimate => fits_roof(estimate, quote.household))
+  light_enough = quote.estimates.filter(estimate => fits_roof(estimate.system, quote.household))
   reason = if light_enough.map(estimate => estimate.tally.lukewarm_showers).min() is some(fewest) {
     showers = fewest.with_noun("lukewarm shower", "lukewarm showers")
     "The best that the roof can take has {showers} a year ({target(quote)})."
@@ -217,18 +215,18 @@ fn verdict(quote: Quote, index: Int) -> Str {
   spec is_chosen = quote.recommendation?.index == index
   spec is_cool =
     quote.estimates[index].tally.lukewarm_showers > quote.household.max_lukewarm_showers
-  spec is_heavy = not can_carry(quote.household, quote.estimates[index].system)
-  spec is_hot = is_over_limit(quote.estimates[index], quote.household)
+  spec is_heavy = not choice_spec.fits_roof(quote.estimates[index].system, quote.household)
+  spec is_hot = choice_spec.is_too_hot(quote.estimates[index], quote.household)
   claim (result == "RECOMMENDED") == is_chosen
   claim (result == "suitable")
-    == (not is_chosen and would_do(quote.estimates[index], quote.household))
+    == (not is_chosen and choice_spec.is_suitable(quote.estimates[index], quote.household))
   claim (result == "too hot") == (not is_chosen and not is_cool and not is_heavy and is_hot)
   claim (result == "too cool" or result == "cool, heavy") == (not is_chosen and is_cool)
   claim (result == "too heavy" or result == "cool, heavy") == (not is_chosen and is_heavy)
 
   if quote.recommendation?.index == index { return "RECOMMENDED" }
   estimate = quote.estimates[index]
-  match (is_comfortable(estimate, quote.household), fits_roof(estimate, quote.household)) {
+  match (is_comfortable(estimate, quote.household), fits_roof(estimate.system, quote.household)) {
     (true, true) => if is_too_hot(estimate, quote.household) { "too hot" } else { "suitable" }
     (true, false) => "too heavy"
     (false, true) => "too cool"
