@@ -35,45 +35,40 @@ fn fixed(number: F64, places: Int) -> Text { (number.round_to(places) + 0.0).to_
 
 fn hours_a_year(hours: Int) -> Text { "{hours.with_noun("hour", "hours")} a year" }
 
+// A line of the summary is a label and its text.
+type Lines = List<List<Text>>
+
 fn summary(quote: Quote, estimate: Estimate) -> Text {
-  spec limit_rows = Int(quote.household.max_overheated_hours is not none)
   claim last unicode.format_table returned text and text == result
-  claim before unicode.format_table(cells) {
-    cells.size
-        == 7
-          + limit_rows
-          + 2 * Int(estimate.bill is not none)
-          + 2 * Int(quote.recommendation?.payback is not none)
-      and cells[0] == ["Recommended", estimate.system.name()]
-      and cells[1] == ["Price", "{estimate.system.price()} EUR"]
-      and estimate.system.price().units == choice_spec.price_cents(estimate.system)
-      and cells[3].size == 2
-      and cells[3][1].starts_with("{estimate.tally.lukewarm_showers} of ")
-      and cells[5] == ["Backup timer", "{estimate.timer}"]
+  claim before unicode.format_table(lines) {
+    lines
+      == system_lines(quote, estimate)
+        + limit_lines(quote, estimate)
+        + bill_lines(estimate)
+        + payback_lines(quote)
   }
 
-  // The family is told that their overheating limit is met just when it is.
-  claim before unicode.format_table(cells) {
-    if quote.household.max_overheated_hours is some(limit) {
-      outcome = if estimate.tally.overheated_hours <= limit { "met" } else { "NOT MET" }
-      cells.size >= 8 and cells[7] == ["Overheating limit", "{hours_a_year(limit)} ({outcome})"]
-    }
-  }
+  lines = system_lines(quote, estimate)
+    + limit_lines(quote, estimate)
+    + bill_lines(estimate)
+    + payback_lines(quote)
+  unicode.format_table(lines, [])
+}
 
-  // The price, the bill and the total add up.
-  claim before unicode.format_table(cells) {
-    if estimate.bill is some(bill) {
-      years = bill.years.with_noun("year", "years")
-      cells.size >= 9 + limit_rows
-        and cells[7 + limit_rows] == ["Electricity bill", "{bill.yearly} EUR a year"]
-        and cells[8 + limit_rows] == ["Total cost", "{total(estimate)} EUR over {years}"]
-    }
-  }
+fn system_lines(quote: Quote, estimate: Estimate) -> Lines {
+  // The name, the price, the count and the timer are all this system's.
+  claim result is [name, price, _, showers, _, hours, _]
+    and name == ["Recommended", estimate.system.name()]
+    and price == ["Price", "{estimate.system.price()} EUR"]
+    and estimate.system.price().units == choice_spec.price_cents(estimate.system)
+    and showers is [_, count]
+    and count.starts_with("{estimate.tally.lukewarm_showers} of ")
+    and hours == ["Backup timer", "{estimate.timer}"]
 
   Estimate { system, timer, tally, .. } = estimate
   lukewarm = "{tally.lukewarm_showers} of {quote.shower_count} a year"
   overheated = "{hours_a_year(tally.overheated_hours)} above {overheated_c} °C"
-  var rows: List<List<Text>> = [
+  [
     ["Recommended", system.name()],
     ["Price", "{system.price()} EUR"],
     ["Weight when full", "{system.full_weight()} kg ({roof_limit(quote)})"],
@@ -82,24 +77,49 @@ fn summary(quote: Quote, estimate: Estimate) -> Text {
     ["Backup timer", "{timer}"],
     ["Overheating", "{overheated} (the peak is {fixed(tally.peak_c, 0)} °C)"],
   ]
-  if quote.household.max_overheated_hours is some(limit) {
-    outcome = if is_too_hot(estimate, quote.household) { "NOT MET" } else { "met" }
-    rows.push(["Overheating limit", "{hours_a_year(limit)} ({outcome})"])
+}
+
+fn limit_lines(quote: Quote, estimate: Estimate) -> Lines {
+  // The family is told that their overheating limit is met just when it is.
+  claim if quote.household.max_overheated_hours is some(limit) {
+    outcome = if estimate.tally.overheated_hours <= limit { "met" } else { "NOT MET" }
+    result is [line] and line == ["Overheating limit", "{hours_a_year(limit)} ({outcome})"]
+  } else {
+    result.is_empty()
   }
 
-  if estimate.bill is some(bill) {
+  limit = quote.household.max_overheated_hours else return []
+  outcome = if is_too_hot(estimate, quote.household) { "NOT MET" } else { "met" }
+  [["Overheating limit", "{hours_a_year(limit)} ({outcome})"]]
+}
+
+fn bill_lines(estimate: Estimate) -> Lines {
+  // The price, the bill and the total add up.
+  claim if estimate.bill is some(bill) {
     years = bill.years.with_noun("year", "years")
-    rows.push(["Electricity bill", "{bill.yearly} EUR a year"])
-    rows.push(["Total cost", "{total(estimate)} EUR over {years}"])
+    result is [yearly, in_all]
+      and yearly == ["Electricity bill", "{bill.yearly} EUR a year"]
+      and in_all == ["Total cost", "{total(estimate)} EUR over {years}"]
+  } else {
+    result.is_empty()
   }
 
-  if quote.recommendation?.payback is some(payback) {
-    cheapest = quote.estimates[payback.cheapest].system
-    rows.push(["Cheapest to buy", "{cheapest.name()} at {cheapest.price()} EUR"])
-    rows.push(["Payback", "{payback.years} years"])
-  }
+  bill = estimate.bill else return []
+  [
+    ["Electricity bill", "{bill.yearly} EUR a year"],
+    ["Total cost", "{total(estimate)} EUR over {bill.years.with_noun("year", "years")}"],
+  ]
+}
 
-  unicode.format_table(rows, [])
+fn payback_lines(quote: Quote) -> Lines {
+  claim result.size == if quote.recommendation?.payback is none { 0 } else { 2 }
+
+  payback = quote.recommendation?.payback else return []
+  cheapest = quote.estimates[payback.cheapest].system
+  [
+    ["Cheapest to buy", "{cheapest.name()} at {cheapest.price()} EUR"],
+    ["Payback", "{payback.years} years"],
+  ]
 }
 
 fn roof_limit(quote: Quote) -> Text { "the roof takes {quote.household.roof_limit_kg} kg" }
