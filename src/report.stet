@@ -1,10 +1,12 @@
 // Writes a quote as text for the family.
-import unicode { Align }
+import unicode
 import ./choice { fits_roof, is_comfortable, is_too_hot, preference, total }
 import ./choice_spec
 import ./estimate { Estimate }
-import ./heater { overheated_c }
+import ./heater { Tally, overheated_c }
+import ./layout { Row, figure, words }
 import ./quote { Quote, Recommendation }
+import ./tariff { Tariff }
 
 const month_names = [
   "Jan", "Feb", "Mar", "Apr", "May", "Jun", "Jul", "Aug", "Sep", "Oct", "Nov", "Dec",
@@ -22,7 +24,7 @@ pub fn render(quote: Quote) -> Text {
 
   advice = if quote.recommendation is some(chosen) {
     estimate = quote.estimates[chosen.index]
-    "{summary(quote, estimate)}\n{months(quote, chosen)}\n{balance(estimate)}"
+    "{summary(quote, estimate)}\n{months(quote, chosen)}\n{balance(estimate.tally)}"
   } else {
     no_recommendation(quote)
   }
@@ -57,7 +59,7 @@ fn summary(quote: Quote, estimate: Estimate) -> Text {
 
 fn system_lines(quote: Quote, estimate: Estimate) -> Lines {
   // The name, the price, the count and the timer are all this system's.
-  claim result is [name, price, _, showers, _, hours, _]
+  claim result is [name, price, _weight, showers, _electricity, hours, _overheating]
     and name == ["Recommended", estimate.system.name()]
     and price == ["Price", "{estimate.system.price()} EUR"]
     and estimate.system.price().units == choice_spec.price_cents(estimate.system)
@@ -141,93 +143,98 @@ fn no_recommendation(quote: Quote) -> Text {
 }
 
 fn months(quote: Quote, chosen: Recommendation) -> Text {
-  electricity = quote.household.electricity
-  var header: List<Text> = ["Month", "Sun kWh", "Backup kWh"]
-  if electricity is not none { header.push("Bill EUR") }
-  header += ["Lukewarm", "Overheated h", "Peak °C"]
+  layout.format(List.filled_by(chosen.months.size, month => {
+    month_row(month_names[month], chosen.months[month], quote.household.electricity)
+  }))
+}
 
-  var rows: List<List<Text>> = [header]
-  for index, tally in chosen.months {
-    var cells: List<Text> = [
-      month_names[index],
-      fixed(tally.solar_kwh, 0),
-      fixed(tally.backup_kwh, 0),
-    ]
-    if electricity is some(tariff) { cells.push(fixed(tariff.euros(tally.billed_kwh), 0)) }
-    cells += ["{tally.lukewarm_showers}", "{tally.overheated_hours}", fixed(tally.peak_c, 0)]
-    rows.push(cells)
+fn month_row(name: Str, tally: Tally, electricity: Tariff?) -> Row {
+  var row: Row = [
+    words("Month", name),
+    figure("Sun kWh", fixed(tally.solar_kwh, 0)),
+    figure("Backup kWh", fixed(tally.backup_kwh, 0)),
+  ]
+  if electricity is some(tariff) {
+    row.push(figure("Bill EUR", fixed(tariff.euros(tally.billed_kwh), 0)))
   }
 
-  unicode.format_table(rows, name_and_figures(header.size - 1))
-}
-
-// Aligns a table whose first column is followed by this many of figures.
-fn name_and_figures(count: Int) -> List<Align> { [Align.left] + List.filled(count, Align.right) }
-
-fn balance(estimate: Estimate) -> Text {
-  tally = estimate.tally
-  rows: List<List<Text>> = [
-    ["Heat over the year", "kWh"],
-    ["Gained from the sun", fixed(tally.solar_kwh, 1)],
-    ["Gained from the backup", fixed(tally.backup_kwh, 1)],
-    ["Used in showers", fixed(tally.used_kwh, 1)],
-    ["Lost to the air", fixed(tally.lost_kwh, 1)],
-    ["Lost by the relief valve", fixed(tally.vented_kwh, 1)],
-    ["Stored in the tank", fixed(tally.stored_kwh, 1)],
-    ["Unaccounted for", fixed(tally.imbalance_kwh(), 1)],
+  row + [
+    figure("Lukewarm", "{tally.lukewarm_showers}"),
+    figure("Overheated h", "{tally.overheated_hours}"),
+    figure("Peak °C", fixed(tally.peak_c, 0)),
   ]
-  unicode.format_table(rows, [Align.left, :right])
 }
 
-fn headings(quote: Quote) -> List<Text> {
-  var cells: List<Text> = ["System", "EUR", "kg", "Lukewarm", "Backup kWh"]
-  if quote.household.electricity is not none { cells += ["Bill EUR", "Total EUR"] }
-  cells + ["Overheated h", "Verdict", "Backup timer"]
+fn balance(tally: Tally) -> Text {
+  layout.format([
+    heat_row("Gained from the sun", tally.solar_kwh),
+    heat_row("Gained from the backup", tally.backup_kwh),
+    heat_row("Used in showers", tally.used_kwh),
+    heat_row("Lost to the air", tally.lost_kwh),
+    heat_row("Lost by the relief valve", tally.vented_kwh),
+    heat_row("Stored in the tank", tally.stored_kwh),
+    heat_row("Unaccounted for", tally.imbalance_kwh()),
+  ])
+}
+
+fn heat_row(name: Str, kwh: F64) -> Row {
+  [words("Heat over the year", name), figure("kWh", fixed(kwh, 1))]
 }
 
 fn all_systems(quote: Quote) -> Text {
-  // Each system has its row, and there are no others below the headings.
-  claim last unicode.format_table returned text and text == result
-  claim before unicode.format_table(cells) {
-    cells.size == quote.estimates.size + 1
-      and every index in 0..quote.estimates.size { cells[1..].has(row(quote, index)) }
+  // Each system has its row, and there are no others.
+  claim last layout.format returned text and text == result
+  claim before layout.format(rows) {
+    rows.size == quote.estimates.size
+      and every index in 0..quote.estimates.size { rows.has(system_row(quote, index)) }
   }
 
   order = List
     .filled_by(quote.estimates.size, index => index)
-    .sorted_by(index => { preference(quote.estimates[index]) })
+    .sorted_by(index => preference(quote.estimates[index]))
 
-  rows = [headings(quote)] + order.map(index => row(quote, index))
-  unicode.format_table(rows, name_and_figures(rows[0].size - 3))
+  layout.format(order.map(index => system_row(quote, index)))
 }
 
-fn row(quote: Quote, index: Int) -> List<Text> {
+fn system_row(quote: Quote, index: Int) -> Row {
   require 0 <= index < quote.estimates.size
+  spec listed = quote.estimates[index]
 
-  // Its name, its count, its verdict and its timer are all one estimate's.
-  claim result.size == (if quote.estimates[index].bill is none { 8 } else { 10 })
-    and result[0] == quote.estimates[index].system.name()
-    and result[3] == "{quote.estimates[index].tally.lukewarm_showers}"
-    and result[result.size - 2] == verdict(quote, index)
-    and result[result.size - 1] == "{quote.estimates[index].timer}"
+  // Its name, its price, its count, its verdict and its timer are all one system's.
+  claim result is [name, price, _weight, count, .., outcome, hours]
+    and name == words("System", listed.system.name())
+    and price == figure("EUR", "{listed.system.price()}")
+    and count == figure("Lukewarm", "{listed.tally.lukewarm_showers}")
+    and outcome == words("Verdict", verdict(quote, index))
+    and hours == words("Backup timer", "{listed.timer}")
 
-  // So are its price, its bill and its total.
-  claim result[1] == "{quote.estimates[index].system.price()}"
-  claim if quote.estimates[index].bill is some(bill) {
-    result[5] == "{bill.yearly}" and result[6] == "{total(quote.estimates[index])}"
+  // So are its bill and its total, if it has them.
+  claim if listed.bill is some(bill) {
+    result.size == 10
+      and result is [.., yearly, in_all, _overheating, _outcome, _hours]
+      and yearly == figure("Bill EUR", "{bill.yearly}")
+      and in_all == figure("Total EUR", "{total(listed)}")
+  } else {
+    result.size == 8
   }
 
   estimate = quote.estimates[index]
-  var cells: List<Text> = [
-    estimate.system.name(),
-    "{estimate.system.price()}",
-    "{estimate.system.full_weight()}",
-    "{estimate.tally.lukewarm_showers}",
-    fixed(estimate.tally.backup_kwh, 0),
+  var row: Row = [
+    words("System", estimate.system.name()),
+    figure("EUR", "{estimate.system.price()}"),
+    figure("kg", "{estimate.system.full_weight()}"),
+    figure("Lukewarm", "{estimate.tally.lukewarm_showers}"),
+    figure("Backup kWh", fixed(estimate.tally.backup_kwh, 0)),
   ]
-  if estimate.bill is some(bill) { cells += ["{bill.yearly}", "{total(estimate)}"] }
+  if estimate.bill is some(bill) {
+    row += [figure("Bill EUR", "{bill.yearly}"), figure("Total EUR", "{total(estimate)}")]
+  }
 
-  cells + ["{estimate.tally.overheated_hours}", verdict(quote, index), "{estimate.timer}"]
+  row + [
+    figure("Overheated h", "{estimate.tally.overheated_hours}"),
+    words("Verdict", verdict(quote, index)),
+    words("Backup timer", "{estimate.timer}"),
+  ]
 }
 
 fn verdict(quote: Quote, index: Int) -> Str {

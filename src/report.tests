@@ -6,7 +6,10 @@ fn report_on(estimates: List<Estimate>, chosen: Int? = none, limit: HoursPerYear
     household: modest_family(max_overheated: limit),
     shower_count: 365,
     estimates,
-    recommendation: chosen.map(index => Recommendation { index, months: [] }),
+    recommendation: chosen.map(index => Recommendation {
+      index,
+      months: List.filled(12, Tally { peak_c: 60.0 }),
+    }),
   })
 }
 
