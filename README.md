@@ -125,6 +125,7 @@ year, and defines the answer. The program finds the same timers with a small par
 |-|-|
 | [search](src/search.stet) | Decides which timer each system keeps |
 | [teams](src/teams.stet) | Shares the systems among the cores |
+| [openings](src/openings.stet) | Lists the timers that the climbs start from |
 | [climb](src/climb.stet) | Says which of a system's timers to try next |
 | [evidence](src/evidence.stet) | Bounds a timer by the runs of timers with more hours and with fewer, so most need no run |
 | [rounding](src/rounding.stet) | Says why those bounds hold, and allows for the worst that rounding can do to them |

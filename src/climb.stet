@@ -1,23 +1,44 @@
 // The search for one system's timer, as a state that says which timers to run next.
 //
-// There are too many settings to try them all. So it takes the best setting of up to two hours, and
-// the best single period of any length, improves each an hour at a time, and keeps the better one.
-// If prices differ, it does the same from the best setting that's all the cheapest hours and one
-// period more. If the result is comfortable and uses electricity, it climbs twice more: from the
-// best setting whose periods lead up to showers, and then from the best so far, in wider steps.
+// There are too many settings to try them all, so it makes a few climbs and keeps the best result.
+// A climb starts from the best of a list of settings, and moves to its best neighbor until none is
+// better.
 //
 // Each round finds the best of a list of candidates. The order in which they're tried changes only
 // how long that takes.
-import random
 import ./evidence { Evidence, Logbook }
 import ./heater { Heater }
+import ./openings { Openings, shuffled }
 import ./race { Run }
 import ./rank { Candidate, Rank }
 import ./rounding { Allowance, Rounding }
-import ./tariff { PriceShares, one_price }
-import ./timer { Timer, settable }
-import ./weather { hours_per_day }
-import ./year { Year }
+import ./tariff { PriceShares }
+import ./timer { Timer }
+
+// Each climb is named for where it starts, apart from the last, which goes on from the best so far.
+//
+// plain_search.tests defines who wins a tie, and a change to that would change some quotes' timers.
+// The first three are rivals, and it prefers one period, then the cheapest hours, then a few hours.
+// They're run in the reverse of that order, so each takes a tie from those before it. The last two
+// are only there to improve on that timer, so they have to do better.
+table Climb      | wins_ties: Bool {
+  few_hours      | true
+  cheapest_hours | true
+  one_period     | true
+  lead_ups       | false
+  wide_steps     | false
+}
+
+// Returns the climb that follows this one. The first is :few_hours.
+table next_climb(ended: Climb, prices_differ: Bool, could_save: Bool) -> Climb? {
+  :few_hours      | true  | _     => :cheapest_hours
+  :few_hours      | false | _     => :one_period
+  :cheapest_hours | _     | _     => :one_period
+  :one_period     | _     | true  => :lead_ups
+  :one_period     | _     | false => none
+  :lead_ups       | _     | _     => :wide_steps
+  :wide_steps     | _     | _     => none
+}
 
 // The best timer of a climb so far.
 data Leader { timer: Timer, rank: Rank }
@@ -28,21 +49,6 @@ const incumbent_place = -1
 // More at once would take more memory, and make the race no faster.
 const max_runs = 12
 
-// The candidates in the first round of each climb.
-pub type Openings { basic: List<List<Candidate>>, lead_ups: List<Candidate> }
-
-pub fn openings(year: Year) -> Frozen<Openings> {
-  var basic: List<List<Candidate>> = [short_settings, period_settings]
-  if year.price_shares != one_price {
-    basic.insert(1, shuffled(cheapest_hours_and_a_period(year.price_shares)))
-  }
-
-  Frozen.of(Openings { basic, lead_ups: shuffled(lead_ups(year)) })
-}
-
-// The climbs, in order. Every system has the basic ones.
-type Climb = basic(Int) | lead_up | wide
-
 pub type Climber {
   heater: Heater,
   max_lukewarm: Size,
@@ -51,7 +57,7 @@ pub type Climber {
   tried_count: Size = 0,     // How many runs this round has had.
   leader: Leader? = none,
   openings: Frozen<Openings>,
-  climb: Climb = :basic(0),
+  climb: Climb = :few_hours,
   best: Leader? = none,  // Of the climbs that have ended.
 }
 
@@ -63,86 +69,7 @@ pub fn Climber.new(
   openings: Frozen<Openings>,
 ) -> Climber {
   evidence = Evidence(Allowance(rounding, heater), shares)
-  Climber { heater, max_lukewarm, evidence, openings, untried: openings.basic[0] }
-}
-
-const short_settings: List<Candidate> = with_probes(shuffled(one_or_two_hours()))
-const period_settings: List<Candidate> = shuffled(single_periods())
-
-// When two hours aren't enough, most pairs are so much worse than the best that two whole blocks of
-// hours are too. The probes for that come after enough pairs to have found a good leader.
-const block_hours = 3
-const pairs_before_probes = 40
-
-fn with_probes(take candidates: List<Candidate>) -> List<Candidate> {
-  tried_first = candidates.split_off(candidates.size - pairs_before_probes)
-  for first in 0..hours_per_day by block_hours {
-    for second in 0..first by block_hours {
-      blocks = Timer.period(first, block_hours).joined(Timer.period(second, block_hours))
-      candidates.push(Candidate { timer: blocks, is_probe: true })
-    }
-  }
-
-  candidates + tried_first
-}
-
-fn one_or_two_hours() -> List<Timer> {
-  var settings: List<Timer> = [timer.off]
-  for first in 0..hours_per_day {
-    one_hour = timer.off.switched(first)
-    settings.push(one_hour)
-    for second in 0..first { settings.push(one_hour.switched(second)) }
-  }
-
-  settings
-}
-
-fn single_periods() -> List<Timer> {
-  var settings: List<Timer> = [timer.off, timer.always_on]
-  for length in 1..hours_per_day {
-    for start in 0..hours_per_day { settings.push(Timer.period(start, length)) }
-  }
-
-  settings
-}
-
-// It can pay to keep the tank hot all through the cheapest hours. The other climbs often can't get
-// there, since no one of those hours helps by itself.
-fn cheapest_hours_and_a_period(shares: PriceShares) -> List<Timer> {
-  var cheapest_hours = timer.off
-  for hour, share in shares {
-    if share == shares.min() { cheapest_hours = cheapest_hours.switched(hour) }
-  }
-
-  settable(single_periods().map(period => period.joined(cheapest_hours)))
-}
-
-// That's enough for any four shower hours. More could double the time that a quote takes.
-const max_lead_ups = 1800
-
-// Heat that's made just before a shower has the least time to leak away, and leaves the most to the
-// sun. So the best timer is usually near one whose periods all end at showers. If there are too
-// many of those, the hours that draw the least water are left out.
-fn lead_ups(year: Year) -> List<Timer> {
-  var settings: List<Timer> = [timer.off]
-  for hour in year.shower_hours() {
-    periods = List.filled_by(hours_per_day, length => Timer.period(hour - length, length))
-    combined = settings.flat_map(setting => periods.map(period => setting.joined(period)))
-    allowed = settable(combined)
-    if allowed.size > max_lead_ups { break }
-    settings = allowed
-  }
-
-  settings
-}
-
-// In a random order, a nearly best candidate turns up early, and the rest are dropped sooner.
-fn shuffled(settings: [Timer]) -> List<Candidate> {
-  var candidates =
-    List.filled_by(settings.size, i => Candidate { timer: settings[i], place: i16(i) })
-  var rng = random.new(0)
-  rng.shuffle(edit candidates)
-  candidates
+  Climber { heater, max_lukewarm, evidence, openings, untried: openings.few_hours }
 }
 
 // Adds the next runs. They can't learn from each other, so a round starts with few.
@@ -204,7 +131,12 @@ fn Climber.would_lead(self, rank: Rank) -> Bool {
 fn Climber.neighbors(self, leader: Leader) -> List<Candidate> {
   fewest_lukewarm = max(@evidence.floor(timer.always_on).lukewarm_showers, @max_lukewarm)
   wanted_change = if leader.rank.lukewarm_showers > fewest_lukewarm { 1 } else { -1 }
-  settings = if @climb is :wide { leader.timer.wide_neighbors() } else { leader.timer.neighbors() }
+  settings = if @climb is :wide_steps {
+    leader.timer.wide_neighbors()
+  } else {
+    leader.timer.neighbors()
+  }
+
   shuffled(settings).sorted_by(candidate => {
     change = candidate.timer.hour_count() - leader.timer.hour_count()
     change.abs() + Int(change == wanted_change)
@@ -225,24 +157,23 @@ pub fn Climber.move_on(edit self) -> Timer? {
 
   best = @best_with(leader)
   (@best, @leader) = (best, none)
+  prices_differ = not @openings.cheapest_hours.is_empty()
+  @climb = next_climb(@climb, prices_differ, best.could_save()) else return best.timer
   match @climb {
-    :basic(n) if n + 1 < @openings.basic.size =>
-      (@climb, @untried) = (:basic(n + 1), @openings.basic[n + 1])
-    :basic(_) if best.could_save() => (@climb, @untried) = (:lead_up, @openings.lead_ups)
-    :lead_up => {
-      (@climb, @leader) = (:wide, best)
-      @untried = @neighbors(best)
-    }
-    else => return best.timer
+    :few_hours => @untried = @openings.few_hours
+    :cheapest_hours => @untried = @openings.cheapest_hours
+    :one_period => @untried = @openings.one_period
+    :lead_ups => @untried = @openings.lead_ups
+    :wide_steps => (@leader, @untried) = (best, @neighbors(best))
   }
 
   none
 }
 
-// Of two basic climbs that end in a tie, the later wins. Any other has to do better.
+// Returns the best of all the climbs so far, given the result of the one that has just ended.
 fn Climber.best_with(self, result: Leader) -> Leader {
   best = @best else return result
-  if result.rank < best.rank or (result.rank == best.rank and @climb is :basic(_)) {
+  if result.rank < best.rank or (result.rank == best.rank and @climb.wins_ties) {
     result
   } else {
     best

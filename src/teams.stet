@@ -7,6 +7,7 @@ import parallel
 import ./catalog { System }
 import ./climb { Climber }
 import ./heater { Heater }
+import ./openings { Openings }
 import ./race { Run, race }
 import ./rounding { Rounding }
 import ./timer { Timer }
@@ -38,19 +39,13 @@ pub fn climb_all(year: Year, systems: [System], max_lukewarm: Size) -> List<Time
   }
 
   rounding = Rounding(year)
-  openings = climb.openings(year)
+  starts = Frozen.of(Openings(year))
   core_count = cores.count()
   parallel.work_through(
     agenda,
     at_once: core_count,
     next: (edit plan) => plan.take_team(core_count, index => {
-      Climber(
-        Heater(systems[index], timer.off),
-        max_lukewarm,
-        rounding,
-        year.price_shares,
-        openings,
-      )
+      Climber(Heater(systems[index], timer.off), max_lukewarm, rounding, year.price_shares, starts)
     }),
     run: (take team) => after_race(year, max_lukewarm, team),
     finish: (edit plan, take team) => plan.put_back(team),
