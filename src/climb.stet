@@ -126,11 +126,10 @@ fn Climber.would_lead(self, rank: Rank) -> Bool {
   @leader is not some(leader) or rank < leader.rank
 }
 
-// Returns a leader's neighbors, in the reverse of the order to try them. Moving an hour comes last,
-// since it's bounded by both adding and dropping one.
+// Returns a leader's neighbors, in the reverse of the order to try them.
 fn Climber.neighbors(self, leader: Leader) -> List<Candidate> {
   fewest_lukewarm = max(@evidence.floor(timer.always_on).lukewarm_showers, @max_lukewarm)
-  wanted_change = if leader.rank.lukewarm_showers > fewest_lukewarm { 1 } else { -1 }
+  needs_more_heat = leader.rank.lukewarm_showers > fewest_lukewarm
   settings = if @climb is :wide_steps {
     leader.timer.wide_neighbors()
   } else {
@@ -138,9 +137,19 @@ fn Climber.neighbors(self, leader: Leader) -> List<Candidate> {
   }
 
   shuffled(settings).sorted_by(candidate => {
-    change = candidate.timer.hour_count() - leader.timer.hour_count()
-    change.abs() + Int(change == wanted_change)
+    priority(candidate.timer.hour_count() - leader.timer.hour_count(), needs_more_heat)
   })
+}
+
+// Says how soon to try a neighbor that has this many more hours than the leader. Higher is sooner.
+// A step in the direction that the leader needs is the likelier to win. Moving an hour comes last,
+// since it's bounded by both adding and dropping one.
+table priority(added_hours: Int, needs_more_heat: Bool) -> Int {
+  0       | _     => 0
+  1       | true  => 2
+  -1      | false => 2
+  1 or -1 | _     => 1
+  _       | _     => added_hours.abs()  // These are wide steps, and the largest go first.
 }
 
 // Starts the next round if this one is over, and returns the best timer if that was the last. Call
