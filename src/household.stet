@@ -2,6 +2,7 @@
 import json { Json }
 import time
 import ./catalog { Kilograms }
+import ./month_day { MonthDay }
 import ./tariff { Tariff }
 
 // These are in the order of time.Date's weekdays.
@@ -25,31 +26,6 @@ fn Habit.is_kept_on(self, weekday: Weekday) -> Bool { @days is not some(days) or
 // No shower that's listed is dropped: each is taken on some day of the week.
 claim every habit: Habit {
   any weekday: Weekday { habit.is_kept_on(weekday) }
-}
-
-// Dates are read and counted as if they were in this year, so that there's always a 29 February.
-const leap_year = 2024
-
-// A date in any year, such as 08-15.
-pub data MonthDay { month: Int, day: Int }
-  where 1 <= month <= 12 and 1 <= day <= time.days_in_month(leap_year, month)
-
-MonthDay is Ordered
-
-pub MonthDay is Shown {
-  fn text(self) -> Text { "{@month.zero_pad(2)}-{@day.zero_pad(2)}" }
-}
-
-pub MonthDay is FromText {
-  misfit = "must be a month and a day, such as 08-15"
-
-  fn read(text: Str) -> MonthDay? { MonthDay.of(try time.Date.read("{leap_year}-{text}")) }
-}
-
-pub fn MonthDay.of(date: time.Date) -> MonthDay { MonthDay { month: date.month, day: date.day } }
-
-fn MonthDay.day_of_year(self) -> Int {
-  time.Date { year: leap_year, month: @month, day: @day }.day_of_year()
 }
 
 // Days when nobody is home, including both ends. It may run over New Year, so only its length can

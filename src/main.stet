@@ -55,7 +55,7 @@ fn main() -> u8 {
   // It comes after a warning just when the weather has three dark days in a row.
   claim before io.write_stdout(_) {
     last read_request returned request
-      and (Log.line called) == request.weather.has_three_dark_days_in_a_row()
+      and (Log.line called) == darkness.has_three_dark_days_in_a_row(request.weather)
   }
 
   claim never uses Stdout except [io.write_stdout, cli.read, cli.report]

@@ -2,7 +2,8 @@
 // and litres, with a calendar of its own, and shares no code with the program. So it can see a slip
 // in Heater.new or Year.new, or one that was made in both simulations and in their model.
 import ./catalog { System }
-import ./household { Household, MonthDay, Weekday }
+import ./household { Household, Weekday }
+import ./month_day { MonthDay }
 import ./tariff { Tariff }
 import ./timer { Timer }
 import ./weather { Hour, Weather }

@@ -108,19 +108,6 @@ pub fn Weather.dates(self) -> List<time.Date> {
   time.Date { year, month: 1, day: 1 }.through(time.Date { year, month: 12, day: 31 }).list()
 }
 
-// A day is dark if its sun is exactly 0 in all 24 hours. 1 January is day 0.
-pub spec fn Weather.is_dark_on(self, day: Int) -> Bool {
-  0 <= day
-    and 24 * day < @hours.size
-    and every hour in 24 * day..24 * day + 24 { @hours[hour].sun == 0.0 }
-}
-
-pub spec fn Weather.has_three_dark_days_in_a_row(self) -> Bool {
-  any day in 0..366 {
-    @is_dark_on(day) and @is_dark_on(day + 1) and @is_dark_on(day + 2)
-  }
-}
-
 const mains_lag_days = 30
 pub const coldest_mains_c = 4.0
 pub const warmest_mains_c = 30.0
