@@ -54,7 +54,7 @@ pub RepeatedColumn is Shown {
 }
 
 pub fn Weather.parse(text: Str) -> Weather {
-  table_text = header_and_hours(text.trim_prefix("\u{feff}"))
+  table_text = checked_table(text.trim_prefix("\u{feff}"))
   options = csv.Options { header_rules: csv.HeaderRules { duplicate_names: :first } }
   hours =
     csv.decode_with<Hour>(table_text, options, records: csv.RecordOptions { trim_cells: true })
@@ -63,25 +63,35 @@ pub fn Weather.parse(text: Str) -> Weather {
   Weather { hours }
 }
 
-// Returns the text without the blank rows around it, and refuses what decoding would pass over in
-// silence. Empty lines take the place of the rows before the header, so that no line's number
-// changes.
-fn header_and_hours(text: Str) -> Text {
+// Refuses what decoding would pass over in silence, and returns the text without the blank rows
+// around it.
+fn checked_table(text: Str) -> Text {
   var rows = csv.reader_with_blank_lines(text, ',')
-  loop {
-    if not rows.next() { return "" }
-    if not is_blank(rows.row) { break }
+  header_line = skip_to_header(edit rows) else return ""
+  refuse_repeated_columns(rows.row)
+  end_line = refuse_gaps_between_hours(edit rows)
+  keep_lines(text, header_line, end_line)
+}
+
+// Stops at the first row that isn't blank, and returns its line.
+fn skip_to_header(edit rows: csv.Reader) -> Int? {
+  while rows.next() {
+    if not is_blank(rows.row) { return rows.line }
   }
 
-  lines_before = rows.line - 1
+  none
+}
 
-  // Only the columns that are ignored may share a name.
+// Only the columns that are ignored may share a name.
+fn refuse_repeated_columns(header: [Text]) {
   for name in csv.column_names<Hour>() {
-    if rows.row.count(heading => heading.trim() == name) > 1 { fail RepeatedColumn { name } }
+    if header.count(heading => heading.trim() == name) > 1 { fail RepeatedColumn { name } }
   }
+}
 
-  // Only its position says which hour a row is, so skipping a blank one would move every later
-  // hour.
+// Only its position says which hour a row is, so skipping a blank one would move every later hour.
+// Returns the line of the first blank row after the last hour, if there is one.
+fn refuse_gaps_between_hours(edit rows: csv.Reader) -> Int? {
   var first_blank: Int? = none
   while rows.next() {
     if is_blank(rows.row) {
@@ -91,9 +101,15 @@ fn header_and_hours(text: Str) -> Text {
     }
   }
 
+  first_blank
+}
+
+// Returns the lines from `first` up to `end`, or to the end of the text. Empty lines take the place
+// of those before, so that a message about a row has the file's own line number.
+fn keep_lines(text: Str, first: Int, end: Int?) -> Text {
   lines = text.lines()
-  end = if first_blank is some(line) { line - 1 } else { lines.size }
-  "\n".repeat(lines_before) + lines[lines_before..end].join("\n")
+  stop = if end is some(line) { line - 1 } else { lines.size }
+  "\n".repeat(first - 1) + lines[first - 1..stop].join("\n")
 }
 
 const spaces = ascii_set(" \t")
