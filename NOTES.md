@@ -48,6 +48,8 @@ Timers:
   out those that draw the least water. It then goes on from the best so far in wider steps, which switch
   up to four hours at the ends of periods, or drop a period, add one of up to five hours, or do both.
   Only a timer that ranks better replaces the first.
+- If prices differ, that whole search is run as if they didn't, and then again by the bill. Each system
+  keeps the better of its two timers.
 
 The model and its inputs:
 - An hour is overheated if the top of the tank is above 85 °C. The relief valve holds it to 95 °C.
