@@ -1,7 +1,7 @@
 # Solar water heater sizing
 
 This command helps a fitter show a family which rooftop solar water heater suits them. It simulates a
-year of their showers with every panel and tank combination that he sells. It then recommends the
+year of their showers with every panel and tank combination on sale. It then recommends the
 cheapest one that keeps their showers hot enough and that their roof can carry. The quote shows lukewarm
 showers, backup electricity, overheating by month, and the best hours for the backup's timer.
 
@@ -42,16 +42,19 @@ failed or the quote couldn't be written.
   always on.
 - No suitable system is quoted a lower total, or the same total and a lower price. A system that's over
   the overheating limit is recommended only if none is suitable. It's then the too hot one that overheats
-  least, and just then the quote says NOT MET.
+  least. The quote says NOT MET just when the recommended system is over the limit.
 - The cheapest to buy, the payback and each total follow exactly from the catalog's prices and the bills.
 - Each count of lukewarm showers is exactly a plain simulation's, and the recommended system's months add
   up to its count.
 - A tariff's search keeps the timer that it finds with the prices left out, unless another ranks better.
   The overheating limit plays no part in a timer or a total.
 - The summary and the table show the right system's name, price, lukewarm showers, timer, bill and total,
-  and each verdict is true. Apart from `--help`, exit code 0 means that a recommendation was printed.
-- Each hour has its own sun, air and price. The tank's litres, backup and thermostat, and the hottest that
-  the panels get, are the catalog's.
+  and each verdict is true. Once the command line is accepted, exit code 0 means that a recommendation
+  was printed.
+- Each simulated hour has its own sun and air. The tank's litres, backup and thermostat, and the hottest
+  that the panels get, are the catalog's, to a part in a million.
+- An hour's price is its rate's, or else the main one. Charging it in the bill is only tested.
+- No system skips the checks below.
 - No quote is given for an absence of over half a year, a shower on no days or a year with no showers.
   The warning of dark days is given just when there are three in a row.
 
@@ -68,8 +71,10 @@ is a quote, since a check could fail or the program could panic.
 **Everything else is only tested,** including:
 - The physics, and so the electricity, the bills and the overheated hours. They're compared with figures
   worked out by hand, and with a reference that shares no code with the program.
-- The calendar, the mains temperature and the warm-up.
-- How timers are ranked and how good they are, and that the search's shortcuts never change one.
+- The panels' area and number, the tank's heat loss, the calendar of showers, the mains and the warm-up.
+- How timers are ranked and how good they are, and that the search's shortcuts never change one. No proof
+  or check would notice a timer that's second best, or a system that's comfortable with fewer hours only
+  because of a rounding.
 - That the checks above pass, and that they notice a wrong figure.
 - Reading the files, the other refusals and the words of each message.
 - The quote's layout and its other figures, writing a timer as hours, the table's order, and which of
